@@ -1,0 +1,35 @@
+import ./column { micrometers_per_meter }
+import ./helpers { column_of }
+
+const meter = micrometers_per_meter
+const whole_year = Span { start: 0, end: seconds_per_year }
+
+// Bare land, grounded ice, floating ice and open sea.
+fn one_of_each() -> List<Column> {
+  [column_of(10, 0), column_of(-100, 500), column_of(-500, 100), column_of(-500, 0)]
+}
+
+test "snow stays everywhere but on the open sea" {
+  var columns = one_of_each()
+  change = add_snow(edit columns, [meter; 4], whole_year)
+  expect columns.map(each => each.thickness / meter) == [1, 501, 101, 0]
+  expect change == Change { ice: 3 * meter, above_flotation: 2 * meter }
+}
+
+test "snow that grounds a shelf counts only from the moment that it touches" {
+  var columns = [column_of(-917, 1025)]
+  change = add_snow(edit columns, [5 * meter], whole_year)
+  expect change == Change { ice: 5 * meter, above_flotation: 2 * meter }
+}
+
+test "snow can't overfill a column" {
+  var columns = [column_of(0, 0), column_of(0, 100_000)]
+  expect add_snow(edit columns, [1, 1], whole_year) fails TooThick { cell: 1 }
+}
+
+test "the ocean melts only floating ice, and counts only what was there" {
+  var columns = one_of_each()
+  expect melt(edit columns, [70 * meter; 4], whole_year) == Change { ice: -70 * meter }
+  expect melt(edit columns, [70 * meter; 4], whole_year) == Change { ice: -30 * meter }
+  expect columns.map(each => each.thickness / meter) == [0, 500, 0, 0]
+}
