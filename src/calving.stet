@@ -1,0 +1,85 @@
+// Breaks icebergs from the front. Floating ice stays only while it's joined to grounded ice by a
+// shelf that's thick enough to hold it. So a shelf may end in one thin cell, which lets the front
+// advance as that cell fills, and a shelf that thins in the middle loses all that lies beyond.
+
+import ./column { Column, Thickness }
+import ./ledger { Change }
+
+// The least thickness of floating ice that can hold its neighbor.
+pub type CalvingThickness = Thickness where it > 0
+
+// Says that cell `at` is grounded, or is joined by thick ice to a grounded cell upstream.
+spec fn is_anchored_upstream(columns: [Column], at: Int, least: Int) -> Bool {
+  decreases max(at + 1, 0)
+
+  cell = columns.get(at) else return false
+  cell.cover() is :grounded
+    or (cell.thickness >= least and is_anchored_upstream(columns, at - 1, least))
+}
+
+spec fn is_anchored_downstream(columns: [Column], at: Int, least: Int) -> Bool {
+  decreases max(columns.size - at, 0)
+
+  cell = columns.get(at) else return false
+  cell.cover() is :grounded
+    or (cell.thickness >= least and is_anchored_downstream(columns, at + 1, least))
+}
+
+spec fn is_held(columns: [Column], at: Int, least: Int) -> Bool {
+  (columns.get(at) is some(cell) and cell.cover() is :grounded)
+    or is_anchored_upstream(columns, at - 1, least)
+    or is_anchored_downstream(columns, at + 1, least)
+}
+
+fn find_held(columns: [Column], least: CalvingThickness) -> List<Bool> {
+  claim result.size == columns.size
+  claim every i in 0..columns.size { result[i] == is_held(columns, i, least) }
+
+  var held = List<Bool>(), is_anchored = false
+  for i, cell in columns {
+    invariant is_anchored == is_anchored_upstream(columns, i - 1, least)
+    invariant held.size == i and every j in 0..i {
+      held[j] == (columns[j].cover() is :grounded or is_anchored_upstream(columns, j - 1, least))
+    }
+
+    held.push(cell.cover() is :grounded or is_anchored)
+    is_anchored = cell.cover() is :grounded or (is_anchored and cell.thickness >= least)
+  }
+
+  spec from_upstream = held
+  is_anchored = false
+  for i, cell in reverse columns {
+    invariant is_anchored == is_anchored_downstream(columns, i, least)
+    invariant every j in 0..columns.size {
+      held[j] == if j < i { from_upstream[j] } else { is_held(columns, j, least) }
+    }
+
+    if is_anchored { held[i] = true }
+    is_anchored = cell.cover() is :grounded or (is_anchored and cell.thickness >= least)
+  }
+
+  held
+}
+
+pub fn calve(edit columns: [Column], least: CalvingThickness) -> Change {
+  claim result.explains(old columns, columns)
+  claim result.ice <= 0 and result.above_flotation == 0
+  claim every i, was in old columns {
+    columns[i] == if is_held(old columns, i, least) { was } else { Column { ..was, thickness: 0 } }
+  }
+
+  // However thin it is, ice that rests on the bed never drifts away.
+  claim every i, was in old columns {
+    if was.cover() is :grounded { columns[i] == was }
+  }
+
+  held = find_held(columns, least)
+  var change = Change {}
+  for i in 0..columns.size {
+    invariant change.explains(old columns, columns)
+
+    if not held[i] { change.resize(edit columns[i], 0) }
+  }
+
+  change
+}
