@@ -1,6 +1,6 @@
 // Snow falls on the glacier, and the ocean melts it from below.
 
-import ./column { Column, Thickness, max_height }
+import ./column { Column, Thickness, checked_thickness }
 import ./ledger { Change }
 
 pub const seconds_per_year = 31_557_600
@@ -27,9 +27,6 @@ pub proof fn cutting_a_span_loses_nothing(first: Span, second: Span, yearly: Thi
     == Span { start: first.start, end: second.end }.part_of(yearly)
 }
 
-// The ice in this cell would be thicker than a column can hold.
-pub data TooThick { cell: Int }
-
 // Snow stays on ice and on land. What falls on the open sea is never part of the glacier.
 pub fn add_snow(edit columns: [Column], yearly: [Thickness], span: Span) -> Change {
   require yearly.size == columns.size
@@ -49,8 +46,7 @@ pub fn add_snow(edit columns: [Column], yearly: [Thickness], span: Span) -> Chan
     invariant change.explains(old columns, columns)
 
     if columns[i].cover() is :sea { continue }
-    thickness = Thickness.of(columns[i].thickness + span.part_of(yearly[i]))
-      else fail TooThick { cell: i }
+    thickness = checked_thickness(columns[i].thickness + span.part_of(yearly[i]), i)
     change.resize(edit columns[i], thickness)
   }
 

@@ -1,4 +1,4 @@
-import ./column { micrometers_per_meter }
+import ./column { TooThick, micrometers_per_meter }
 import ./helpers { column_of }
 
 const meter = micrometers_per_meter

@@ -21,6 +21,16 @@ pub data Column { bed: Elevation, thickness: Thickness }
 // What is in a cell. The first two have no ice.
 pub type Cover = land | sea | grounded | floating
 
+// The ice in this cell would be thicker than a column can hold.
+pub data TooThick { cell: Int }
+
+pub fn checked_thickness(thickness: Int, cell: Int) -> Thickness {
+  proved require thickness >= 0
+
+  if thickness > max_height { fail TooThick { cell } }
+  thickness
+}
+
 pub fn meters(micrometers: Int) -> F64 { F64(micrometers) / F64(micrometers_per_meter) }
 
 // Returns the least thickness that rests on the bed here.

@@ -11,6 +11,10 @@ pub spec fn total_above_flotation(columns: [Column]) -> Int {
 // What one process added to the glacier. A loss is negative.
 pub data Change { ice: Int = 0, above_flotation: Int = 0 }
 
+pub fn Change.plus(self, other: Change) -> Change {
+  Change { ice: @ice + other.ice, above_flotation: @above_flotation + other.above_flotation }
+}
+
 // Says that this change is exactly the difference between two states of the glacier.
 pub spec fn Change.explains(self, before: [Column], after: [Column]) -> Bool {
   total_ice(after) == total_ice(before) + @ice

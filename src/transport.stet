@@ -1,0 +1,56 @@
+// Moves whole units of ice between neighboring cells. What leaves one cell is what enters the next,
+// so ice is conserved however rough the speeds are.
+
+import ./column { Column, Thickness, checked_thickness }
+import ./ledger { Change }
+
+pub const whole_share = 100_000_000
+
+// The part of a cell's ice that crosses one of its edges in a step. It's positive toward the sea.
+// A cell has two edges, so with at most half for each, it can't give away more than it has.
+pub type Share = Int where -whole_share / 2 <= it <= whole_share / 2
+
+// `spilled` is the ice that passed the end of the bed, and `flow` is the rest of the change.
+pub data Moved { flow: Change, spilled: Change }
+
+// Returns the ice that crosses an edge toward the sea. It's taken from the cell that it leaves.
+fn crossing(upstream: Thickness, downstream: Thickness, share: Share) -> Int {
+  claim -downstream <= 2 * result <= upstream
+
+  if share >= 0 { upstream * share / whole_share } else { -(downstream * -share / whole_share) }
+}
+
+// `shares` has one item for each cell's seaward edge. Nothing crosses the glacier's head.
+pub fn move_ice(edit columns: [Column], shares: [Share]) -> Moved {
+  require shares.size == columns.size, columns.size > 0
+
+  claim if succeeds {
+    result.flow.plus(result.spilled).explains(old columns, columns)
+  }
+
+  claim if succeeds { result.flow.ice == 0 }
+  claim if succeeds { result.spilled.ice <= result.spilled.above_flotation <= 0 }
+  claim if succeeds and (old columns)[columns.size - 1].cover() is not :grounded {
+    result.spilled.above_flotation == 0
+  }
+
+  claim every i, was in old columns { columns[i].bed == was.bed }
+
+  last = columns.size - 1
+  spill = crossing(columns[last].thickness, 0, shares[last])
+  var flow = Change {}, inflow = 0
+  for i in 0..last {
+    invariant flow.explains(old columns, columns) and flow.ice == -inflow
+    invariant -2 * inflow <= columns[i].thickness
+
+    outflow = crossing(columns[i].thickness, columns[i + 1].thickness, shares[i])
+    thickness = columns[i].thickness + inflow - outflow
+    flow.resize(edit columns[i], checked_thickness(thickness, i))
+    inflow = outflow
+  }
+
+  var spilled = Change {}
+  spilled.resize(edit columns[last], columns[last].thickness - spill)
+  flow.resize(edit columns[last], checked_thickness(columns[last].thickness + inflow, last))
+  Moved { flow, spilled }
+}
