@@ -1,0 +1,82 @@
+// The forces on the ice in the shallow shelf approximation, where each column moves as one block.
+// Gravity pushes, and the ice's own stiffness, the bed and the valley's sides resist. Forces are in
+// newtons for each meter of width, and speeds are in meters a year.
+//
+// All three kinds of resistance follow a cube law, as Glen's and Weertman's laws do. So each comes
+// down to one number, its compliance, where speed = (compliance * force)^3.
+
+import ./column { Column, ice_density, meters, seawater_density }
+
+const gravity = 9.81
+const ice_weight = F64(ice_density) * gravity
+const seawater_weight = F64(seawater_density) * gravity
+
+// The valley's size, and how it and the ice resist flow.
+pub type Valley { pub readonly cell_length: F64, stiffness: F64, bed_drag: F64, side_drag: F64 }
+
+pub fn Valley.new(cell_length: F64, width: F64, softness: F64, friction: F64) -> Valley {
+  Valley {
+    cell_length,
+    stiffness: 2.0 / (softness * cell_length).cbrt(),
+    bed_drag: friction * cell_length,
+    // This is van der Veen and Whillans's drag for ice that shears against both sides.
+    side_drag: 2.0 / width * (5.0 / (softness * width)).cbrt() * cell_length,
+  }
+}
+
+// The forces inside a cell that has ice.
+pub data Spreading {
+  // The ice's outward push, less the sea's inward one.
+  force: F64,
+  // How much that force would grow with one more meter of ice.
+  force_per_meter: F64,
+  // For the difference between the speeds of the cell's two edges.
+  compliance: F64,
+}
+
+pub fn Valley.spreading(self, cell: Column) -> Spreading? {
+  if cell.thickness == 0 { return none }
+
+  thickness = meters(cell.thickness)
+  draft = meters(max(-cell.base(), 0))
+  unsupported = if cell.cover() is :floating { thickness - draft } else { thickness }
+  Spreading {
+    force: (ice_weight * thickness * thickness - seawater_weight * draft * draft) / 2.0,
+    force_per_meter: ice_weight * unsupported,
+    compliance: 1.0 / (@stiffness * thickness),
+  }
+}
+
+// The forces on the ice between the centers of two neighboring cells.
+pub data Sliding {
+  // The pull of gravity along the bed, toward the sea.
+  force: F64 = 0.0,
+  // For the speed of the edge between the cells. It's zero if no ice can cross.
+  compliance: F64 = 0.0,
+}
+
+pub fn Valley.sliding(self, upstream: Column, downstream: Column) -> Sliding {
+  thickness = meters(upstream.thickness + downstream.thickness) / 2.0
+  if thickness == 0.0 or is_wall(upstream, downstream) or is_wall(downstream, upstream) {
+    return Sliding {}
+  }
+
+  grounded = grounded_fraction(upstream, downstream)
+  load = grounded * meters(upstream.above_flotation() + downstream.above_flotation()) / 2.0
+  Sliding {
+    force: ice_weight * load * meters(upstream.bed - downstream.bed),
+    compliance: 1.0 / (@bed_drag * grounded + @side_drag * thickness),
+  }
+}
+
+fn is_wall(cell: Column, neighbor: Column) -> Bool {
+  cell.thickness == 0 and cell.bed >= neighbor.surface()
+}
+
+// Returns how much of the way between two cells' centers is grounded. Without this, friction would
+// switch off a whole cell at a time, and the grounding line would stick to the grid.
+pub fn grounded_fraction(one: Column, other: Column) -> F64 {
+  high = max(one.flotation_margin(), other.flotation_margin())
+  low = min(one.flotation_margin(), other.flotation_margin())
+  if low >= 0 { 1.0 } else if high < 0 { 0.0 } else { F64(high) / F64(high - low) }
+}
