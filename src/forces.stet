@@ -62,9 +62,14 @@ pub fn Valley.sliding(self, upstream: Column, downstream: Column) -> Sliding {
   }
 
   grounded = grounded_fraction(upstream, downstream)
-  load = grounded * meters(upstream.above_flotation() + downstream.above_flotation()) / 2.0
+  load = meters(upstream.above_flotation() + downstream.above_flotation()) / 2.0
+
+  // The mean load has the sea bearing some weight all the way, but at a coast some of it is dry.
+  depth = meters(max(-upstream.bed, 0) + max(-downstream.bed, 0)) / 2.0
+  dry_drop = meters(max(upstream.bed, 0) - max(downstream.bed, 0))
+  drop = meters(upstream.bed - downstream.bed)
   Sliding {
-    force: ice_weight * load * meters(upstream.bed - downstream.bed),
+    force: grounded * (ice_weight * load * drop + seawater_weight * depth * dry_drop),
     compliance: 1.0 / (@bed_drag * grounded + @side_drag * thickness),
   }
 }

@@ -1,0 +1,160 @@
+// Finds the speeds at which the forces balance.
+//
+// The unknown in each cell is its back force: how hard the rest of the glacier holds it in. It's
+// zero in a shelf that spreads freely, and it's how a shelf in a narrow valley slows the ice behind
+// it. Any back forces give a speed for each edge and a rate of stretching for each cell, and
+// Newton's method adjusts them until those two agree.
+
+import ./column { Column, meters }
+import ./forces { Sliding, Spreading, Valley }
+
+// The disagreement in all cells together, as a part of the top speed, that counts as balanced.
+const tolerance = 1e-5
+
+// A speed that's too small to matter, in meters a year.
+const negligible_speed = 1e-3
+
+// A guess that's far too high shrinks by a third in each round, so this allows for one that's
+// 10^30 times too high. A real glacier takes about 25 rounds, or 4 from the last step's answer.
+const max_rounds = 200
+
+// A trace of linear flow, without which still ice would be infinitely stiff.
+const creep = 1e-4
+
+pub data NoBalance {}
+
+pub data Motion {
+  // Meters a year at each cell's seaward edge.
+  speeds: List<F64>,
+  back_forces: List<F64>,
+  // How long the ice can keep these speeds before they must be found again.
+  stable_years: F64,
+}
+
+// A speed, and how fast it grows with the force that causes it.
+data Response { speed: F64 = 0.0, slope: F64 = 0.0 }
+
+fn respond(force: F64, compliance: F64) -> Response {
+  x = force * compliance
+  Response { speed: x * (x * x + creep), slope: (3.0 * x * x + creep) * compliance }
+}
+
+// A cell and its seaward edge.
+type Node {
+  spreading: Spreading?,
+  sliding: Sliding,
+  back_force: F64,
+  stretch: Response = Response {},
+  edge: Response = Response {},
+  // The next correction to the back force is `offset + ratio * the next cell's correction`.
+  offset: F64 = 0.0,
+  ratio: F64 = 0.0,
+}
+
+pub fn solve(valley: Valley, columns: [Column]) -> Motion {
+  solve_from(valley, columns, List.filled(columns.size, 0.0))
+}
+
+// Starts from a guess at the back forces, which saves most of the work if it's close.
+pub fn solve_from(valley: Valley, columns: [Column], guess: [F64]) -> Motion {
+  require guess.size == columns.size
+
+  claim if succeeds {
+    result.speeds.size == columns.size == result.back_forces.size
+  }
+
+  var nodes = List.filled_by(columns.size, i => {
+    // Past its end, the bed is level and bare.
+    next = columns.get(i + 1) else Column { ..columns[i], thickness: 0 }
+    Node {
+      spreading: valley.spreading(columns[i]),
+      sliding: valley.sliding(columns[i], next),
+      back_force: if columns[i].thickness > 0 { guess[i] } else { 0.0 },
+    }
+  })
+
+  balance(edit nodes)
+  Motion {
+    speeds: nodes.map(node => node.edge.speed),
+    back_forces: nodes.map(node => node.back_force),
+    stable_years: valley.cell_length / top_signal_speed(nodes, columns),
+  }
+}
+
+fn balance(edit nodes: [Node]) {
+  for _ in 0..max_rounds {
+    if evaluate(edit nodes) { return }
+    correct(edit nodes)
+  }
+
+  fail NoBalance {}
+}
+
+// Works out the speeds from the back forces, and returns whether they agree with the stretching.
+fn evaluate(edit nodes: [Node]) -> Bool {
+  var mismatch = 0.0, top_speed = negligible_speed, speed_behind = 0.0
+  for i in 0..nodes.size {
+    force_ahead = if i + 1 < nodes.size { nodes[i + 1].back_force } else { 0.0 }
+    edit node = nodes[i]
+    node.edge = respond(node.sliding.force + node.back_force - force_ahead, node.sliding.compliance)
+    if node.spreading is some(spreading) {
+      node.stretch = respond(spreading.force - node.back_force, spreading.compliance)
+      mismatch += (node.edge.speed - speed_behind - node.stretch.speed).abs()
+    }
+
+    speed_behind = node.edge.speed
+    top_speed = max(top_speed, speed_behind.abs())
+  }
+
+  mismatch.is_finite() and mismatch <= tolerance * top_speed
+}
+
+// Takes one step of Newton's method, whose equations are tridiagonal. The pivots are built without
+// subtraction, since thin ice beside thick ice would otherwise cancel all their digits.
+fn correct(edit nodes: [Node]) {
+  var speed_behind = 0.0, slope_behind = 0.0
+  for edit node in nodes {
+    if node.spreading is none {
+      (speed_behind, slope_behind) = (node.edge.speed, node.edge.slope)
+      continue
+    }
+
+    slope = node.stretch.slope + slope_behind
+    pivot = slope + node.edge.slope
+    node.ratio = node.edge.slope / pivot
+    node.offset = (speed_behind + node.stretch.speed - node.edge.speed) / pivot
+    speed_behind = node.edge.speed + node.edge.slope * node.offset
+    slope_behind = node.ratio * slope
+  }
+
+  var correction = 0.0
+  for i in reverse 0..nodes.size {
+    correction = nodes[i].offset + nodes[i].ratio * correction
+    nodes[i].back_force += correction
+  }
+}
+
+// The part of a cell that ice may cross in one step. Moving the ice allows up to a half.
+const courant_limit = 0.45
+
+// Returns a speed at which crossing one cell takes the longest stable step. A bump in the ice is
+// both carried along and flattened by its own weight, and a step mustn't overshoot in either.
+fn top_signal_speed(nodes: [Node], columns: [Column]) -> F64 {
+  require nodes.size == columns.size
+
+  var top = negligible_speed, behind = Response {}
+  for i, node in nodes {
+    if node.spreading is some(spreading) {
+      carrying = max(behind.speed.abs(), node.edge.speed.abs()) / courant_limit
+
+      // To flatten, the cell has to stretch and its edges have to slide.
+      edges = 2.0 * (behind.slope + node.edge.slope)
+      slope = node.stretch.slope * edges / (node.stretch.slope + edges)
+      top = max(top, carrying + slope * spreading.force_per_meter * meters(columns[i].thickness))
+    }
+
+    behind = node.edge
+  }
+
+  top
+}

@@ -1,0 +1,58 @@
+import ./helpers { column_of }
+
+const softness = 1e-17
+const friction = 20_000.0
+
+// The sides of a valley this wide hold nothing back.
+const boundless = 1e12
+
+fn valley_of(width: F64) -> Valley { Valley.new(1000.0, width, softness, friction) }
+
+fn is_within_a_thousandth(found: F64, exact: F64) -> Bool { (found / exact).is_near(1.0, 1e-3) }
+
+// 500 m of ice on a slope of 1 in 100, and the stress that drives it.
+fn slab() -> List<Column> { List.filled_by(400, i => column_of(5000 - 10 * i, 500)) }
+const slab_stress = 917.0 * 9.81 * 500.0 * 0.01
+
+test "a free shelf stretches at Weertman's rate" {
+  motion = solve(valley_of(boundless), List.filled(50, column_of(-2000, 400)))
+  strain_rate = softness * (917.0 * 9.81 * (1.0 - 917.0 / 1028.0) * 400.0 / 4.0).powi(3)
+  for i, speed in motion.speeds {
+    expect is_within_a_thousandth(speed, strain_rate * 1000.0 * F64(i + 1))
+  }
+}
+
+test "a long slab slides as fast as its bed allows" {
+  speed = solve(valley_of(boundless), slab()).speeds[200]
+  expect is_within_a_thousandth(speed, (slab_stress / friction).powi(3))
+}
+
+test "a slab on a slippery bed moves at the mean speed of flow in a channel" {
+  speed = solve(Valley.new(1000.0, 4000.0, softness, 1e-9), slab()).speeds[200]
+  exact = 2.0 / 5.0 * softness * (slab_stress / 500.0).powi(3) * 2000.0.powi(4)
+  expect is_within_a_thousandth(speed, exact)
+}
+
+test "level ice in an uneven bowl stays still" {
+  bowl = [900, 300, -200, 100, 250, 900].map(bed => column_of(bed, max(400 - bed, 0)))
+  expect solve(valley_of(50_000.0), bowl).speeds.all(speed => speed.abs() < 1e-6)
+}
+
+test "a shelf slows the grounded ice behind it, but only if the sides hold the shelf" {
+  grounded = List.filled_by(20, i => column_of(-500, 760 - 10 * i))
+  short = grounded + List.filled(2, column_of(-500, 500))
+  long = grounded + List.filled(80, column_of(-500, 500))
+  (narrow, wide) = (valley_of(20_000.0), valley_of(boundless))
+  expect solve(narrow, long).speeds[19] < solve(narrow, short).speeds[19] / 2.0
+  expect is_within_a_thousandth(solve(wide, long).speeds[19], solve(wide, short).speeds[19])
+}
+
+test "the forces balance on any bed, under any ice" (columns: List<Column>) {
+  motion = solve(valley_of(50_000.0), columns)
+  expect motion.stable_years > 0.0
+  expect motion.speeds.all(speed => speed.abs() * motion.stable_years < 500.0)
+}
+
+test "forces that overflow are reported" {
+  expect solve(Valley.new(1000.0, 1000.0, 1e300, 1e-300), slab()) fails NoBalance {}
+}
