@@ -79,3 +79,10 @@ pub fn Column.base(self) -> Elevation {
 }
 
 pub fn Column.surface(self) -> Int { @base() + @thickness }
+
+// Returns the next column toward the sea. Past its end, the bed is level and bare.
+pub fn after(columns: [Column], at: Int) -> Column {
+  require 0 <= at < columns.size
+
+  columns.get(at + 1) else Column { ..columns[at], thickness: 0 }
+}

@@ -64,11 +64,9 @@ pub fn solve_from(valley: Valley, columns: [Column], guess: [F64]) -> Motion {
   }
 
   var nodes = List.filled_by(columns.size, i => {
-    // Past its end, the bed is level and bare.
-    next = columns.get(i + 1) else Column { ..columns[i], thickness: 0 }
     Node {
       spreading: valley.spreading(columns[i]),
-      sliding: valley.sliding(columns[i], next),
+      sliding: valley.sliding(columns[i], column.after(columns, i)),
       back_force: if columns[i].thickness > 0 { guess[i] } else { 0.0 },
     }
   })

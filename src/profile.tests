@@ -1,0 +1,48 @@
+import ./helpers { column_of }
+
+fn profile_of(bed: Int, thicknesses: [Int]) -> Profile {
+  columns = thicknesses.map(thickness => column_of(bed, thickness))
+  describe(columns, List.filled(columns.size, 10.0), 100.0)
+}
+
+// Returns the grounding line and the front, in water where 1,028 m of ice just rests on the bed.
+fn landmarks(thicknesses: [Int]) -> (F64?, F64?) {
+  found = profile_of(-917, thicknesses)
+  (found.grounding_line, found.front)
+}
+
+test "the grounding line lies between the centers of two cells" {
+  expect landmarks([1200, 1038, 998, 500, 0]) == (some(175.0), some(400.0))
+}
+
+test "a shoal further out doesn't move the grounding line, and an island isn't the front" {
+  expect landmarks([1038, 998, 1100, 500, 0, 1100]) == (some(75.0), some(400.0))
+}
+
+test "a cliff in the water is both the grounding line and the front" {
+  expect landmarks([1200, 1100, 0]) == (some(200.0), some(200.0))
+  expect landmarks([1200, 1100]) == (some(200.0), some(200.0))
+}
+
+test "there's no grounding line unless grounded ice reaches the sea" {
+  expect landmarks([0, 0]) == (none, none)
+  expect landmarks([500, 0]) == (none, some(100.0))
+  inland = profile_of(50, [0, 30, 20, 0])
+  expect inland.grounding_line is none and inland.front == 300.0
+}
+
+test "a point describes the center of its cell" {
+  points = profile_of(-2000, [1028, 0]).points
+  expect points[0] == Point {
+    distance: 50.0,
+    bed: -2000.0,
+    base: -917.0,
+    surface: 111.0,
+    thickness: 1028.0,
+    ice_units: 1_028_000_000,
+    speed: 5.0,
+    cover: :floating,
+  }
+
+  expect points[1].speed == 0.0 and points[1].cover == :sea
+}
