@@ -28,3 +28,51 @@ pub fn Change.resize(edit self, edit cell: Column, thickness: Thickness) {
   @above_flotation += resized.above_flotation() - cell.above_flotation()
   cell = resized
 }
+
+// What each process has changed so far this year.
+pub data Changes {
+  snow: Change = Change {},
+  flow: Change = Change {},
+  melt: Change = Change {},
+  icebergs: Change = Change {},
+}
+
+pub spec fn Changes.explains(self, before: [Column], after: [Column]) -> Bool {
+  total_ice(after) - total_ice(before) == @snow.ice + @flow.ice + @melt.ice + @icebergs.ice
+    and total_above_flotation(after) - total_above_flotation(before)
+      == @snow.above_flotation
+        + @flow.above_flotation
+        + @melt.above_flotation
+        + @icebergs.above_flotation
+}
+
+// A year's account in whole units, each a micrometer of ice over one cell. A loss is negative, so
+// the first five fields add up to the last.
+pub data Ledger { opening: Int, snow: Int, flow: Int, melt: Int, icebergs: Int, closing: Int }
+
+pub spec fn Ledger.balances(self) -> Bool {
+  @opening + @snow + @flow + @melt + @icebergs == @closing
+}
+
+// Counts all of the ice, as a change from having none.
+pub fn take_stock(columns: [Column]) -> Change {
+  claim result.ice == total_ice(columns)
+  claim result.above_flotation == total_above_flotation(columns)
+
+  Change {
+    ice: columns.sum(each => each.thickness),
+    above_flotation: columns.sum(each => each.above_flotation()),
+  }
+}
+
+// `amount` chooses which ice the ledger is about.
+pub fn Changes.ledger(self, opening: Change, closing: Change, amount: fn(Change) -> Int) -> Ledger {
+  Ledger {
+    opening: amount(opening),
+    snow: amount(@snow),
+    flow: amount(@flow),
+    melt: amount(@melt),
+    icebergs: amount(@icebergs),
+    closing: amount(closing),
+  }
+}

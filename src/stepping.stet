@@ -1,0 +1,94 @@
+// Runs a year in steps that are short enough for the flow to be stable.
+
+import ./calving { CalvingThickness }
+import ./climate { Second, Span, seconds_per_year }
+import ./column { Column, Thickness }
+import ./forces { Valley }
+import ./ledger { Changes }
+import ./motion { Motion }
+import ./transport { Share, whole_share }
+
+// Without a limit, a mistyped setting could keep one call busy for hours. This one lets ice cross
+// some 40,000 cells in a year.
+const max_steps = 100_000
+
+// The year would take more steps than that, or one that's shorter than a second.
+pub data TooFast {}
+
+// What acts on the ice for a year. The lists have an amount for each cell.
+pub data Conditions {
+  valley: Valley,
+  calving_thickness: CalvingThickness,
+  snowfall: List<Thickness>,
+  ocean_melt: List<Thickness>,
+}
+
+// Only snow adds ice, flow neither adds nor removes any, and melt doesn't raise the sea.
+spec fn is_physical(changes: Changes) -> Bool {
+  0 <= changes.snow.above_flotation <= changes.snow.ice
+    and changes.flow.ice == 0
+    and changes.melt.ice <= changes.melt.above_flotation == 0
+    and changes.icebergs.ice <= changes.icebergs.above_flotation <= 0
+}
+
+// `first` is the motion of the columns as they are now. A failure leaves them partway through.
+pub fn run_year(edit columns: [Column], first: Motion, conditions: Conditions) -> Changes {
+  require columns.size > 0
+  require first.speeds.size == columns.size, first.back_forces.size == columns.size
+  require conditions.snowfall.size == columns.size, conditions.ocean_melt.size == columns.size
+
+  claim if succeeds {
+    result.explains(old columns, columns) and is_physical(result)
+  }
+
+  var changes = Changes {}, moving = copy first, now: Second = 0
+  for _ in 0..max_steps {
+    invariant changes.explains(old columns, columns) and is_physical(changes)
+
+    span = next_span(now, moving.stable_years)
+    run_step(edit columns, edit changes, moving.speeds, conditions, span)
+    now = span.end
+    if now == seconds_per_year { return changes }
+    moving = motion.solve_from(conditions.valley, columns, moving.back_forces)
+  }
+
+  fail TooFast {}
+}
+
+// Cuts the rest of the year into equal stable steps, and returns the first.
+fn next_span(now: Second, stable_years: F64) -> Span {
+  require now < seconds_per_year
+
+  longest = (min(stable_years, 1.0) * F64(seconds_per_year)).floor().to_int(1, seconds_per_year)
+    else fail TooFast {}
+  remaining = seconds_per_year - now
+  Span { start: now, end: now + remaining / remaining.ceil_div(longest) }
+}
+
+fn run_step(
+  edit columns: [Column],
+  edit changes: Changes,
+  speeds: [F64],
+  conditions: Conditions,
+  span: Span,
+) {
+  require columns.size > 0, speeds.size == columns.size
+  require conditions.snowfall.size == columns.size, conditions.ocean_melt.size == columns.size
+
+  share_per_speed = span.years() / conditions.valley.cell_length * F64(whole_share)
+  moved = transport.move_ice(edit columns, speeds.map(speed => to_share(speed * share_per_speed)))
+  snow = climate.add_snow(edit columns, conditions.snowfall, span)
+  melt = climate.melt(edit columns, conditions.ocean_melt, span)
+  calved = calving.calve(edit columns, conditions.calving_thickness)
+
+  changes = Changes {
+    snow: changes.snow.plus(snow),
+    flow: changes.flow.plus(moved.flow),
+    melt: changes.melt.plus(melt),
+    icebergs: changes.icebergs.plus(moved.spilled).plus(calved),
+  }
+}
+
+fn to_share(amount: F64) -> Share {
+  amount.round().to_int(-whole_share / 2, whole_share / 2) else fail TooFast {}
+}
