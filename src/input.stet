@@ -1,0 +1,98 @@
+// What the caller supplies, and why it may be refused.
+
+import ./calving { CalvingThickness }
+import ./column { Column, Elevation, Thickness, max_cells, max_height, micrometers_per_meter }
+import ./forces { Valley }
+
+pub data Settings {
+  // The length of each cell along the flow, in meters.
+  cell_length: F64,
+  // The valley's width, in meters. The narrower it is, the more a shelf holds back the glacier.
+  width: F64,
+  // Glen's rate factor A, in Pa^-3 a year. The default is for ice at about -10 C.
+  softness: F64 = 1e-17,
+  // The bed's drag on ice that slides a meter a year, in Pa. It grows as the speed's cube root.
+  friction: F64 = 20_000.0,
+  // A shelf breaks where it's thinner than this, in meters.
+  calving_thickness: F64 = 200.0,
+}
+
+// Why a call was refused. A number is the index of the first cell at fault.
+pub type Problem =
+  | bad_cell_count
+  | sizes_differ
+  | bad_cell_length
+  | bad_width
+  | bad_softness
+  | bad_friction
+  | bad_calving_thickness
+  | bad_bed(Int)
+  | bad_thickness(Int)
+  | bad_snowfall(Int)
+  | bad_ocean_melt(Int)
+  | too_thick(Int)
+  | too_fast
+  | no_balance
+
+pub Problem is Shown {
+  fn text(self) -> Text {
+    match self {
+      :bad_cell_count => "the bed must have from 1 to 1,000,000 cells"
+      :sizes_differ => "each array must have one number for each cell of the bed"
+      :bad_cell_length => "the cell length must be above 0 and at most 40,000 km"
+      :bad_width => "the width must be above 0 and at most 40,000 km"
+      :bad_softness => "the softness must be finite and above 0"
+      :bad_friction => "the friction must be finite and above 0"
+      :bad_calving_thickness => "the calving thickness must be from a micrometer to 100 km"
+      :bad_bed(cell) => "the bed in cell {cell} must be within 100 km of sea level"
+      :bad_thickness(cell) => "the thickness in cell {cell} must be from 0 to 100 km"
+      :bad_snowfall(cell) => "the snowfall in cell {cell} must be from 0 to 100 km a year"
+      :bad_ocean_melt(cell) => "the ocean melt in cell {cell} must be from 0 to 100 km a year"
+      :too_thick(cell) => "the ice in cell {cell} would be over 100 km thick"
+      :too_fast => "the ice moves too fast for cells this short"
+      :no_balance => "no speeds were found that balance the forces on the ice"
+    }
+  }
+}
+
+// Nothing on Earth is longer, in meters.
+const equator = 40_000_000.0
+
+pub fn read_valley(settings: Settings) -> Valley fails Problem {
+  if not 0.0 < settings.cell_length <= equator { fail :bad_cell_length }
+  if not 0.0 < settings.width <= equator { fail :bad_width }
+  if not 0.0 < settings.softness < F64.infinity() { fail :bad_softness }
+  if not 0.0 < settings.friction < F64.infinity() { fail :bad_friction }
+  Valley.new(settings.cell_length, settings.width, settings.softness, settings.friction)
+}
+
+pub fn read_calving_thickness(settings: Settings) -> CalvingThickness fails Problem {
+  thickness = to_thickness(settings.calving_thickness) else fail :bad_calving_thickness
+  CalvingThickness.of(thickness) else fail :bad_calving_thickness
+}
+
+pub fn read_columns(bed: [F64], thickness: [F64]) -> List<Column> fails Problem {
+  claim if succeeds { 1 <= result.size <= max_cells }
+
+  if not 1 <= bed.size <= max_cells { fail :bad_cell_count }
+  if thickness.size != bed.size { fail :sizes_differ }
+  List.filled_by(bed.size, i => Column {
+    bed: to_elevation(bed[i]) else fail Problem.bad_bed(i),
+    thickness: to_thickness(thickness[i]) else fail Problem.bad_thickness(i),
+  })
+}
+
+// Reads a year's amount of ice for each cell. `problem` names the failure for a bad one.
+pub fn read_yearly(amounts: [F64], cells: Int, problem: fn(Int) -> Problem) -> List<Thickness>
+    fails Problem {
+  claim if succeeds { result.size == cells }
+
+  if amounts.size != cells { fail :sizes_differ }
+  List.filled_by(cells, i => to_thickness(amounts[i]) else fail problem(i))
+}
+
+fn to_elevation(meters: F64) -> Elevation? {
+  (meters * F64(micrometers_per_meter)).round().to_int(-max_height, max_height)
+}
+
+fn to_thickness(meters: F64) -> Thickness? { Thickness.of(try to_elevation(meters)) }
