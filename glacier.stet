@@ -1,1 +1,129 @@
-// A flowline model of a glacier that ends in the sea, for a program in C to call.
+// A flowline model of a glacier that ends in the sea, for a program in C to call. The glacier is a
+// row of equal cells, from its head at cell 0 toward the sea.
+
+import ./src/calving { CalvingThickness }
+import ./src/column { Column, TooThick, max_cells }
+import ./src/forces { Valley }
+import ./src/input { Problem, Settings }
+import ./src/ledger { Ledger, total_above_flotation, total_ice }
+import ./src/motion { Motion, NoBalance }
+import ./src/profile { Profile }
+import ./src/sea_level { SeaLevel }
+import ./src/stepping { Conditions, TooFast }
+
+pub type Glacier {
+  valley: Valley,
+  cell_area: F64,
+  calving_thickness: CalvingThickness,
+  first_above_flotation: Int,
+  columns: List<Column>,
+  // This is always solved from scratch, so the future depends on the columns alone, and a glacier
+  // that's rebuilt from a saved profile carries on exactly as this one would.
+  motion: Motion,
+}
+  claim 1 <= @columns.size <= max_cells
+  claim @motion.speeds.size == @columns.size == @motion.back_forces.size
+
+// What happened in one year.
+pub data Year {
+  // The glacier at the year's end.
+  profile: Profile,
+  // All of the ice. Flow only moves it, so that entry is zero.
+  ice: Ledger,
+  // The part of the ice whose loss raises the sea.
+  above_flotation: Ledger,
+  sea_level: SeaLevel,
+  // The rise in all years so far, in millimeters.
+  sea_level_so_far: F64,
+}
+
+// Returns settings for a valley of this size, in meters, with usual values for the rest.
+export fn default_settings(cell_length: F64, width: F64) -> Settings {
+  Settings { cell_length, width }
+}
+
+// Makes a glacier from each cell's bed height and ice thickness, in meters. A bed below sea level
+// is negative. The thickness may be all zeros, to grow a glacier from snow.
+export fn Glacier.new(settings: Settings, bed: [F64], thickness: [F64]) -> Glacier fails Problem {
+  valley = input.read_valley(settings)
+  calving_thickness = input.read_calving_thickness(settings)
+  columns = input.read_columns(bed, thickness)
+  Glacier {
+    valley,
+    cell_area: settings.cell_length * settings.width,
+    calving_thickness,
+    first_above_flotation: ledger.take_stock(columns).above_flotation,
+    motion: motion.solve(valley, columns) catch NoBalance(_) { fail :no_balance },
+    columns,
+  }
+}
+
+// Returns the glacier as it is now.
+export fn Glacier.profile(self) -> Profile {
+  claim result.shows(@columns)
+
+  profile.describe(@columns, @motion.speeds, @valley.cell_length)
+}
+
+// Runs one year, given each cell's snowfall and ocean melt in meters of ice. Snow that falls on the
+// open sea is ignored, and so is melt wherever no ice floats.
+export fn Glacier.advance(edit self, snowfall: [F64], ocean_melt: [F64]) -> Year fails Problem {
+  // The year's snow, melt and icebergs are exactly the change in the ice.
+  claim if succeeds { result.ice.opening == total_ice(old @columns) }
+  claim if succeeds { result.ice.closing == total_ice(@columns) }
+  claim if succeeds { result.ice.balances() and result.ice.flow == 0 }
+  claim if succeeds {
+    result.ice.snow >= 0 and result.ice.melt <= 0 and result.ice.icebergs <= 0
+  }
+
+  // The causes add up to the whole change above flotation, and melt has no part in it.
+  claim if succeeds {
+    result.above_flotation.opening == total_above_flotation(old @columns)
+  }
+
+  claim if succeeds {
+    result.above_flotation.closing == total_above_flotation(@columns)
+  }
+
+  claim if succeeds {
+    result.above_flotation.balances() and result.above_flotation.melt == 0
+  }
+
+  // The caller sees the ice that was counted, and none of it is negative.
+  claim if succeeds { result.profile.shows(@columns) }
+  claim if succeeds {
+    every point in result.profile.points { point.ice_units >= 0 }
+  }
+
+  // A year that's refused changes nothing.
+  claim if fails { identical(self, old self) }
+
+  conditions = Conditions {
+    valley: @valley,
+    calving_thickness: @calving_thickness,
+    snowfall: input.read_yearly(snowfall, @columns.size, cell => :bad_snowfall(cell)),
+    ocean_melt: input.read_yearly(ocean_melt, @columns.size, cell => :bad_ocean_melt(cell)),
+  }
+
+  var columns = copy @columns
+  changes = stepping.run_year(edit columns, @motion, conditions) catch failure {
+    match failure {
+      TooThick(ice) => fail :too_thick(ice.cell)
+      TooFast(_) => fail :too_fast
+      NoBalance(_) => fail :no_balance
+    }
+  }
+
+  (opening, closing) = (ledger.take_stock(@columns), ledger.take_stock(columns))
+  @motion = motion.solve(@valley, columns) catch NoBalance(_) { fail :no_balance }
+  @columns = columns
+
+  above_flotation = changes.ledger(opening, closing, change => change.above_flotation)
+  Year {
+    profile: @profile(),
+    ice: changes.ledger(opening, closing, change => change.ice),
+    above_flotation,
+    sea_level: sea_level.by_cause(above_flotation, @cell_area),
+    sea_level_so_far: sea_level.rise(@first_above_flotation - closing.above_flotation, @cell_area),
+  }
+}

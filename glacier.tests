@@ -1,0 +1,71 @@
+const cells = 30
+
+// A glacier that's far from settled, on a bed that slopes into the sea.
+fn slope() -> List<F64> { List.filled_by(cells, i => 200.0 - 40.0 * F64(i)) }
+fn fjord() -> Settings { default_settings(2000.0, 20_000.0) }
+
+fn sample() -> Glacier {
+  Glacier.new(fjord(), slope(), List.filled_by(cells, i => max(900.0 - 35.0 * F64(i), 0.0)))
+}
+
+fn units_in(shown: Profile) -> Int { shown.points.sum(point => point.ice_units) }
+
+test "the ledger matches the profiles, year after year" (years: [(u8, u8); 4]) {
+  var glacier = sample(), rise = 0.0
+  for (snow, melt) in years {
+    before = units_in(glacier.profile())
+    year = glacier.advance([F64(snow) / 7.0; cells], [F64(melt) / 3.0; cells])
+    expect units_in(year.profile) - before == year.ice.snow + year.ice.melt + year.ice.icebergs
+
+    sea = year.sea_level
+    rise += sea.snow + sea.flow + sea.melt + sea.icebergs
+    expect year.sea_level_so_far.is_near(rise, 1e-12)
+  }
+}
+
+test "a whole shelf can go without raising the sea" {
+  var glacier = Glacier.new(fjord(), [-900.0; 3], [300.0; 3])
+  year = glacier.advance([0.0; 3], [10.0; 3])
+  expect year.ice.opening == 900_000_000 and year.ice.closing == 0
+  expect year.ice.melt < 0 and year.ice.icebergs < 0 and year.sea_level.total == 0.0
+}
+
+test "snow on land starts a glacier, and lowers the sea by its weight" {
+  var glacier = Glacier.new(fjord(), [10.0, 5.0, -5.0], [0.0; 3])
+  year = glacier.advance([1.0, 0.5, 9.0], [4.0; 3])
+  expect year.profile.points.map(point => point.thickness) == [1.0, 0.5, 0.0]
+  expect year.sea_level.snow.is_near(-1.5 * 2000.0 * 20_000.0 * 917.0 / 362.5e12, 1e-15)
+}
+
+test "a glacier that's rebuilt from its profile carries on exactly" {
+  (snow, melt) = ([0.5; cells], [3.0; cells])
+  var original = sample()
+  for _ in 0..5 { _ = original.advance(snow, melt) }
+
+  var rebuilt = Glacier.new(fjord(), slope(), original.profile().points.map(at => at.thickness))
+  for _ in 0..5 {
+    expect rebuilt.advance(snow, melt).profile == original.advance(snow, melt).profile
+  }
+}
+
+test "a year with bad input is refused" {
+  var glacier = sample()
+  expect glacier.advance([0.0], [0.0; cells]) fails :sizes_differ
+  expect glacier.advance([-1.0; cells], [0.0; cells]) fails :bad_snowfall(0)
+  expect glacier.advance([0.0; cells], [-1.0; cells]) fails :bad_ocean_melt(0)
+}
+
+test "a year that fails partway through changes nothing" {
+  var glacier = Glacier.new(fjord(), [0.0, 100_000.0], [99_999.0, 0.0])
+  before = glacier.profile()
+  expect glacier.advance([2.0, 0.0], [0.0; 2]) fails :too_thick(0)
+  expect glacier.profile() == before
+}
+
+test "ice that can't be followed is refused" {
+  var runny = Glacier.new(Settings { ..fjord(), softness: 1.0 }, [-9000.0], [1000.0])
+  expect runny.advance([0.0], [0.0]) fails :too_fast
+
+  impossible = Settings { ..fjord(), softness: 1e300, friction: 1e-300 }
+  expect Glacier.new(impossible, [0.0], [1000.0]) fails :no_balance
+}
