@@ -34,24 +34,23 @@ pub type Problem =
   | too_fast
   | no_balance
 
-pub Problem is Shown {
-  fn text(self) -> Text {
-    match self {
-      :bad_cell_count => "the bed must have from 1 to 1,000,000 cells"
-      :sizes_differ => "each array must have one number for each cell of the bed"
-      :bad_cell_length => "the cell length must be above 0 and at most 40,000 km"
-      :bad_width => "the width must be above 0 and at most 40,000 km"
-      :bad_softness => "the softness must be finite and above 0"
-      :bad_friction => "the friction must be finite and above 0"
-      :bad_calving_thickness => "the calving thickness must be from a micrometer to 100 km"
-      :bad_bed(cell) => "the bed in cell {cell} must be within 100 km of sea level"
-      :bad_thickness(cell) => "the thickness in cell {cell} must be from 0 to 100 km"
-      :bad_snowfall(cell) => "the snowfall in cell {cell} must be from 0 to 100 km a year"
-      :bad_ocean_melt(cell) => "the ocean melt in cell {cell} must be from 0 to 100 km a year"
-      :too_thick(cell) => "the ice in cell {cell} would be over 100 km thick"
-      :too_fast => "the ice moves too fast for cells this short"
-      :no_balance => "no speeds were found that balance the forces on the ice"
-    }
+// Returns a sentence for the user.
+export fn Problem.message(self) -> Text {
+  match self {
+    :bad_cell_count => "the bed must have from 1 to 1,000,000 cells"
+    :sizes_differ => "each array must have one number for each cell of the bed"
+    :bad_cell_length => "the cell length must be above 0 and at most 40,000 km"
+    :bad_width => "the width must be above 0 and at most 40,000 km"
+    :bad_softness => "the softness must be finite and above 0"
+    :bad_friction => "the friction must be finite and above 0"
+    :bad_calving_thickness => "the calving thickness must be from a micrometer to 100 km"
+    :bad_bed(cell) => "the bed in cell {cell} must be within 100 km of sea level"
+    :bad_thickness(cell) => "the thickness in cell {cell} must be from 0 to 100 km"
+    :bad_snowfall(cell) => "the snowfall in cell {cell} must be from 0 to 100 km a year"
+    :bad_ocean_melt(cell) => "the ocean melt in cell {cell} must be from 0 to 100 km a year"
+    :too_thick(cell) => "the ice in cell {cell} would be over 100 km thick"
+    :too_fast => "the ice moves too fast for cells this short"
+    :no_balance => "no speeds were found that balance the forces on the ice"
   }
 }
 

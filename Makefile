@@ -1,0 +1,9 @@
+CFLAGS = -O2 -Wall -Wextra
+LIBRARY = dist/c/libglacier.a
+LINK = $(CC) $(CFLAGS) -iquote dist/c $(filter %.c,$^) $(LIBRARY) -pthread -lm -o $@
+
+$(LIBRARY): glacier.stet $(wildcard src/*.stet)
+	stet build --lib c glacier.stet -o dist/c
+
+dist/test_library: hosts/c/test_library.c $(LIBRARY)
+	$(LINK)

@@ -1,0 +1,110 @@
+// Tests the library through its C header.
+#include "glacier.h"
+
+#include <math.h>
+#include <stdio.h>
+#include <stdlib.h>
+#include <string.h>
+
+#define CHECK(condition) check(condition, #condition, __LINE__)
+
+static void check(bool holds, const char *condition, int line) {
+  if (holds) return;
+  fprintf(stderr, "%s:%d: failed: %s\n", __FILE__, line, condition);
+  exit(1);
+}
+
+static glacier_F64Slice slice(const double *data, size_t size) {
+  return (glacier_F64Slice){data, size};
+}
+
+static glacier_Glacier make(double cell_length, const double *bed, const double *ice, size_t cells) {
+  glacier_Settings settings = glacier_default_settings(cell_length, 20000);
+  glacier_GlacierOrProblem made =
+      glacier_Glacier_new(&settings, slice(bed, cells), slice(ice, cells));
+  CHECK(made.kind == glacier_GlacierOrProblem_ok);
+  return made.ok;
+}
+
+// Checks each point against the rules, and returns the units of ice in all of them.
+static int64_t audit(const glacier_Profile *profile) {
+  int64_t units = 0;
+  for (size_t i = 0; i < profile->points.size; i++) {
+    glacier_Point point = profile->points.data[i];
+    bool is_too_thin = point.ice_units * 917 < llround(-point.bed * 1e6) * 1028;
+    CHECK(point.thickness >= 0 && llround(point.thickness * 1e6) == point.ice_units);
+    CHECK((point.cover == glacier_Cover_floating) == (point.ice_units > 0 && is_too_thin));
+    CHECK(point.base >= point.bed && isfinite(point.speed));
+    units += point.ice_units;
+  }
+  return units;
+}
+
+// Runs some years, checks each one's ledger against its profile, and returns the last ledger.
+static glacier_Ledger run(glacier_Glacier *glacier, const double *snow, const double *melt,
+                          size_t cells, int years) {
+  glacier_Profile first = glacier_Glacier_profile(glacier);
+  int64_t units = audit(&first);
+  glacier_drop_Profile(&first);
+
+  glacier_Ledger ledger = {0};
+  for (int i = 0; i < years; i++) {
+    glacier_YearOrProblem year =
+        glacier_Glacier_advance(glacier, slice(snow, cells), slice(melt, cells));
+    CHECK(year.kind == glacier_YearOrProblem_ok);
+    ledger = year.ok.ice;
+    units += ledger.snow + ledger.melt + ledger.icebergs;
+    CHECK(audit(&year.ok.profile) == units && ledger.closing == units);
+    glacier_drop_Year(&year.ok);
+  }
+  return ledger;
+}
+
+static void test_a_glacier_grows_from_snow_until_it_sheds_icebergs(void) {
+  enum { cells = 60 };
+  double bed[cells], ice[cells] = {0}, snow[cells], melt[cells];
+  for (int i = 0; i < cells; i++) {
+    bed[i] = 600 - 25 * i + 80 * sin(i);
+    snow[i] = 2 - i / 31.0;
+    melt[i] = i / 7.0;
+  }
+
+  glacier_Glacier glacier = make(1000, bed, ice, cells);
+  glacier_Ledger last = run(&glacier, snow, melt, cells, 2000);
+  CHECK(last.snow > 0 && last.melt < 0 && last.icebergs < 0);
+  glacier_drop_Glacier(&glacier);
+}
+
+static void test_a_refusal_names_its_cell_and_leaves_the_glacier_usable(void) {
+  double bed[] = {10, 5}, zeros[] = {0, 0}, snow[] = {1, 1}, bad_melt[] = {0, NAN};
+  glacier_Glacier glacier = make(1000, bed, zeros, 2);
+  glacier_YearOrProblem year =
+      glacier_Glacier_advance(&glacier, slice(snow, 2), slice(bad_melt, 2));
+  CHECK(year.kind == glacier_YearOrProblem_failed);
+  CHECK(year.failed.kind == glacier_Problem_bad_ocean_melt && year.failed.bad_ocean_melt == 1);
+
+  const char *expected = "the ocean melt in cell 1 must be from 0 to 100 km a year";
+  glacier_Text message = glacier_Problem_message(&year.failed);
+  CHECK(message.size == strlen(expected) && memcmp(message.data, expected, message.size) == 0);
+  glacier_drop_Text(&message);
+
+  CHECK(run(&glacier, snow, zeros, 2, 1).closing == 2000000);
+  glacier_drop_Glacier(&glacier);
+}
+
+static void test_the_largest_glacier_is_counted_exactly(void) {
+  enum { cells = 1000000 };
+  static double bed[cells], zeros[cells], snow[cells];
+  for (int i = 0; i < cells; i++) bed[i] = snow[i] = 100000;
+
+  glacier_Glacier glacier = make(1000, bed, zeros, cells);
+  CHECK(run(&glacier, snow, zeros, cells, 1).closing == INT64_C(100000000000000000));
+  glacier_drop_Glacier(&glacier);
+}
+
+int main(void) {
+  test_a_glacier_grows_from_snow_until_it_sheds_icebergs();
+  test_a_refusal_names_its_cell_and_leaves_the_glacier_usable();
+  test_the_largest_glacier_is_counted_exactly();
+  return 0;
+}
