@@ -2,6 +2,9 @@ CFLAGS = -O2 -Wall -Wextra
 LIBRARY = dist/c/libglacier.a
 LINK = $(CC) $(CFLAGS) -iquote dist/c $(filter %.c,$^) $(LIBRARY) -pthread -lm -o $@
 
+dist/glacier: hosts/c/main.c hosts/c/scenario.c $(wildcard hosts/c/*.h) $(LIBRARY)
+	$(LINK)
+
 $(LIBRARY): glacier.stet $(wildcard src/*.stet)
 	stet build --lib c glacier.stet -o dist/c
 

@@ -3,9 +3,11 @@
 
 pub const micrometers_per_meter = 1_000_000
 
-// These two limits, 100 km and a million cells, keep every total within 64 bits.
+// This is 100 km. With the limit on cells, it keeps every total within 64 bits.
 pub const max_height = 100_000 * micrometers_per_meter
-pub const max_cells = 1_000_000
+
+// The most cells that a glacier can have.
+export const max_cells = 1_000_000
 
 // Densities, in kilograms per cubic meter.
 pub const ice_density = 917

@@ -1,0 +1,135 @@
+#include "scenario.h"
+
+#include <limits.h>
+#include <math.h>
+#include <stdio.h>
+#include <stdlib.h>
+#include <string.h>
+
+static const char blanks[] = " \t\r\n";
+
+// A place where the bed and the ice are given. Between two, they follow straight lines.
+typedef struct {
+  double distance, bed, thickness;
+} Station;
+
+typedef struct {
+  Scenario scenario;
+  size_t station_count;
+  Station *stations;
+} Draft;
+
+void *resize(void *items, size_t count, size_t item_size) {
+  items = realloc(items, count * item_size);
+  if (items) return items;
+  fputs("out of memory\n", stderr);
+  exit(1);
+}
+
+// This and the next three functions return what's wrong, or NULL.
+static const char *add_station(Draft *draft, Station station) {
+  size_t count = draft->station_count;
+  if (count == 0 ? station.distance != 0 : station.distance <= draft->stations[count - 1].distance)
+    return "the points must start at 0 and run toward the sea";
+  draft->stations = resize(draft->stations, count + 1, sizeof station);
+  draft->stations[draft->station_count++] = station;
+  return NULL;
+}
+
+static const char *add_period(Scenario *scenario, const double numbers[3], bool is_spin_up) {
+  if (numbers[0] < 1 || numbers[0] > INT_MAX || numbers[0] != floor(numbers[0]))
+    return "the years must be a whole number from 1 to 2147483647";
+
+  Period period = {(int)numbers[0], numbers[1], numbers[2]};
+  if (is_spin_up) {
+    if (scenario->spin_up.years > 0) return "there can be only one spin_up";
+    scenario->spin_up = period;
+  } else {
+    scenario->periods = resize(scenario->periods, scenario->period_count + 1, sizeof period);
+    scenario->periods[scenario->period_count++] = period;
+  }
+  return NULL;
+}
+
+static const char *read_line(Draft *draft, char *line) {
+  line[strcspn(line, "#")] = '\0';
+  const char *name = strtok(line, blanks);
+  if (!name) return NULL;
+
+  double numbers[3];
+  int count = 0;
+  for (char *word, *end; (word = strtok(NULL, blanks)); count++) {
+    if (count == 3) return "too many numbers";
+    numbers[count] = strtod(word, &end);
+    if (*end || !isfinite(numbers[count])) return "expected a number";
+  }
+
+  glacier_Settings *settings = &draft->scenario.settings;
+  if (count == 3 && !strcmp(name, "point"))
+    return add_station(draft, (Station){numbers[0], numbers[1], numbers[2]});
+  if (count == 3 && !strcmp(name, "spin_up")) return add_period(&draft->scenario, numbers, true);
+  if (count == 3 && !strcmp(name, "period")) return add_period(&draft->scenario, numbers, false);
+  if (count == 1 && !strcmp(name, "cell_length")) settings->cell_length = numbers[0];
+  else if (count == 1 && !strcmp(name, "width")) settings->width = numbers[0];
+  else if (count == 1 && !strcmp(name, "softness")) settings->softness = numbers[0];
+  else if (count == 1 && !strcmp(name, "friction")) settings->friction = numbers[0];
+  else if (count == 1 && !strcmp(name, "calving_thickness")) settings->calving_thickness = numbers[0];
+  else return "unknown name, or the wrong count of numbers for it";
+  return NULL;
+}
+
+static const char *lay_out_cells(Draft *draft) {
+  Scenario *scenario = &draft->scenario;
+  double cell_length = scenario->settings.cell_length;
+  if (cell_length <= 0 || draft->station_count < 2 || scenario->period_count == 0)
+    return "a scenario needs a cell_length above 0, two points and a period";
+
+  double cells = floor(draft->stations[draft->station_count - 1].distance / cell_length);
+  if (cells < 1 || cells > glacier_max_cells) return "the bed has too few or too many cells";
+
+  scenario->cells = (size_t)cells;
+  scenario->bed = resize(NULL, scenario->cells, sizeof(double));
+  scenario->thickness = resize(NULL, scenario->cells, sizeof(double));
+  const Station *from = draft->stations;
+  for (size_t i = 0; i < scenario->cells; i++) {
+    double center = (i + 0.5) * cell_length;
+    while (from[1].distance < center) from++;
+    double part = (center - from->distance) / (from[1].distance - from->distance);
+    scenario->bed[i] = (1 - part) * from->bed + part * from[1].bed;
+    scenario->thickness[i] = (1 - part) * from->thickness + part * from[1].thickness;
+  }
+  return NULL;
+}
+
+Scenario read_scenario(const char *path) {
+  Draft draft = {.scenario.settings = glacier_default_settings(0, 0)};
+  FILE *file = fopen(path, "r");
+  char *line = NULL;
+  size_t capacity = 0;
+  const char *problem;
+  for (long number = 1; file && getline(&line, &capacity, file) >= 0; number++) {
+    if ((problem = read_line(&draft, line))) {
+      fprintf(stderr, "%s:%ld: %s\n", path, number, problem);
+      exit(1);
+    }
+  }
+  if (!file || !feof(file)) {
+    perror(path);
+    exit(1);
+  }
+  if ((problem = lay_out_cells(&draft))) {
+    fprintf(stderr, "%s: %s\n", path, problem);
+    exit(1);
+  }
+
+  fclose(file);
+  free(line);
+  free(draft.stations);
+  return draft.scenario;
+}
+
+void free_scenario(Scenario *scenario) {
+  free(scenario->bed);
+  free(scenario->thickness);
+  free(scenario->periods);
+}

@@ -1,0 +1,28 @@
+// A scenario file: a valley, the ice in it, and a climate for each period of years.
+#ifndef SCENARIO_H
+#define SCENARIO_H
+
+#include "glacier.h"
+
+typedef struct {
+  int years;
+  double snowfall, ocean_melt;
+} Period;
+
+typedef struct {
+  glacier_Settings settings;
+  size_t cells;
+  double *bed, *thickness;
+  Period spin_up;  // These years are run first, and aren't reported.
+  size_t period_count;
+  Period *periods;
+} Scenario;
+
+// Reads a file, or says what's wrong with it and exits.
+Scenario read_scenario(const char *path);
+void free_scenario(Scenario *scenario);
+
+// Like realloc, but exits if there's no memory.
+void *resize(void *items, size_t count, size_t item_size);
+
+#endif

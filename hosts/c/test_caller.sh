@@ -1,0 +1,48 @@
+#!/bin/sh
+# Tests the caller, whose path is the first argument, on the scenarios and on bad files.
+set -eu
+
+glacier=$1
+work=$(mktemp -d)
+trap 'rm -r "$work"' EXIT
+
+# Checks a condition on a scenario's table, in which `line` is each year's grounding line in km and
+# `sea` is the rise so far in mm. It also checks every year's ledger.
+expect() {
+  awk -F, '
+    NR > 2 && $4 != ice + $5 + $6 + $7 { unbalanced = 1 }
+    NR > 1 { ice = $4; line[$1] = $2 / 1000; sea[$1] = $13 }
+    END { exit unbalanced || NR != 1501 || !('"$2"') }
+  ' "$work/$1.csv" || { echo "$1: expected a balanced ledger and $2" >&2; exit 1; }
+}
+
+"$glacier" scenarios/basin.txt > "$work/basin.csv"
+"$glacier" scenarios/slope.txt > "$work/slope.csv"
+
+# Both glaciers are steady until the ocean warms in year 101. It cools again after year 200.
+for name in basin slope; do
+  expect $name '(line[100] - line[1])^2 < 0.01 && sea[100]^2 < 0.0001'
+  expect $name 'line[200] < line[100] - 20 && sea[200] > 1'
+done
+expect basin 'line[1500] < line[200] - 40 && sea[1500] > sea[200] + 8'
+expect slope 'line[1500] > line[200] + 10 && sea[1500] < sea[500]'
+
+# Edits the basin scenario with a sed command, and expects it to be refused with a message.
+refused() {
+  sed "$1" scenarios/basin.txt > "$work/bad.txt"
+  status=0
+  "$glacier" "$work/bad.txt" > /dev/null 2> "$work/error" || status=$?
+  if [ $status != 1 ] || ! grep -q "$2" "$work/error"; then
+    echo "$1: expected \"$2\", but got status $status and: $(cat "$work/error")" >&2
+    exit 1
+  fi
+}
+
+refused 's/^width/breadth/' 'bad.txt:5: unknown name'
+refused 's/^width.*/width 60km/' 'bad.txt:5: expected a number'
+refused 's/110000/10000/' 'bad.txt:10: the points must start at 0 and run toward the sea'
+refused 's/1300/0.5/' 'the years must be a whole number'
+refused '/^period/d' 'a scenario needs'
+refused 's/^cell_length.*/cell_length 0.01/' 'too few or too many cells'
+refused '/^width/d' 'the width must be above 0'
+refused 's/0\.55/-1/' 'the snowfall in cell 0 must be'

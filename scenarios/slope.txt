@@ -1,0 +1,19 @@
+# The same as basin.txt, but the bed rises all the way inland. The same warm spell pushes the
+# glacier back, but then it stops, and slowly returns. All lengths are in meters.
+
+cell_length 500
+width       60000
+
+#     distance    bed  thickness
+point        0    400       1100
+point    40000      0       1450
+point   110000   -330       1530
+point   160000   -550        850
+point   175000   -625        550
+point   260000  -1000          0
+
+#       years  snowfall  ocean melt
+spin_up  5000      0.55           1
+period    100      0.55           1
+period    100      0.55          30
+period   1300      0.55           1
