@@ -2,7 +2,7 @@ CFLAGS = -O2 -Wall -Wextra
 LIBRARY = dist/c/libglacier.a
 LINK = $(CC) $(CFLAGS) -iquote dist/c $(filter %.c,$^) $(LIBRARY) -pthread -lm -o $@
 
-dist/glacier: hosts/c/main.c hosts/c/scenario.c $(wildcard hosts/c/*.h) $(LIBRARY)
+dist/glacier: hosts/c/main.c hosts/c/plot.c hosts/c/scenario.c $(wildcard hosts/c/*.h) $(LIBRARY)
 	$(LINK)
 
 $(LIBRARY): glacier.stet $(wildcard src/*.stet)

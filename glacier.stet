@@ -5,7 +5,7 @@ import ./src/calving { CalvingThickness }
 import ./src/column { Column, TooThick, max_cells }
 import ./src/forces { Valley }
 import ./src/input { Problem, Settings }
-import ./src/ledger { Ledger, total_above_flotation, total_ice }
+import ./src/ledger { Change, Ledger, total_above_flotation, total_ice }
 import ./src/motion { Motion, NoBalance }
 import ./src/profile { Profile }
 import ./src/sea_level { SeaLevel }
@@ -15,7 +15,7 @@ pub type Glacier {
   valley: Valley,
   cell_area: F64,
   calving_thickness: CalvingThickness,
-  first_above_flotation: Int,
+  first_stock: Change,
   columns: List<Column>,
   // This is always solved from scratch, so the future depends on the columns alone, and a glacier
   // that's rebuilt from a saved profile carries on exactly as this one would.
@@ -35,6 +35,8 @@ pub data Year {
   sea_level: SeaLevel,
   // The rise in all years so far, in millimeters.
   sea_level_so_far: F64,
+  // What that would be if all of the ice lost had raised the sea.
+  ice_lost_so_far: F64,
 }
 
 // Returns settings for a valley of this size, in meters, with usual values for the rest.
@@ -52,7 +54,7 @@ export fn Glacier.new(settings: Settings, bed: [F64], thickness: [F64]) -> Glaci
     valley,
     cell_area: settings.cell_length * settings.width,
     calving_thickness,
-    first_above_flotation: ledger.take_stock(columns).above_flotation,
+    first_stock: ledger.take_stock(columns),
     motion: motion.solve(valley, columns) catch NoBalance(_) { fail :no_balance },
     columns,
   }
@@ -124,6 +126,10 @@ export fn Glacier.advance(edit self, snowfall: [F64], ocean_melt: [F64]) -> Year
     ice: changes.ledger(opening, closing, change => change.ice),
     above_flotation,
     sea_level: sea_level.by_cause(above_flotation, @cell_area),
-    sea_level_so_far: sea_level.rise(@first_above_flotation - closing.above_flotation, @cell_area),
+    sea_level_so_far: sea_level.rise(
+      @first_stock.above_flotation - closing.above_flotation,
+      @cell_area,
+    ),
+    ice_lost_so_far: sea_level.rise(@first_stock.ice - closing.ice, @cell_area),
   }
 }

@@ -28,6 +28,7 @@ test "a whole shelf can go without raising the sea" {
   year = glacier.advance([0.0; 3], [10.0; 3])
   expect year.ice.opening == 900_000_000 and year.ice.closing == 0
   expect year.ice.melt < 0 and year.ice.icebergs < 0 and year.sea_level.total == 0.0
+  expect year.ice_lost_so_far.is_near(900.0 * 2000.0 * 20_000.0 * 917.0 / 362.5e12, 1e-12)
 }
 
 test "snow on land starts a glacier, and lowers the sea by its weight" {

@@ -1,5 +1,6 @@
-// Runs a scenario file, and prints a line of CSV for each year.
+// Runs a scenario file, prints a line of CSV for each year, and may draw a plot.
 #include "glacier.h"
+#include "plot.h"
 #include "scenario.h"
 
 #include <inttypes.h>
@@ -60,10 +61,10 @@ static void print_distance(glacier_F64OrNone distance) {
   if (distance.is_some) printf("%.0f", distance.value);
 }
 
-static void print_year(long number, const glacier_Year *year) {
+static void print_year(size_t number, const glacier_Year *year) {
   glacier_Ledger ice = year->ice;
   glacier_SeaLevel sea = year->sea_level;
-  printf("%ld", number);
+  printf("%zu", number);
   print_distance(year->profile.grounding_line);
   print_distance(year->profile.front);
   printf(",%" PRId64 ",%" PRId64 ",%" PRId64 ",%" PRId64 ",%" PRId64, ice.closing, ice.snow,
@@ -71,31 +72,51 @@ static void print_year(long number, const glacier_Year *year) {
   printf(",%g,%g,%g,%g,%g\n", sea.snow, sea.flow, sea.melt, sea.icebergs, year->sea_level_so_far);
 }
 
+// Runs the scenario's periods, and prints each year.
+static History run(const Scenario *scenario) {
+  glacier_Glacier glacier = make_glacier(scenario);
+  History history = {.profiles = resize(NULL, scenario->period_count, sizeof(glacier_Profile))};
+  puts(heading);
+  for (size_t index = 0; index < scenario->period_count; index++) {
+    Period period = scenario->periods[index];
+    history.samples = resize(history.samples, history.years + period.years, sizeof(Sample));
+    for (int i = 0; i < period.years; i++) {
+      glacier_Year year = advance(&glacier, scenario->cells, period);
+      history.samples[history.years++] =
+          (Sample){year.profile.grounding_line, year.ice_lost_so_far, year.sea_level_so_far};
+      print_year(history.years, &year);
+      glacier_drop_Year(&year);
+    }
+    history.profiles[index] = glacier_Glacier_profile(&glacier);
+  }
+
+  glacier_drop_Glacier(&glacier);
+  return history;
+}
+
 int main(int argc, char **argv) {
-  if (argc != 2) {
-    fputs("usage: glacier SCENARIO\n", stderr);
+  if (argc != 2 && argc != 3) {
+    fputs("usage: glacier SCENARIO [PLOT.svg]\n", stderr);
     return 2;
   }
 
   Scenario scenario = read_scenario(argv[1]);
   spin_up(&scenario);
-  glacier_Glacier glacier = make_glacier(&scenario);
+  History history = run(&scenario);
 
-  puts(heading);
-  long number = 0;
-  for (size_t period = 0; period < scenario.period_count; period++) {
-    for (int i = 0; i < scenario.periods[period].years; i++) {
-      glacier_Year year = advance(&glacier, scenario.cells, scenario.periods[period]);
-      print_year(++number, &year);
-      glacier_drop_Year(&year);
-    }
-  }
-
-  glacier_drop_Glacier(&glacier);
-  free_scenario(&scenario);
+  int status = 0;
   if (fflush(stdout) != 0 || ferror(stdout)) {
     fputs("couldn't write the table\n", stderr);
-    return 1;
+    status = 1;
   }
-  return 0;
+  if (argc == 3 && !write_plot(argv[2], &scenario, &history)) {
+    perror(argv[2]);
+    status = 1;
+  }
+
+  for (size_t i = 0; i < scenario.period_count; i++) glacier_drop_Profile(&history.profiles[i]);
+  free(history.profiles);
+  free(history.samples);
+  free_scenario(&scenario);
+  return status;
 }

@@ -16,7 +16,7 @@ expect() {
   ' "$work/$1.csv" || { echo "$1: expected a balanced ledger and $2" >&2; exit 1; }
 }
 
-"$glacier" scenarios/basin.txt > "$work/basin.csv"
+"$glacier" scenarios/basin.txt "$work/basin.svg" > "$work/basin.csv"
 "$glacier" scenarios/slope.txt > "$work/slope.csv"
 
 # Both glaciers are steady until the ocean warms in year 101. It cools again after year 200.
@@ -26,6 +26,14 @@ for name in basin slope; do
 done
 expect basin 'line[1500] < line[200] - 40 && sea[1500] > sea[200] + 8'
 expect slope 'line[1500] > line[200] + 10 && sea[1500] < sea[500]'
+
+# A plot is whole and has only real numbers, even if there's no ice to draw.
+printf 'cell_length 1\nwidth 1\npoint 0 0 0\npoint 1 0 0\nperiod 1 0 0\n' > "$work/bare.txt"
+"$glacier" "$work/bare.txt" "$work/bare.svg" > /dev/null
+for name in basin bare; do
+  grep -q '</svg>' "$work/$name.svg"
+  if grep -Ew 'nan|inf' "$work/$name.svg"; then exit 1; fi
+done
 
 # Edits the basin scenario with a sed command, and expects it to be refused with a message.
 refused() {

@@ -1,0 +1,23 @@
+// Draws a run as an SVG file: the glacier from the side, and two charts over time.
+#ifndef PLOT_H
+#define PLOT_H
+
+#include "glacier.h"
+#include "scenario.h"
+
+// What's kept of one year. The amounts are in millimeters of sea level, since the start.
+typedef struct {
+  glacier_F64OrNone grounding_line;
+  double ice_lost, sea_level;
+} Sample;
+
+typedef struct {
+  size_t years;
+  Sample *samples;            // One for each year.
+  glacier_Profile *profiles;  // One for the end of each of the scenario's periods.
+} History;
+
+// Returns false if the file couldn't be written.
+bool write_plot(const char *path, const Scenario *scenario, const History *history);
+
+#endif
