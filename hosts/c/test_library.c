@@ -18,8 +18,8 @@ static glacier_F64Slice slice(const double *data, size_t size) {
   return (glacier_F64Slice){data, size};
 }
 
-static glacier_Glacier make(double cell_length, const double *bed, const double *ice, size_t cells) {
-  glacier_Settings settings = glacier_default_settings(cell_length, 20000);
+static glacier_Glacier make(glacier_Settings settings, const double *bed, const double *ice,
+                            size_t cells) {
   glacier_GlacierOrProblem made =
       glacier_Glacier_new(&settings, slice(bed, cells), slice(ice, cells));
   CHECK(made.kind == glacier_GlacierOrProblem_ok);
@@ -69,7 +69,7 @@ static void test_a_glacier_grows_from_snow_until_it_sheds_icebergs(void) {
     melt[i] = i / 7.0;
   }
 
-  glacier_Glacier glacier = make(1000, bed, ice, cells);
+  glacier_Glacier glacier = make(glacier_default_settings(1000, 20000), bed, ice, cells);
   glacier_Ledger last = run(&glacier, snow, melt, cells, 2000);
   CHECK(last.snow > 0 && last.melt < 0 && last.icebergs < 0);
   glacier_drop_Glacier(&glacier);
@@ -77,7 +77,7 @@ static void test_a_glacier_grows_from_snow_until_it_sheds_icebergs(void) {
 
 static void test_a_refusal_names_its_cell_and_leaves_the_glacier_usable(void) {
   double bed[] = {10, 5}, zeros[] = {0, 0}, snow[] = {1, 1}, bad_melt[] = {0, NAN};
-  glacier_Glacier glacier = make(1000, bed, zeros, 2);
+  glacier_Glacier glacier = make(glacier_default_settings(1000, 20000), bed, zeros, 2);
   glacier_YearOrProblem year =
       glacier_Glacier_advance(&glacier, slice(snow, 2), slice(bad_melt, 2));
   CHECK(year.kind == glacier_YearOrProblem_failed);
@@ -97,8 +97,65 @@ static void test_the_largest_glacier_is_counted_exactly(void) {
   static double bed[cells], zeros[cells], snow[cells];
   for (int i = 0; i < cells; i++) bed[i] = snow[i] = 100000;
 
-  glacier_Glacier glacier = make(1000, bed, zeros, cells);
+  glacier_Glacier glacier = make(glacier_default_settings(1000, 20000), bed, zeros, cells);
   CHECK(run(&glacier, snow, zeros, cells, 1).closing == INT64_C(100000000000000000));
+  glacier_drop_Glacier(&glacier);
+}
+
+static double sloping_bed(double distance) { return -100 - 0.004 * distance; }
+
+// Finds where a meter of snow a year equals the flux over an unconfined grounding line, by the
+// boundary layer theory of Schoof (2007).
+static double schoof_grounding_line(glacier_Settings settings) {
+  double factor = settings.softness * pow(917 * 9.81, 4) * pow(1 - 917.0 / 1028, 3) /
+                  (64 * settings.friction);
+  double distance = 20000;
+  while (pow(factor, 0.75) * pow(-sloping_bed(distance) * 1028 / 917, 4.75) < distance)
+    distance += 10;
+  return distance;
+}
+
+static void test_the_grounding_line_settles_where_theory_puts_it(double start) {
+  enum { cells = 240 };
+  glacier_Settings settings = glacier_default_settings(500, 40000000);
+  double bed[cells], ice[cells], snow[cells], melt[cells] = {0};
+  for (int i = 0; i < cells; i++) {
+    double distance = (i + 0.5) * settings.cell_length;
+    bed[i] = sloping_bed(distance);
+    ice[i] = distance < start ? -bed[i] * 1028 / 917 + 3 * sqrt(start - distance) : 0;
+    snow[i] = 1;
+  }
+
+  glacier_Glacier glacier = make(settings, bed, ice, cells);
+  run(&glacier, snow, melt, cells, 4000);
+  glacier_Profile profile = glacier_Glacier_profile(&glacier);
+  CHECK(profile.grounding_line.is_some);
+  CHECK(fabs(profile.grounding_line.value / schoof_grounding_line(settings) - 1) < 0.02);
+  glacier_drop_Profile(&profile);
+  glacier_drop_Glacier(&glacier);
+}
+
+// Each power of ten in the range is as likely as any other.
+static double draw(double low, double high) { return low * pow(high / low, drand48()); }
+
+static void test_ragged_ice_on_a_rough_bed_keeps_the_rules(int seed) {
+  enum { cells = 40 };
+  srand48(seed);
+  glacier_Settings settings = {.cell_length = draw(100, 20000), .width = draw(500, 4e7),
+                               .softness = draw(1e-19, 1e-16), .friction = draw(1e3, 1e5),
+                               .calving_thickness = draw(1, 500)};
+  double roughness = draw(0.001, 0.05) * settings.cell_length, height = 2000 * drand48() - 1000;
+  double thickest = draw(1, 2000), bed[cells], ice[cells], snow[cells], melt[cells];
+  for (int i = 0; i < cells; i++) {
+    height += (drand48() - 0.55) * roughness * draw(1, 20);
+    bed[i] = height;
+    ice[i] = drand48() < 0.2 ? 0 : draw(seed % 2 ? 1e-6 : thickest / 2, thickest);
+    snow[i] = draw(1e-5, 10);
+    melt[i] = draw(0.01, 200);
+  }
+
+  glacier_Glacier glacier = make(settings, bed, ice, cells);
+  run(&glacier, snow, melt, cells, 100);
   glacier_drop_Glacier(&glacier);
 }
 
@@ -106,5 +163,8 @@ int main(void) {
   test_a_glacier_grows_from_snow_until_it_sheds_icebergs();
   test_a_refusal_names_its_cell_and_leaves_the_glacier_usable();
   test_the_largest_glacier_is_counted_exactly();
+  test_the_grounding_line_settles_where_theory_puts_it(30000);
+  test_the_grounding_line_settles_where_theory_puts_it(90000);
+  for (int seed = 0; seed < 1000; seed++) test_ragged_ice_on_a_rough_bed_keeps_the_rules(seed);
   return 0;
 }
