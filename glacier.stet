@@ -1,6 +1,9 @@
 // A flowline model of a glacier that ends in the sea, for a program in C to call. The glacier is a
 // row of equal cells, from its head at cell 0 toward the sea.
 
+// A panic would abort the C program.
+must not panic
+
 import ./src/calving { CalvingThickness }
 import ./src/column { Column, TooThick, max_cells }
 import ./src/forces { Valley }
@@ -22,6 +25,7 @@ pub type Glacier {
   motion: Motion,
 }
   claim 1 <= @columns.size <= max_cells
+  claim @first_stock.ice >= 0 and @first_stock.above_flotation >= 0
   claim @motion.speeds.size == @columns.size == @motion.back_forces.size
 
 // What happened in one year.
@@ -99,6 +103,7 @@ export fn Glacier.advance(edit self, snowfall: [F64], ocean_melt: [F64]) -> Year
 
   // A year that's refused changes nothing.
   claim if fails { identical(self, old self) }
+  claim terminates
 
   conditions = Conditions {
     valley: @valley,
@@ -127,9 +132,9 @@ export fn Glacier.advance(edit self, snowfall: [F64], ocean_melt: [F64]) -> Year
     above_flotation,
     sea_level: sea_level.by_cause(above_flotation, @cell_area),
     sea_level_so_far: sea_level.rise(
-      @first_stock.above_flotation - closing.above_flotation,
+      closing.above_flotation - @first_stock.above_flotation,
       @cell_area,
     ),
-    ice_lost_so_far: sea_level.rise(@first_stock.ice - closing.ice, @cell_area),
+    ice_lost_so_far: sea_level.rise(closing.ice - @first_stock.ice, @cell_area),
   }
 }

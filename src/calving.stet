@@ -2,7 +2,7 @@
 // shelf that's thick enough to hold it. So a shelf may end in one thin cell, which lets the front
 // advance as that cell fills, and a shelf that thins in the middle loses all that lies beyond.
 
-import ./column { Column, Thickness }
+import ./column { Column, Thickness, max_cells }
 import ./ledger { Change }
 
 // The least thickness of floating ice that can hold its neighbor.
@@ -62,6 +62,8 @@ fn find_held(columns: [Column], least: CalvingThickness) -> List<Bool> {
 }
 
 pub fn calve(edit columns: [Column], least: CalvingThickness) -> Change {
+  require columns.size <= max_cells
+
   claim result.explains(old columns, columns)
   claim result.ice <= 0 and result.above_flotation == 0
   claim every i, was in old columns {

@@ -1,9 +1,12 @@
 // Snow falls on the glacier, and the ocean melts it from below.
 
-import ./column { Column, Thickness, checked_thickness }
+import ./column { Column, Thickness, checked_thickness, max_cells, max_height }
 import ./ledger { Change }
 
 pub const seconds_per_year = 31_557_600
+
+// The most that one cell can be given in a second, which bounds a year's totals.
+pub const max_per_second = max_height.ceil_div(seconds_per_year)
 
 pub type Second = Int where 0 <= it <= seconds_per_year
 
@@ -16,6 +19,7 @@ pub fn Span.years(self) -> F64 { F64(@end - @start) / F64(seconds_per_year) }
 // is lost to rounding however the year is cut up.
 pub fn Span.part_of(self, yearly: Thickness) -> Thickness {
   claim if @start == 0 and @end == seconds_per_year { result == yearly }
+  claim result <= (@end - @start) * max_per_second
 
   yearly * @end / seconds_per_year - yearly * @start / seconds_per_year
 }
@@ -29,10 +33,14 @@ pub proof fn cutting_a_span_loses_nothing(first: Span, second: Span, yearly: Thi
 
 // Snow stays on ice and on land. What falls on the open sea is never part of the glacier.
 pub fn add_snow(edit columns: [Column], yearly: [Thickness], span: Span) -> Change {
-  require yearly.size == columns.size
+  require yearly.size == columns.size <= max_cells
 
   claim if succeeds { result.explains(old columns, columns) }
   claim if succeeds { 0 <= result.above_flotation <= result.ice }
+  claim if succeeds {
+    result.ice <= max_cells * (span.end - span.start) * max_per_second
+  }
+
   claim if succeeds {
     every i, was in old columns {
       columns[i].bed == was.bed
@@ -44,6 +52,7 @@ pub fn add_snow(edit columns: [Column], yearly: [Thickness], span: Span) -> Chan
   var change = Change {}
   for i in 0..columns.size {
     invariant change.explains(old columns, columns)
+    invariant change.ice <= i * (span.end - span.start) * max_per_second
 
     if columns[i].cover() is :sea { continue }
     thickness = checked_thickness(columns[i].thickness + span.part_of(yearly[i]), i)
@@ -55,7 +64,7 @@ pub fn add_snow(edit columns: [Column], yearly: [Thickness], span: Span) -> Chan
 
 // The ocean reaches only floating ice, and can't melt more than there is.
 pub fn melt(edit columns: [Column], yearly: [Thickness], span: Span) -> Change {
-  require yearly.size == columns.size
+  require yearly.size == columns.size <= max_cells
 
   claim result.explains(old columns, columns)
   claim result.ice <= 0 and result.above_flotation == 0

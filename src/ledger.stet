@@ -1,17 +1,30 @@
 // Counts what each process does to the ice, in whole units.
 
-import ./column { Column, Thickness }
+import ./column { Column, Thickness, max_cells, max_height }
 
-pub spec fn total_ice(columns: [Column]) -> Int { columns.sum(each => each.thickness) }
+pub spec fn total_ice(columns: [Column]) -> Int {
+  claim 0 <= result <= columns.size * max_height
+
+  columns.sum(each => each.thickness)
+}
 
 pub spec fn total_above_flotation(columns: [Column]) -> Int {
+  claim 0 <= result <= columns.size * max_height
+
   columns.sum(each => each.above_flotation())
 }
 
 // What one process added to the glacier. A loss is negative.
 pub data Change { ice: Int = 0, above_flotation: Int = 0 }
 
+// Says that another change like this can be added without overflow.
+spec fn Change.has_room(self) -> Bool {
+  max(@ice.abs(), @above_flotation.abs()) <= Int.max_value() / 2
+}
+
 pub fn Change.plus(self, other: Change) -> Change {
+  proved require @has_room() and other.has_room()
+
   Change { ice: @ice + other.ice, above_flotation: @above_flotation + other.above_flotation }
 }
 
@@ -23,18 +36,35 @@ pub spec fn Change.explains(self, before: [Column], after: [Column]) -> Bool {
 
 // Gives a column a new thickness, and counts the difference.
 pub fn Change.resize(edit self, edit cell: Column, thickness: Thickness) {
+  proved require @has_room()
+
   resized = Column { ..cell, thickness }
   @ice += resized.thickness - cell.thickness
   @above_flotation += resized.above_flotation() - cell.above_flotation()
   cell = resized
 }
 
-// What each process has changed so far this year.
+// What each process changed over some time.
 pub data Changes {
   snow: Change = Change {},
   flow: Change = Change {},
   melt: Change = Change {},
   icebergs: Change = Change {},
+}
+
+spec fn Changes.has_room(self) -> Bool {
+  @snow.has_room() and @flow.has_room() and @melt.has_room() and @icebergs.has_room()
+}
+
+pub fn Changes.plus(self, other: Changes) -> Changes {
+  proved require @has_room() and other.has_room()
+
+  Changes {
+    snow: @snow.plus(other.snow),
+    flow: @flow.plus(other.flow),
+    melt: @melt.plus(other.melt),
+    icebergs: @icebergs.plus(other.icebergs),
+  }
 }
 
 pub spec fn Changes.explains(self, before: [Column], after: [Column]) -> Bool {
@@ -56,6 +86,8 @@ pub spec fn Ledger.balances(self) -> Bool {
 
 // Counts all of the ice, as a change from having none.
 pub fn take_stock(columns: [Column]) -> Change {
+  require columns.size <= max_cells
+
   claim result.ice == total_ice(columns)
   claim result.above_flotation == total_above_flotation(columns)
 

@@ -20,18 +20,21 @@ pub data SeaLevel {
   total: F64,
 }
 
-// Returns the millimeters of rise from losing this many units of ice above flotation. A kilogram of
-// fresh water covers a square meter to a depth of one millimeter.
-pub fn rise(lost: Int, cell_area: F64) -> F64 {
-  meters(lost) * cell_area * F64(ice_density) / ocean_area
+// Returns the millimeters of rise when the ice above flotation changes by this many units. A
+// kilogram of fresh water covers a square meter to a depth of one millimeter.
+pub fn rise(change: Int, cell_area: F64) -> F64 {
+  lost = 0.0 - meters(change)  // Negating it would turn no change into -0.
+  lost * cell_area * F64(ice_density) / ocean_area
 }
 
 pub fn by_cause(above_flotation: Ledger, cell_area: F64) -> SeaLevel {
+  require above_flotation.opening >= 0, above_flotation.closing >= 0
+
   SeaLevel {
-    snow: rise(-above_flotation.snow, cell_area),
-    flow: rise(-above_flotation.flow, cell_area),
-    melt: rise(-above_flotation.melt, cell_area),
-    icebergs: rise(-above_flotation.icebergs, cell_area),
-    total: rise(above_flotation.opening - above_flotation.closing, cell_area),
+    snow: rise(above_flotation.snow, cell_area),
+    flow: rise(above_flotation.flow, cell_area),
+    melt: rise(above_flotation.melt, cell_area),
+    icebergs: rise(above_flotation.icebergs, cell_area),
+    total: rise(above_flotation.closing - above_flotation.opening, cell_area),
   }
 }

@@ -1,8 +1,8 @@
 // Runs a year in steps that are short enough for the flow to be stable.
 
 import ./calving { CalvingThickness }
-import ./climate { Second, Span, seconds_per_year }
-import ./column { Column, Thickness }
+import ./climate { Second, Span, max_per_second, seconds_per_year }
+import ./column { Column, Thickness, max_cells }
 import ./forces { Valley }
 import ./ledger { Changes }
 import ./motion { Motion }
@@ -23,9 +23,10 @@ pub data Conditions {
   ocean_melt: List<Thickness>,
 }
 
-// Only snow adds ice, flow neither adds nor removes any, and melt doesn't raise the sea.
-spec fn is_physical(changes: Changes) -> Bool {
-  0 <= changes.snow.above_flotation <= changes.snow.ice
+// Only snow adds ice, flow neither adds nor removes any, and melt doesn't raise the sea. These
+// are the changes in the year's first `seconds`.
+spec fn is_physical(changes: Changes, seconds: Int) -> Bool {
+  0 <= changes.snow.above_flotation <= changes.snow.ice <= max_cells * seconds * max_per_second
     and changes.flow.ice == 0
     and changes.melt.ice <= changes.melt.above_flotation == 0
     and changes.icebergs.ice <= changes.icebergs.above_flotation <= 0
@@ -33,20 +34,20 @@ spec fn is_physical(changes: Changes) -> Bool {
 
 // `first` is the motion of the columns as they are now. A failure leaves them partway through.
 pub fn run_year(edit columns: [Column], first: Motion, conditions: Conditions) -> Changes {
-  require columns.size > 0
+  require 1 <= columns.size <= max_cells
   require first.speeds.size == columns.size, first.back_forces.size == columns.size
   require conditions.snowfall.size == columns.size, conditions.ocean_melt.size == columns.size
 
   claim if succeeds {
-    result.explains(old columns, columns) and is_physical(result)
+    result.explains(old columns, columns) and is_physical(result, seconds_per_year)
   }
 
   var changes = Changes {}, moving = copy first, now: Second = 0
   for _ in 0..max_steps {
-    invariant changes.explains(old columns, columns) and is_physical(changes)
+    invariant changes.explains(old columns, columns) and is_physical(changes, now)
 
     span = next_span(now, moving.stable_years)
-    run_step(edit columns, edit changes, moving.speeds, conditions, span)
+    changes = changes.plus(run_step(edit columns, moving.speeds, conditions, span))
     now = span.end
     if now == seconds_per_year { return changes }
     moving = motion.solve_from(conditions.valley, columns, moving.back_forces)
@@ -65,28 +66,19 @@ fn next_span(now: Second, stable_years: F64) -> Span {
   Span { start: now, end: now + remaining / remaining.ceil_div(longest) }
 }
 
-fn run_step(
-  edit columns: [Column],
-  edit changes: Changes,
-  speeds: [F64],
-  conditions: Conditions,
-  span: Span,
-) {
-  require columns.size > 0, speeds.size == columns.size
+fn run_step(edit columns: [Column], speeds: [F64], conditions: Conditions, span: Span) -> Changes {
+  require 1 <= columns.size <= max_cells, speeds.size == columns.size
   require conditions.snowfall.size == columns.size, conditions.ocean_melt.size == columns.size
+
+  claim if succeeds { result.explains(old columns, columns) }
+  claim if succeeds { is_physical(result, span.end - span.start) }
 
   share_per_speed = span.years() / conditions.valley.cell_length * F64(whole_share)
   moved = transport.move_ice(edit columns, speeds.map(speed => to_share(speed * share_per_speed)))
   snow = climate.add_snow(edit columns, conditions.snowfall, span)
   melt = climate.melt(edit columns, conditions.ocean_melt, span)
   calved = calving.calve(edit columns, conditions.calving_thickness)
-
-  changes = Changes {
-    snow: changes.snow.plus(snow),
-    flow: changes.flow.plus(moved.flow),
-    melt: changes.melt.plus(melt),
-    icebergs: changes.icebergs.plus(moved.spilled).plus(calved),
-  }
+  Changes { snow, flow: moved.flow, melt, icebergs: moved.spilled.plus(calved) }
 }
 
 fn to_share(amount: F64) -> Share {

@@ -1,7 +1,7 @@
 // Moves whole units of ice between neighboring cells. What leaves one cell is what enters the next,
 // so ice is conserved however rough the speeds are.
 
-import ./column { Column, Thickness, checked_thickness }
+import ./column { Column, Thickness, checked_thickness, max_cells }
 import ./ledger { Change }
 
 pub const whole_share = 100_000_000
@@ -22,7 +22,7 @@ fn crossing(upstream: Thickness, downstream: Thickness, share: Share) -> Int {
 
 // `shares` has one item for each cell's seaward edge. Nothing crosses the glacier's head.
 pub fn move_ice(edit columns: [Column], shares: [Share]) -> Moved {
-  require shares.size == columns.size, columns.size > 0
+  require shares.size == columns.size, 1 <= columns.size <= max_cells
 
   claim if succeeds {
     result.flow.plus(result.spilled).explains(old columns, columns)
