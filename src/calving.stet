@@ -37,6 +37,7 @@ fn find_held(columns: [Column], least: CalvingThickness) -> List<Bool> {
 
   var held = List<Bool>(), is_anchored = false
   for i, cell in columns {
+    // The flag says whether the cell before this one can hold it.
     invariant is_anchored == is_anchored_upstream(columns, i - 1, least)
     invariant held.size == i and every j in 0..i {
       held[j] == (columns[j].cover() is :grounded or is_anchored_upstream(columns, j - 1, least))
