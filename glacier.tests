@@ -31,6 +31,19 @@ test "a whole shelf can go without raising the sea" {
   expect year.ice_lost_so_far.is_near(900.0 * 2000.0 * 20_000.0 * 917.0 / 362.5e12, 1e-12)
 }
 
+test "a year's melt is the amount supplied, and is kept apart from its icebergs" {
+  var glacier = Glacier.new(fjord(), [-500.0; 4], [800.0, 700.0, 400.0, 300.0])
+  year = glacier.advance([0.25; 4], [9.0, 9.0, 1.000001, 2.0])
+  expect year.ice.snow == 1_000_000 and year.ice.melt == -3_000_001 and year.ice.icebergs < 0
+  expect year.above_flotation.snow == 500_000 and year.above_flotation.icebergs == 0
+}
+
+test "grounded ice that runs off the end of the bed raises the sea as icebergs" {
+  var glacier = Glacier.new(fjord(), [20.0, 10.0], [300.0; 2])
+  sea = glacier.advance([0.0; 2], [5.0; 2]).sea_level
+  expect sea.icebergs > 0.0 and sea.total == sea.icebergs
+}
+
 test "snow on land starts a glacier, and lowers the sea by its weight" {
   var glacier = Glacier.new(fjord(), [10.0, 5.0, -5.0], [0.0; 3])
   year = glacier.advance([1.0, 0.5, 9.0], [4.0; 3])
