@@ -4,7 +4,8 @@
 - **What is a "cause" of sea level?** Here it's the process that changed the ice above flotation: snow, flow, melt or icebergs. So ocean melt scores zero, and the rise that it sets off by thinning the shelf appears under flow. To find all that a warming is to blame for, run the scenario with and without it.
 - **Should floating ice count for anything?** Here it doesn't, as is usual. Its fresh meltwater really takes up about 3% more room than the seawater that it displaced, and that's left out.
 - **What is a "whole unit"?** Here it's a micrometer of ice over one cell.
-- **Which lift-off point, if there are several?** Here it's the one nearest the glacier's head, so a shelf that touches a shoal further out doesn't move it.
+- **Which lift-off point, if there are several?** Here it's the one nearest the glacier's head, so a shelf that touches a shoal further out doesn't move it. It can jump when the water behind such a shoal opens or closes.
+- **Does the sea reach every bed below sea level?** Here it does, as if by going around whatever is in the way. So an inland basin isn't a lake: thin ice there floats, melts and breaks off.
 
 ## Rules that must always hold
 1. Ice counts as floating only when it's too thin to rest on the bed at that depth.
@@ -12,5 +13,16 @@
 3. Each year's snow, melt and icebergs match the change in ice exactly, in whole units.
 4. Losing ice that already floats doesn't raise the sea, and the causes of a rise add up to all of it.
 5. The ocean melts only floating ice, and ice that the glacier still holds never breaks off.
-6. Bad input is refused, a year that's refused changes nothing, and no input crashes the C program.
-7. A glacier pushed back onto a bed that deepens inland keeps retreating after the warming stops, and one on a bed that rises inland recovers.
+6. Bad input is refused, a year that's refused changes nothing, and no number crashes the library.
+7. A glacier pushed back onto a bed that deepens inland can keep retreating after the warming stops, where one on a bed that rises inland recovers.
+
+## Other rules
+- The head is an ice divide, and no ice crosses it.
+- Ice that passes the end of the bed counts as icebergs. That cuts a shelf short, and a short shelf holds back less ice, so where the bed ends affects the result.
+- Snowfall and melt can't be negative, so there's no melting at the surface and no freezing on from below.
+- Snow on the open sea isn't in the ledger, and nor is melt that finds no floating ice.
+- A cell is wholly grounded or wholly floating for melt and for the ledgers. Only the bed's forces and the reported grounding line look between cells.
+- A shelf may end in one cell that's thinner than the calving thickness. Grounded ice on either side can hold a shelf, and one that nothing holds breaks off whole.
+- Lengths are rounded to the nearest micrometer. To keep the ledger within 64 bits, heights and yearly amounts are at most 100 km, and there are at most a million cells. A cell's length and width are at most 40,000 km.
+- A year is refused if it needs over 100,000 steps or a step of under a second, if ice would pass 100 km, or if the forces can't be balanced.
+- Ice weighs 917 kg and seawater 1,028 kg per cubic meter, and 362.5 gigatonnes raise the sea a millimeter. The bed and the local sea level never move.

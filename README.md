@@ -1,3 +1,77 @@
 # A Glacier Meets the Sea
 
-A flowline model of a glacier that ends in the sea, as a library for C. SPEC.md says what it's for.
+A teaching model of why some glaciers keep retreating after warming stops, as a library for C. You supply a bed, snowfall and ocean melt. Each year it returns the glacier's profile, the point where it lifts off the bed (the grounding line), an exact ledger of the ice, and the rise in sea level by cause.
+
+Ice flows along one line by the shallow shelf approximation, held back by its bed and the valley's sides. Floating ice melts from below, and breaks off where it's thin.
+
+## Try it
+
+    make
+    dist/glacier scenarios/basin.txt dist/basin.svg > dist/basin.csv
+    dist/glacier scenarios/slope.txt dist/slope.svg > dist/slope.csv
+
+Each run takes a second or two, and writes a plot and a table of years. In both, the ocean is warm from year 101 to 200.
+
+| Bed | Grounding line in year 100 | In 200 | In 1500 | Sea level in 1500 |
+|-|-|-|-|-|
+| A basin behind a ridge | 174 km | 139 km | 90 km | +11.4 mm |
+| A slope that rises inland | 174 km | 147 km | 162 km | +2.4 mm |
+
+Melting thins the shelf, which then holds back less ice. In the basin, each step back puts the grounding line in deeper water, where thicker ice flows out faster, so the retreat carries on by itself.
+
+Only ice above the thickness at which it would float can raise the sea. So melt and icebergs are how ice is lost, but the sea rises earlier, when that ice flows off the bed.
+
+A scenario file has `cell_length` and `width`, `point` lines for the bed and a sketch of the ice, an optional `spin_up` that lets the sketch settle, and `period` lines for the climate. It may also set `softness`, `friction` and `calving_thickness`. Lengths are in meters, and snowfall and melt are in meters of ice a year. The caller's source is in hosts/c/.
+
+## Call it from C
+
+```c
+#include "glacier.h"
+#include <stdio.h>
+
+int main(void) {
+  double bed[] = {-300, -400, -500, -600}, ice[] = {600, 550, 400, 300};
+  double snow[] = {0.5, 0.5, 0.5, 0.5}, melt[] = {10, 10, 10, 10};
+  glacier_Settings settings = glacier_default_settings(1000, 20000);  // Cell length and width.
+
+  glacier_GlacierOrProblem made =
+      glacier_Glacier_new(&settings, (glacier_F64Slice){bed, 4}, (glacier_F64Slice){ice, 4});
+  if (made.kind != glacier_GlacierOrProblem_ok) return 1;  // glacier_Problem_message says why.
+
+  glacier_YearOrProblem year =
+      glacier_Glacier_advance(&made.ok, (glacier_F64Slice){snow, 4}, (glacier_F64Slice){melt, 4});
+  glacier_drop_Glacier(&made.ok);
+  if (year.kind != glacier_YearOrProblem_ok) return 1;
+
+  glacier_F64OrNone line = year.ok.profile.grounding_line;
+  if (line.is_some) printf("The ice lifts off at %.0f m.\n", line.value);
+  printf("The sea rose %.5f mm.\n", year.ok.sea_level.total);
+  glacier_drop_Year(&year.ok);
+}
+```
+
+    stet build --lib c glacier.stet -o dist/c
+    cc -iquote dist/c example.c dist/c/libglacier.a -pthread -lm -o dist/example
+
+dist/c/glacier.h describes every field. To save a run, keep the profile's thicknesses. A glacier made from them flows exactly as the first would have, though its running totals start again from zero.
+
+## What's proved
+
+For every input:
+- Ice is reported as floating exactly when it weighs less than the seawater that would reach down to the bed.
+- No thickness is ever negative.
+- Each year's snow, melt and icebergs add up exactly to the change in the profile's ice, in whole units of a micrometer over one cell.
+- The causes add up exactly to the change in the ice above flotation, and melt's part is zero.
+- Melting and calving never take ice from a grounded cell, and calving takes exactly the ice that nothing holds.
+- A year that's refused leaves the glacier as it was.
+- No call panics, and each year ends. Running out of memory still aborts the program, unless you use `glacier_TRY`.
+
+## What's only tested
+
+- The flow. Speeds match exact solutions for a shelf, a slab and a channel to 0.1%. With 500 m cells, a settled grounding line is within 2% of Schoof's (2007) theory, whether it advances or retreats to get there. That the forces balance is checked at every step.
+- That reasonable years aren't refused, on a thousand rough beds.
+- That a whole year applies the snow and melt that you gave it, and books each cause under its own name.
+- Everything that's in meters or millimeters, which includes the grounding line, the front and the sea level.
+- The two scenarios above, and the C caller.
+
+The timing of a retreat depends on the grid more than its outcome does. In the basin, year 300 has the grounding line at 119 km with 500 m cells and 133 km with 125 m ones, while the final sea levels differ by 3%. Halve the cell length before you trust a date.
