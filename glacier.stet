@@ -101,6 +101,10 @@ export fn Glacier.advance(edit self, snowfall: [F64], ocean_melt: [F64]) -> Year
     every point in result.profile.points { point.ice_units >= 0 }
   }
 
+  // Calving goes by the glacier's own limit, and the year ends with no ice adrift.
+  claim before calving.calve(_, least) { least == old @calving_thickness }
+  claim if succeeds { calving.is_all_held(@columns, @calving_thickness) }
+
   // A year that's refused changes nothing.
   claim if fails { identical(self, old self) }
   claim terminates

@@ -83,3 +83,11 @@ test "ice that can't be followed is refused" {
   impossible = Settings { ..fjord(), softness: 1e300, friction: 1e-300 }
   expect Glacier.new(impossible, [0.0], [1000.0]) fails :no_balance
 }
+
+test "a shelf breaks at the caller's calving thickness" {
+  (least, cells_left) = each((50.0, 5), (150.0, 4), (250.0, 3), (350.0, 2))
+  stiff = Settings { ..fjord(), softness: 1e-22, calving_thickness: least }
+  var glacier = Glacier.new(stiff, [-500.0; 5], [600.0, 300.0, 200.0, 100.0, 40.0])
+  year = glacier.advance([0.0; 5], [0.0; 5])
+  expect year.profile.points.count(point => point.ice_units > 0) == cells_left
+}

@@ -31,6 +31,40 @@ spec fn is_held(columns: [Column], at: Int, least: Int) -> Bool {
     or is_anchored_downstream(columns, at + 1, least)
 }
 
+// Says that no floating ice is adrift.
+pub spec fn is_all_held(columns: [Column], least: Int) -> Bool {
+  every i, cell in columns {
+    if cell.cover() is :floating { is_held(columns, i, least) }
+  }
+}
+
+// Says that `after` still has every cell that was held in `before`.
+spec fn keeps_held(before: [Column], after: [Column], least: Int) -> Bool {
+  after.size == before.size and every i, was in before {
+    if is_held(before, i, least) { after[i] == was }
+  }
+}
+
+// Each cell that joins another to the ground is held too. So one pass of calving is enough, since
+// what it takes was holding nothing.
+proof fn upstream_anchors_stay(before: [Column], after: [Column], at: Int, least: Int) {
+  require keeps_held(before, after, least)
+  decreases max(at + 1, 0)
+
+  claim if is_anchored_upstream(before, at, least) { is_anchored_upstream(after, at, least) }
+
+  if 0 <= at < before.size { upstream_anchors_stay(before, after, at - 1, least) }
+}
+
+proof fn downstream_anchors_stay(before: [Column], after: [Column], at: Int, least: Int) {
+  require keeps_held(before, after, least)
+  decreases max(before.size - at, 0)
+
+  claim if is_anchored_downstream(before, at, least) { is_anchored_downstream(after, at, least) }
+
+  if 0 <= at < before.size { downstream_anchors_stay(before, after, at + 1, least) }
+}
+
 fn find_held(columns: [Column], least: CalvingThickness) -> List<Bool> {
   claim result.size == columns.size
   claim every i in 0..columns.size { result[i] == is_held(columns, i, least) }
@@ -76,12 +110,21 @@ pub fn calve(edit columns: [Column], least: CalvingThickness) -> Change {
     if was.cover() is :grounded { columns[i] == was }
   }
 
+  claim is_all_held(columns, least)
+
   held = find_held(columns, least)
   var change = Change {}
   for i in 0..columns.size {
     invariant change.explains(old columns, columns)
 
     if not held[i] { change.resize(edit columns[i], 0) }
+  }
+
+  prove every i in 0..columns.size {
+    if is_held(old columns, i, least) { is_held(columns, i, least) }
+  } by {
+    upstream_anchors_stay(old columns, columns, i - 1, least)
+    downstream_anchors_stay(old columns, columns, i + 1, least)
   }
 
   change

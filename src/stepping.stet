@@ -42,6 +42,8 @@ pub fn run_year(edit columns: [Column], first: Motion, conditions: Conditions) -
     result.explains(old columns, columns) and is_physical(result, seconds_per_year)
   }
 
+  claim if succeeds { calving.is_all_held(columns, conditions.calving_thickness) }
+
   var changes = Changes {}, moving = copy first, now: Second = 0
   for _ in 0..max_steps {
     invariant changes.explains(old columns, columns) and is_physical(changes, now)
@@ -72,6 +74,7 @@ fn run_step(edit columns: [Column], speeds: [F64], conditions: Conditions, span:
 
   claim if succeeds { result.explains(old columns, columns) }
   claim if succeeds { is_physical(result, span.end - span.start) }
+  claim if succeeds { calving.is_all_held(columns, conditions.calving_thickness) }
 
   share_per_speed = span.years() / conditions.valley.cell_length * F64(whole_share)
   moved = transport.move_ice(edit columns, speeds.map(speed => to_share(speed * share_per_speed)))
