@@ -51,6 +51,27 @@ export fn default_settings(cell_length: F64, width: F64) -> Settings {
 // Makes a glacier from each cell's bed height and ice thickness, in meters. A bed below sea level
 // is negative. The thickness may be all zeros, to grow a glacier from snow.
 export fn Glacier.new(settings: Settings, bed: [F64], thickness: [F64]) -> Glacier fails Problem {
+  spec is_valid = settings.has_valid_valley()
+    and settings.has_valid_calving()
+    and input.are_valid_columns(bed, thickness)
+
+  // Bad input is refused, and good input is never called bad.
+  claim is_valid == (succeeds or fails :no_balance)
+
+  // The glacier is the one that the caller described.
+  claim if succeeds { input.columns_match(result.columns, bed, thickness) }
+  claim if succeeds {
+    input.in_units(settings.calving_thickness) == result.calving_thickness
+  }
+
+  claim if succeeds { result.cell_area == settings.cell_length * settings.width }
+  claim if succeeds {
+    identical(
+      result.valley,
+      Valley.new(settings.cell_length, settings.width, settings.softness, settings.friction),
+    )
+  }
+
   valley = input.read_valley(settings)
   calving_thickness = input.read_calving_thickness(settings)
   columns = input.read_columns(bed, thickness)
@@ -104,6 +125,14 @@ export fn Glacier.advance(edit self, snowfall: [F64], ocean_melt: [F64]) -> Year
   // Calving goes by the glacier's own limit, and the year ends with no ice adrift.
   claim before calving.calve(_, least) { least == old @calving_thickness }
   claim if succeeds { calving.is_all_held(@columns, @calving_thickness) }
+
+  // Bad input is refused, and good input is never called bad.
+  spec cells = old @columns.size
+  claim (input.are_valid_amounts(snowfall, cells) and input.are_valid_amounts(ocean_melt, cells))
+    == (succeeds or fails :too_thick(_) or fails :too_fast or fails :no_balance)
+
+  // The settings last from year to year.
+  claim identical(self, Glacier { ..old self, columns: @columns, motion: @motion })
 
   // A year that's refused changes nothing.
   claim if fails { identical(self, old self) }

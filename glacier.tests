@@ -91,3 +91,32 @@ test "a shelf breaks at the caller's calving thickness" {
   year = glacier.advance([0.0; 5], [0.0; 5])
   expect year.profile.points.count(point => point.ice_units > 0) == cells_left
 }
+
+test "the default settings are the documented ones" {
+  expect default_settings(3.0, 4.0) == Settings {
+    cell_length: 3.0,
+    width: 4.0,
+    softness: 1e-17,
+    friction: 20_000.0,
+    calving_thickness: 200.0,
+  }
+}
+
+test "a long slab slides at the speed that the caller's friction, softness and width allow" {
+  settings = Settings {
+    cell_length: each(1000.0, 2500.0),
+    width: each(5000.0, 40_000_000.0),
+    softness: each(4e-18, 1e-16),
+    friction: each(9000.0, 20_000.0, 300_000.0),
+  }
+
+  bed = List.filled_by(600, i => 20_000.0 - 0.01 * settings.cell_length * F64(i))
+  glacier = Glacier.new(settings, bed, [500.0; 600])
+
+  // The bed and the sides share the driving stress, and each drags as the speed's cube root.
+  stress = 917.0 * 9.81 * 500.0 * 0.01
+  sides = 500.0 / (2.0 / 5.0 * settings.softness * (settings.width / 2.0).powi(4)).cbrt()
+  root = stress / (settings.friction + sides)
+  exact = root.powi(3) + 1e-4 * root  // The solver's trace of linear flow shows on the slowest ice.
+  expect (glacier.profile().points[300].speed / exact).is_near(1.0, 1e-3)
+}

@@ -57,7 +57,50 @@ export fn Problem.message(self) -> Text {
 // Nothing on Earth is longer, in meters.
 const equator = 40_000_000.0
 
+// Returns a length to the nearest micrometer, or none if it's nowhere near a usable one.
+pub spec fn in_units(meters: F64) -> Int? { (meters * 1e6).round().to_int() }
+
+// These say what the caller may supply.
+spec fn is_valid_length(meters: F64, least_units: Int) -> Bool {
+  in_units(meters) is some(units) and least_units <= units <= 100_000_000_000
+}
+
+spec fn is_elevation(meters: F64) -> Bool { is_valid_length(meters, -100_000_000_000) }
+spec fn is_thickness(meters: F64) -> Bool { is_valid_length(meters, 0) }
+
+pub spec fn Settings.has_valid_valley(self) -> Bool {
+  0.0 < @cell_length <= 4e7
+    and 0.0 < @width <= 4e7
+    and (@softness > 0.0 and @softness.is_finite())
+    and (@friction > 0.0 and @friction.is_finite())
+}
+
+pub spec fn Settings.has_valid_calving(self) -> Bool { is_valid_length(@calving_thickness, 1) }
+
+pub spec fn are_valid_amounts(amounts: [F64], cells: Int) -> Bool {
+  amounts.size == cells and every amount in amounts { is_thickness(amount) }
+}
+
+pub spec fn are_valid_columns(bed: [F64], thickness: [F64]) -> Bool {
+  1 <= bed.size <= 1_000_000
+    and are_valid_amounts(thickness, bed.size)
+    and every height in bed { is_elevation(height) }
+}
+
+// These say that what was read is what the caller supplied.
+pub spec fn amounts_match(units: [Thickness], amounts: [F64]) -> Bool {
+  units.size == amounts.size and every i, amount in amounts { in_units(amount) == units[i] }
+}
+
+pub spec fn columns_match(columns: [Column], bed: [F64], thickness: [F64]) -> Bool {
+  columns.size == bed.size == thickness.size and every i, cell in columns {
+    in_units(bed[i]) == cell.bed and in_units(thickness[i]) == cell.thickness
+  }
+}
+
 pub fn read_valley(settings: Settings) -> Valley fails Problem {
+  claim succeeds == settings.has_valid_valley()
+
   if not 0.0 < settings.cell_length <= equator { fail :bad_cell_length }
   if not 0.0 < settings.width <= equator { fail :bad_width }
   if not 0.0 < settings.softness < F64.infinity() { fail :bad_softness }
@@ -66,12 +109,17 @@ pub fn read_valley(settings: Settings) -> Valley fails Problem {
 }
 
 pub fn read_calving_thickness(settings: Settings) -> CalvingThickness fails Problem {
+  claim succeeds == settings.has_valid_calving()
+  claim if succeeds { in_units(settings.calving_thickness) == result }
+
   thickness = to_thickness(settings.calving_thickness) else fail :bad_calving_thickness
   CalvingThickness.of(thickness) else fail :bad_calving_thickness
 }
 
 pub fn read_columns(bed: [F64], thickness: [F64]) -> List<Column> fails Problem {
   claim if succeeds { 1 <= result.size <= max_cells }
+  claim succeeds == are_valid_columns(bed, thickness)
+  claim if succeeds { columns_match(result, bed, thickness) }
 
   if not 1 <= bed.size <= max_cells { fail :bad_cell_count }
   if thickness.size != bed.size { fail :sizes_differ }
@@ -85,13 +133,23 @@ pub fn read_columns(bed: [F64], thickness: [F64]) -> List<Column> fails Problem 
 pub fn read_yearly(amounts: [F64], cells: Int, problem: fn(Int) -> Problem) -> List<Thickness>
     fails Problem {
   claim if succeeds { result.size == cells }
+  claim succeeds == are_valid_amounts(amounts, cells)
+  claim if succeeds { amounts_match(result, amounts) }
 
   if amounts.size != cells { fail :sizes_differ }
   List.filled_by(cells, i => to_thickness(amounts[i]) else fail problem(i))
 }
 
 fn to_elevation(meters: F64) -> Elevation? {
+  claim (result is not none) == is_elevation(meters)
+  claim if result is some(units) { in_units(meters) == units }
+
   (meters * F64(micrometers_per_meter)).round().to_int(-max_height, max_height)
 }
 
-fn to_thickness(meters: F64) -> Thickness? { Thickness.of(try to_elevation(meters)) }
+fn to_thickness(meters: F64) -> Thickness? {
+  claim (result is not none) == is_thickness(meters)
+  claim if result is some(units) { in_units(meters) == units }
+
+  Thickness.of(try to_elevation(meters))
+}

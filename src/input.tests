@@ -31,3 +31,34 @@ test "the arrays must fit the bed" {
 test "a column that's given back in meters is the same column" (cell: Column) {
   expect read_columns([column.meters(cell.bed)], [column.meters(cell.thickness)]) == [cell]
 }
+
+test "a length is rounded to the nearest micrometer, and may be as much as 100 km" {
+  expect read_columns([-0.0000016, -100_000.0], [0.0000014, 100_000.0])
+    == [Column { bed: -2, thickness: 1 }, Column { bed: -max_height, thickness: max_height }]
+}
+
+test "the first of several bad cells is the one that's reported" {
+  expect read_columns([0.0; 3], [0.0, -1.0, -1.0]) fails :bad_thickness(1)
+  expect read_yearly([0.0, -1.0, -1.0], 3, cell => :bad_snowfall(cell)) fails :bad_snowfall(1)
+}
+
+test "a message names what's at fault" {
+  (problem, words) = each(
+    (Problem.bad_cell_count, "from 1 to 1,000,000 cells"),
+    (Problem.sizes_differ, "one number for each cell"),
+    (Problem.bad_cell_length, "the cell length"),
+    (Problem.bad_width, "the width"),
+    (Problem.bad_softness, "the softness"),
+    (Problem.bad_friction, "the friction"),
+    (Problem.bad_calving_thickness, "the calving thickness"),
+    (Problem.bad_bed(7), "the bed in cell 7 "),
+    (Problem.bad_thickness(7), "the thickness in cell 7 "),
+    (Problem.bad_snowfall(7), "the snowfall in cell 7 "),
+    (Problem.bad_ocean_melt(7), "the ocean melt in cell 7 "),
+    (Problem.too_thick(7), "cell 7 would be over 100 km thick"),
+    (Problem.too_fast, "too fast"),
+    (Problem.no_balance, "balance the forces"),
+  )
+
+  expect problem.message().contains(words)
+}
