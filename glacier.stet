@@ -5,7 +5,8 @@
 must not panic
 
 import ./src/calving { CalvingThickness }
-import ./src/column { Column, TooThick, max_cells }
+import ./src/climate
+import ./src/column { Column, TooThick, has_same_bed, max_cells }
 import ./src/forces { Valley }
 import ./src/input { Problem, Settings }
 import ./src/ledger { Change, Ledger, total_above_flotation, total_ice }
@@ -122,6 +123,21 @@ export fn Glacier.advance(edit self, snowfall: [F64], ocean_melt: [F64]) -> Year
     every point in result.profile.points { point.ice_units >= 0 }
   }
 
+  // Each cause is booked with just what its own calls changed. The ledgers balance, so nothing else
+  // added ice or took any, and the claims on those calls cover the whole year.
+  claim if succeeds {
+    stepping.is_all_snow(result.ice.snow, result.above_flotation.snow)
+      and stepping.is_all_melt(result.ice.melt)
+      and stepping.is_all_icebergs(result.ice.icebergs, result.above_flotation.icebergs)
+  }
+
+  // Snow and melt go by the caller's amounts, in spans that cover the year with no gap or overlap.
+  claim before climate.add_snow(_, yearly, _) { input.amounts_match(yearly, snowfall) }
+  claim before climate.melt(_, yearly, _) { input.amounts_match(yearly, ocean_melt) }
+  claim before climate.add_snow(_, _, span) { stepping.has_snowed_until(span.start) }
+  claim before climate.melt(_, _, span) { stepping.has_melted_until(span.start) }
+  claim if succeeds { stepping.has_run_until(climate.seconds_per_year) }
+
   // Calving goes by the glacier's own limit, and the year ends with no ice adrift.
   claim before calving.calve(_, least) { least == old @calving_thickness }
   claim if succeeds { calving.is_all_held(@columns, @calving_thickness) }
@@ -131,7 +147,8 @@ export fn Glacier.advance(edit self, snowfall: [F64], ocean_melt: [F64]) -> Year
   claim (input.are_valid_amounts(snowfall, cells) and input.are_valid_amounts(ocean_melt, cells))
     == (succeeds or fails :too_thick(_) or fails :too_fast or fails :no_balance)
 
-  // The settings last from year to year.
+  // The bed and the settings last from year to year.
+  claim has_same_bed(@columns, old @columns)
   claim identical(self, Glacier { ..old self, columns: @columns, motion: @motion })
 
   // A year that's refused changes nothing.

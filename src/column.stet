@@ -88,3 +88,7 @@ pub fn after(columns: [Column], at: Int) -> Column {
 
   columns.get(at + 1) else Column { ..columns[at], thickness: 0 }
 }
+
+pub spec fn has_same_bed(one: [Column], other: [Column]) -> Bool {
+  one.size == other.size and every i, cell in one { cell.bed == other[i].bed }
+}

@@ -2,7 +2,7 @@
 
 import ./calving { CalvingThickness }
 import ./climate { Second, Span, max_per_second, seconds_per_year }
-import ./column { Column, Thickness, max_cells }
+import ./column { Column, Thickness, has_same_bed, max_cells }
 import ./forces { Valley }
 import ./ledger { Changes }
 import ./motion { Motion }
@@ -32,6 +32,45 @@ spec fn is_physical(changes: Changes, seconds: Int) -> Bool {
     and changes.icebergs.ice <= changes.icebergs.above_flotation <= 0
 }
 
+// These say that the amounts are the totals of one cause's calls so far.
+pub spec fn is_all_snow(ice: Int, above_flotation: Int) -> Bool {
+  ice == climate.add_snow.calls.sum(call => call.result?.ice else 0)
+    and above_flotation == climate.add_snow.calls.sum(call => call.result?.above_flotation else 0)
+}
+
+pub spec fn is_all_melt(ice: Int) -> Bool {
+  ice == climate.melt.calls.sum(call => call.result?.ice else 0)
+}
+
+// Calving takes no ice from above flotation, so that all went off the end of the bed.
+pub spec fn is_all_icebergs(ice: Int, above_flotation: Int) -> Bool {
+  calved = calving.calve.calls.sum(call => call.result?.ice else 0)
+  ice == calved + transport.move_ice.calls.sum(call => call.result?.spilled.ice else 0)
+    and above_flotation
+      == transport.move_ice.calls.sum(call => call.result?.spilled.above_flotation else 0)
+}
+
+spec fn is_booked(changes: Changes) -> Bool {
+  is_all_snow(changes.snow.ice, changes.snow.above_flotation)
+    and is_all_melt(changes.melt.ice)
+    and is_all_icebergs(changes.icebergs.ice, changes.icebergs.above_flotation)
+}
+
+// These say where in the year the latest call ended.
+pub spec fn has_snowed_until(second: Int) -> Bool {
+  (climate.add_snow never called and second == 0)
+    or (last climate.add_snow(_, _, span) returned _ and span.end == second)
+}
+
+pub spec fn has_melted_until(second: Int) -> Bool {
+  (climate.melt never called and second == 0)
+    or (last climate.melt(_, _, span) returned _ and span.end == second)
+}
+
+pub spec fn has_run_until(second: Int) -> Bool {
+  has_snowed_until(second) and has_melted_until(second)
+}
+
 // `first` is the motion of the columns as they are now. A failure leaves them partway through.
 pub fn run_year(edit columns: [Column], first: Motion, conditions: Conditions) -> Changes {
   require 1 <= columns.size <= max_cells
@@ -44,9 +83,14 @@ pub fn run_year(edit columns: [Column], first: Motion, conditions: Conditions) -
 
   claim if succeeds { calving.is_all_held(columns, conditions.calving_thickness) }
 
+  claim if succeeds { is_booked(result) and has_run_until(seconds_per_year) }
+  claim if succeeds { has_same_bed(columns, old columns) }
+
   var changes = Changes {}, moving = copy first, now: Second = 0
   for _ in 0..max_steps {
     invariant changes.explains(old columns, columns) and is_physical(changes, now)
+    invariant is_booked(changes) and has_run_until(now)
+    invariant has_same_bed(columns, old columns)
 
     span = next_span(now, moving.stable_years)
     changes = changes.plus(run_step(edit columns, moving.speeds, conditions, span))
@@ -74,6 +118,8 @@ fn run_step(edit columns: [Column], speeds: [F64], conditions: Conditions, span:
 
   claim if succeeds { result.explains(old columns, columns) }
   claim if succeeds { is_physical(result, span.end - span.start) }
+  claim if succeeds { is_booked(result) and has_run_until(span.end) }
+  claim if succeeds { has_same_bed(columns, old columns) }
   claim if succeeds { calving.is_all_held(columns, conditions.calving_thickness) }
 
   share_per_speed = span.years() / conditions.valley.cell_length * F64(whole_share)
