@@ -6,13 +6,13 @@ must not panic
 
 import ./src/calving { CalvingThickness }
 import ./src/climate
-import ./src/column { Column, TooThick, has_same_bed, max_cells }
+import ./src/column { Column, TooThick, has_same_bed, max_cells, max_height }
 import ./src/forces { Valley }
 import ./src/input { Problem, Settings }
 import ./src/ledger { Change, Ledger, total_above_flotation, total_ice }
 import ./src/motion { Motion, NoBalance }
 import ./src/profile { Profile }
-import ./src/sea_level { SeaLevel }
+import ./src/sea_level { SeaLevel, is_rise }
 import ./src/stepping { Conditions, TooFast }
 
 pub type Glacier {
@@ -26,8 +26,11 @@ pub type Glacier {
   motion: Motion,
 }
   claim 1 <= @columns.size <= max_cells
-  claim @first_stock.ice >= 0 and @first_stock.above_flotation >= 0
+  claim 0 <= @first_stock.ice <= max_cells * max_height
+  claim 0 <= @first_stock.above_flotation <= max_cells * max_height
   claim @motion.speeds.size == @columns.size == @motion.back_forces.size
+  claim identical(@motion, motion.solve(@valley, @columns))
+  claim 0.0 <= @cell_area <= sea_level.max_cell_area
 
 // What happened in one year.
 pub data Year {
@@ -73,6 +76,9 @@ export fn Glacier.new(settings: Settings, bed: [F64], thickness: [F64]) -> Glaci
     )
   }
 
+  // The running totals start from here.
+  claim if succeeds { result.first_stock.explains([], result.columns) }
+
   valley = input.read_valley(settings)
   calving_thickness = input.read_calving_thickness(settings)
   columns = input.read_columns(bed, thickness)
@@ -115,6 +121,20 @@ export fn Glacier.advance(edit self, snowfall: [F64], ocean_melt: [F64]) -> Year
 
   claim if succeeds {
     result.above_flotation.balances() and result.above_flotation.melt == 0
+  }
+
+  // The sea rises by the ice lost from above flotation, so melt never raises it.
+  claim if succeeds { result.sea_level.shows(result.above_flotation, @cell_area) }
+  claim if succeeds { result.sea_level.melt == 0.0 }
+
+  // The running totals cover every year since the glacier was made.
+  claim if succeeds {
+    is_rise(result.ice_lost_so_far, total_ice(@columns) - @first_stock.ice, @cell_area)
+  }
+
+  claim if succeeds {
+    change = total_above_flotation(@columns) - @first_stock.above_flotation
+    is_rise(result.sea_level_so_far, change, @cell_area)
   }
 
   // The caller sees the ice that was counted, and none of it is negative.

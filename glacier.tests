@@ -12,6 +12,7 @@ fn units_in(shown: Profile) -> Int { shown.points.sum(point => point.ice_units) 
 
 test "the ledger matches the profiles, year after year" (years: [(u8, u8); 4]) {
   var glacier = sample(), rise = 0.0
+  first = units_in(glacier.profile())
   for (snow, melt) in years {
     before = units_in(glacier.profile())
     year = glacier.advance([F64(snow) / 7.0; cells], [F64(melt) / 3.0; cells])
@@ -20,6 +21,9 @@ test "the ledger matches the profiles, year after year" (years: [(u8, u8); 4]) {
     sea = year.sea_level
     rise += sea.snow + sea.flow + sea.melt + sea.icebergs
     expect year.sea_level_so_far.is_near(rise, 1e-12)
+
+    meters_lost = F64(first - units_in(year.profile)) / 1e6
+    expect year.ice_lost_so_far.is_near(meters_lost * 2000.0 * 20_000.0 * 917.0 / 362.5e12, 1e-12)
   }
 }
 
