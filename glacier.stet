@@ -30,6 +30,7 @@ pub type Glacier {
   claim 0 <= @first_stock.above_flotation <= max_cells * max_height
   claim @motion.speeds.size == @columns.size == @motion.back_forces.size
   claim identical(@motion, motion.solve(@valley, @columns))
+  claim 0.0 < @valley.cell_length <= 4e7
   claim 0.0 <= @cell_area <= sea_level.max_cell_area
 
 // What happened in one year.
@@ -95,6 +96,7 @@ export fn Glacier.new(settings: Settings, bed: [F64], thickness: [F64]) -> Glaci
 // Returns the glacier as it is now.
 export fn Glacier.profile(self) -> Profile {
   claim result.shows(@columns)
+  claim result.shows_lift_off(@columns, @valley.cell_length)
 
   profile.describe(@columns, @motion.speeds, @valley.cell_length)
 }
@@ -139,8 +141,9 @@ export fn Glacier.advance(edit self, snowfall: [F64], ocean_melt: [F64]) -> Year
 
   // The caller sees the ice that was counted, and none of it is negative.
   claim if succeeds { result.profile.shows(@columns) }
+  claim if succeeds { result.profile.shows_lift_off(@columns, @valley.cell_length) }
   claim if succeeds {
-    every point in result.profile.points { point.ice_units >= 0 }
+    every point in result.profile.points { point.ice_units >= 0 and point.thickness >= 0.0 }
   }
 
   // Each cause is booked with just what its own calls changed. The ledgers balance, so nothing else

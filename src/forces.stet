@@ -81,6 +81,8 @@ fn is_wall(cell: Column, neighbor: Column) -> Bool {
 // Returns how much of the way between two cells' centers is grounded. Without this, friction would
 // switch off a whole cell at a time, and the grounding line would stick to the grid.
 pub fn grounded_fraction(one: Column, other: Column) -> F64 {
+  claim 0.0 <= result <= 1.0 + 1e-12
+
   high = max(one.flotation_margin(), other.flotation_margin())
   low = min(one.flotation_margin(), other.flotation_margin())
   if low >= 0 { 1.0 } else if high < 0 { 0.0 } else { F64(high) / F64(high - low) }

@@ -1,7 +1,8 @@
 // Describes the glacier in meters, for the caller to plot.
 
-import ./column { Column, Cover, meters }
+import ./column { Column, Cover, max_cells, max_height, meters }
 import ./forces { grounded_fraction }
+import ./input { in_units }
 
 // The glacier at the center of one cell. Lengths are in meters, and heights are above sea level.
 pub data Point {
@@ -30,16 +31,81 @@ pub data Profile {
 
 // Says that the points show these columns.
 pub spec fn Profile.shows(self, columns: [Column]) -> Bool {
-  @points.size == columns.size and every i, point in @points {
-    point.ice_units == columns[i].thickness and point.cover == columns[i].cover()
+  @points.size == columns.size and every i, point in @points { point.shows(columns[i]) }
+}
+
+spec fn Point.shows(self, cell: Column) -> Bool {
+  @ice_units == cell.thickness
+    and @cover == cell.cover()
+    and is_in_meters(@thickness, cell.thickness)
+    and is_in_meters(@bed, cell.bed)
+    and is_in_meters(@base, cell.base())
+    and is_in_meters(@surface, cell.base() + cell.thickness)
+}
+
+// Says that a length rounds back to these exact micrometers, and is negative only if they are.
+spec fn is_in_meters(length: F64, units: Int) -> Bool {
+  in_units(length) == units and (length >= 0.0 or units < 0)
+}
+
+// This isn't a claim on `meters`, where it would slow the proofs about sea level.
+proof fn meters_read_back(units: Int) {
+  require -2 * max_height <= units <= 2 * max_height
+
+  claim is_in_meters(meters(units), units)
+}
+
+// Says that grounded ice meets the water at this cell's seaward edge.
+spec fn is_lift_off(columns: [Column], at: Int) -> Bool {
+  cell = columns.get(at) else return false
+  cell.cover() is :grounded
+    and if columns.get(at + 1) is some(next) {
+      next.cover() is :floating | :sea
+    } else {
+      cell.bed < 0
+    }
+}
+
+// Says that a distance is within half a cell of this cell's seaward edge, apart from rounding.
+spec fn is_near_edge(distance: F64, at: Int, cell_length: F64) -> Bool {
+  opaque
+  if not 0 <= at < max_cells { return false }
+
+  (distance - F64(at + 1) * cell_length).abs() <= 0.500001 * cell_length + 1e-30
+}
+
+// Says that the grounding line is at the first place where the ice lifts off, if there is one.
+pub spec fn Profile.shows_lift_off(self, columns: [Column], cell_length: F64) -> Bool {
+  if @grounding_line is some(line) {
+    any at in 0..columns.size {
+      is_lift_off(columns, at)
+        and (every i in 0..at { not is_lift_off(columns, i) })
+        and is_near_edge(line, at, cell_length)
+    }
+  } else {
+    every at in 0..columns.size { not is_lift_off(columns, at) }
   }
 }
 
 // `speeds` has one item for each cell's seaward edge.
 pub fn describe(columns: [Column], speeds: [F64], cell_length: F64) -> Profile {
-  require speeds.size == columns.size
+  require speeds.size == columns.size <= max_cells
+  proved require 0.0 < cell_length <= 4e7
 
   claim result.shows(columns)
+  claim result.shows_lift_off(columns, cell_length)
+
+  prove every cell in columns {
+    is_in_meters(meters(cell.thickness), cell.thickness)
+      and is_in_meters(meters(cell.bed), cell.bed)
+      and is_in_meters(meters(cell.base()), cell.base())
+      and is_in_meters(meters(cell.surface()), cell.surface())
+  } by {
+    meters_read_back(cell.thickness)
+    meters_read_back(cell.bed)
+    meters_read_back(cell.base())
+    meters_read_back(cell.surface())
+  }
 
   points = List.filled_by(columns.size, i => {
     cell = columns[i]
@@ -60,7 +126,7 @@ pub fn describe(columns: [Column], speeds: [F64], cell_length: F64) -> Profile {
   first_of_front = lift_off else columns.find_where(cell => cell.thickness > 0)
   Profile {
     points,
-    grounding_line: lift_off.map(at => lift_off_position(columns, at) * cell_length),
+    grounding_line: lift_off.map(at => lift_off_distance(columns, at, cell_length)),
     front: first_of_front.map(at => F64(end_of_ice(columns, at)) * cell_length),
   }
 }
@@ -68,13 +134,15 @@ pub fn describe(columns: [Column], speeds: [F64], cell_length: F64) -> Profile {
 fn lifts_off_after(columns: [Column], at: Int) -> Bool {
   require 0 <= at < columns.size
 
+  claim result == is_lift_off(columns, at)
+
   columns[at].cover() is :grounded and column.after(columns, at).cover() is :floating | :sea
 }
 
 // Returns the last grounded cell before the grounding line.
 fn find_lift_off(columns: [Column]) -> Int? {
-  claim if result is some(at) { 0 <= at < columns.size and lifts_off_after(columns, at) }
-  claim every i in 0..(result else columns.size) { not lifts_off_after(columns, i) }
+  claim if result is some(at) { 0 <= at < columns.size and is_lift_off(columns, at) }
+  claim every i in 0..(result else columns.size) { not is_lift_off(columns, i) }
 
   for i in 0..columns.size {
     if lifts_off_after(columns, i) { return i }
@@ -83,12 +151,16 @@ fn find_lift_off(columns: [Column]) -> Int? {
   none
 }
 
-// Returns the grounding line's distance from the head, in cells.
-fn lift_off_position(columns: [Column], at: Int) -> F64 {
-  require 0 <= at < columns.size
+// Returns the grounding line's distance from the head.
+fn lift_off_distance(columns: [Column], at: Int, cell_length: F64) -> F64 {
+  require 0 <= at < columns.size <= max_cells
+  proved require 0.0 < cell_length <= 4e7
+
+  claim is_near_edge(result, at, cell_length)
 
   next = column.after(columns, at)
-  F64(at) + if next.cover() is :sea { 1.0 } else { 0.5 + grounded_fraction(columns[at], next) }
+  part = if next.cover() is :sea { 1.0 } else { 0.5 + grounded_fraction(columns[at], next) }
+  (F64(at) + part) * cell_length
 }
 
 fn end_of_ice(columns: [Column], from: Int) -> Int {

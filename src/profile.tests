@@ -46,3 +46,10 @@ test "a point describes the center of its cell" {
 
   expect points[1].speed == 0.0 and points[1].cover == :sea
 }
+
+test "a point moves at the mean speed of its two edges" {
+  columns = [500, 400, 0, 300].map(thickness => column_of(0, thickness))
+  points = describe(columns, [10.0, 30.0, -8.0, 2.0], 100.0).points
+  expect points.map(point => point.speed) == [5.0, 20.0, 0.0, -3.0]
+  expect points.map(point => point.distance) == [50.0, 150.0, 250.0, 350.0]
+}
