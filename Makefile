@@ -8,5 +8,5 @@ dist/glacier: hosts/c/main.c hosts/c/plot.c hosts/c/scenario.c $(wildcard hosts/
 $(LIBRARY): glacier.stet $(wildcard src/*.stet)
 	stet build --lib c glacier.stet -o dist/c
 
-dist/test_library: hosts/c/test_library.c $(LIBRARY)
+dist/test_%: hosts/c/test_%.c hosts/c/check.h $(LIBRARY)
 	$(LINK)

@@ -1,8 +1,10 @@
 #!/bin/sh
-# Tests the caller, whose path is the first argument, on the scenarios and on bad files.
+# Tests the caller, whose path is the first argument, on the scenarios and on bad files. The
+# second is the path of the program that's built from test_output.c.
 set -eu
 
 glacier=$1
+test_output=$2
 work=$(mktemp -d)
 trap 'rm -r "$work"' EXIT
 
@@ -27,13 +29,20 @@ done
 expect basin 'line[1500] < line[200] - 40 && sea[1500] > sea[200] + 8'
 expect slope 'line[1500] > line[200] + 10 && sea[1500] < sea[500]'
 
+# Each line of a scenario reaches the library, and each of its answers is put in the right place.
+"$glacier" hosts/c/test_output.txt > "$work/output.csv"
+"$test_output" "$work/output.csv"
+
 # A plot is whole and has only real numbers, even if there's no ice to draw.
 printf 'cell_length 1\nwidth 1\npoint 0 0 0\npoint 1 0 0\nperiod 1 0 0\n' > "$work/bare.txt"
-"$glacier" "$work/bare.txt" "$work/bare.svg" > /dev/null
+"$glacier" "$work/bare.txt" "$work/bare.svg" > "$work/bare.csv"
 for name in basin bare; do
   grep -q '</svg>' "$work/$name.svg"
   if grep -Ew 'nan|inf' "$work/$name.svg"; then exit 1; fi
 done
+
+# With no ice, the grounding line and the front are left blank.
+grep -qx '1,,,0,0,0,0,0,0,0,0,0,0' "$work/bare.csv"
 
 # Edits the basin scenario with a sed command, and expects it to be refused with a message.
 refused() {

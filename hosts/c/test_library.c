@@ -1,18 +1,10 @@
 // Tests the library through its C header.
+#include "check.h"
 #include "glacier.h"
 
 #include <math.h>
-#include <stdio.h>
 #include <stdlib.h>
 #include <string.h>
-
-#define CHECK(condition) check(condition, #condition, __LINE__)
-
-static void check(bool holds, const char *condition, int line) {
-  if (holds) return;
-  fprintf(stderr, "%s:%d: failed: %s\n", __FILE__, line, condition);
-  exit(1);
-}
 
 static glacier_F64Slice slice(const double *data, size_t size) {
   return (glacier_F64Slice){data, size};
