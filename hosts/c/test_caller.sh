@@ -30,8 +30,8 @@ expect basin 'line[1500] < line[200] - 40 && sea[1500] > sea[200] + 8'
 expect slope 'line[1500] > line[200] + 10 && sea[1500] < sea[500]'
 
 # Each line of a scenario reaches the library, and each of its answers is put in the right place.
-"$glacier" hosts/c/test_output.txt > "$work/output.csv"
-"$test_output" "$work/output.csv"
+"$glacier" hosts/c/test_output.txt "$work/output.svg" > "$work/output.csv"
+"$test_output" "$work/output.csv" "$work/output.svg"
 
 # A plot is whole and has only real numbers, even if there's no ice to draw.
 printf 'cell_length 1\nwidth 1\npoint 0 0 0\npoint 1 0 0\nperiod 1 0 0\n' > "$work/bare.txt"

@@ -110,8 +110,126 @@ static void test_each_number_is_under_its_own_heading(const char *table) {
   CHECK(*table == '\0');
 }
 
+// Two labeled ticks, which give the place on the page of any value.
+typedef struct {
+  double values[2], places[2];
+} Axis;
+
+typedef struct {
+  const char *svg;  // Everything after its axes.
+  Axis x, y;
+} Chart;
+
+typedef struct {
+  double x, y;
+} Vertex;
+
+// Keeps the first tick and the last.
+static void add_tick(Axis *axis, double value, double place) {
+  int end = axis->places[0] != 0;
+  axis->values[end] = value;
+  axis->places[end] = place;
+}
+
+static double place_of(Axis axis, double value) {
+  double part = (value - axis.values[0]) / (axis.values[1] - axis.values[0]);
+  return axis.places[0] + part * (axis.places[1] - axis.places[0]);
+}
+
+static Chart find_chart(const char *svg, const char *title) {
+  Chart chart = {.svg = after(after(svg, title), "\n")};
+  const char *tick = "<text x='%lf' y='%lf' text-anchor='%7[a-z]' fill='#555'>%lf";
+  char anchor[8];
+  for (double x, y, value; sscanf(chart.svg, tick, &x, &y, anchor, &value) == 4;) {
+    if (!strcmp(anchor, "middle")) add_tick(&chart.x, value, x);
+    else add_tick(&chart.y, value, y - 4);  // A label's baseline is just below its tick.
+    chart.svg = after(chart.svg, "\n");
+  }
+  CHECK(chart.x.places[0] < chart.x.places[1] && chart.y.places[0] > chart.y.places[1]);
+  return chart;
+}
+
+// Returns the first line in the chart that has the same color as this label.
+static const char *line_labeled(Chart chart, const char *label) {
+  const char *color = after(chart.svg, label) - strlen(label) - strlen("#123456'>");
+  char line[32];
+  snprintf(line, sizeof line, "<polyline stroke='%.7s'", color);
+  return after(chart.svg, line);
+}
+
+// Reads up to `limit` of a line's vertices, as places on the page, and returns how many it has.
+static int read_line(const char *line, Vertex *vertices, int limit) {
+  const char *at = after(line, "points='");
+  int count = 0;
+  for (; *at != '\''; at = after(at, " "), count++)
+    CHECK(count < limit && sscanf(at, "%lf,%lf", &vertices[count].x, &vertices[count].y) == 2);
+  return count;
+}
+
+// The ticks and the vertices are both rounded to a tenth of a pixel.
+static bool is_at(Axis axis, double place, double value) {
+  return fabs(place - place_of(axis, value)) < 0.25;
+}
+
+static bool shows(Chart chart, Vertex vertex, double x, double y) {
+  return is_at(chart.x, vertex.x, x) && is_at(chart.y, vertex.y, y);
+}
+
+// Only the second period is warm.
+static void check_warm_years(Chart chart) {
+  Vertex corners[4];
+  const char *band = after(chart.svg, "fill='#fde3d0'"), *another = strstr(band, "fill='#fde3d0'");
+  CHECK(read_line(band, corners, 4) == 4);
+  CHECK(is_at(chart.x, corners[0].x, 3) && is_at(chart.x, corners[3].x, 7));
+  CHECK(!another || another > after(band, "<rect"));  // That's in the next chart.
+}
+
+static void test_the_plot_separates_the_ice_that_raises_the_sea(const char *svg) {
+  Chart chart = find_chart(svg, "Ice lost in mm of sea level, by year");
+  Vertex all[years], part[years];
+  CHECK(read_line(line_labeled(chart, "all of it"), all, years) == years);
+  CHECK(read_line(line_labeled(chart, "the part that raises the sea"), part, years) == years);
+  for (int year = 1; year <= years; year++) {
+    CHECK(shows(chart, all[year - 1], year, expected[year].ice_lost_so_far));
+    CHECK(shows(chart, part[year - 1], year, expected[year].sea_level_so_far));
+  }
+  check_warm_years(chart);
+}
+
+static void test_the_plot_follows_the_grounding_line(const char *svg) {
+  Chart chart = find_chart(svg, "Where the ice lifts off the bed in km, by year");
+  Vertex line[years];
+  CHECK(read_line(after(chart.svg, "<polyline stroke='#"), line, years) == years);
+  for (int year = 1; year <= years; year++)
+    CHECK(shows(chart, line[year - 1], year, expected[year].profile.grounding_line.value / 1000));
+  check_warm_years(chart);
+}
+
+// An outline runs toward the sea along the surface, and back along the base.
+static void test_the_plot_outlines_the_ice(const char *svg, const char *label, int year) {
+  Chart chart = find_chart(svg, "Height in m, by km from the head");
+  Vertex outline[2 * cells];
+  int count = read_line(line_labeled(chart, label), outline, 2 * cells);
+  CHECK(count == 2 * expected[year].profile.front.value / 1000);
+  for (int i = 0; i < count / 2; i++) {
+    glacier_Point point = expected[year].profile.points.data[i];
+    CHECK(shows(chart, outline[i], i + 0.5, point.surface));
+    CHECK(shows(chart, outline[count - 1 - i], i + 0.5, point.base));
+  }
+}
+
+static void test_the_plot_shows_the_bed_and_the_sea(const char *svg) {
+  Chart chart = find_chart(svg, "Height in m, by km from the head");
+  Vertex rock[cells + 2], water[4];
+  CHECK(read_line(after(chart.svg, "fill='#b5a48f'"), rock, cells + 2) == cells + 2);
+  for (int i = 0; i < cells; i++) CHECK(shows(chart, rock[i + 1], i + 0.5, bed[i]));
+
+  CHECK(read_line(after(chart.svg, "fill='#a9cfe6'"), water, 4) == 4);
+  CHECK(shows(chart, water[1], 0, 0) && shows(chart, water[2], cells, 0));
+}
+
 int main(int argc, char **argv) {
-  CHECK(argc == 2);
+  CHECK(argc == 3);
   run_by_hand();
 
   // Otherwise two of the causes could change places unnoticed.
@@ -119,5 +237,13 @@ int main(int argc, char **argv) {
   CHECK(sea.snow < 0 && sea.melt == 0 && 0 < sea.icebergs && sea.icebergs < sea.flow);
 
   test_each_number_is_under_its_own_heading(read_file(argv[1]));
+
+  const char *svg = read_file(argv[2]);
+  test_the_plot_separates_the_ice_that_raises_the_sea(svg);
+  test_the_plot_follows_the_grounding_line(svg);
+  test_the_plot_outlines_the_ice(svg, "year 3", 3);
+  test_the_plot_outlines_the_ice(svg, "year 7", 7);
+  test_the_plot_outlines_the_ice(svg, "year 9", 9);
+  test_the_plot_shows_the_bed_and_the_sea(svg);
   return 0;
 }
