@@ -80,6 +80,20 @@ test "a year that fails partway through changes nothing" {
   expect glacier.profile() == before
 }
 
+test "ice that would be too thick is reported with its cell" {
+  var glacier = Glacier.new(fjord(), [100_000.0, 0.0, 100_000.0], [0.0, 99_999.0, 0.0])
+  expect glacier.advance([0.0, 2.0, 0.0], [0.0; 3]) fails :too_thick(1)
+}
+
+test "a year whose new ice can't be balanced is refused" {
+  // The long cell takes the year in one step and fails at its end, and the short one fails partway.
+  settings = default_settings(each(2000.0, 0.0001), 20_000.0)
+  var glacier =
+    Glacier.new(Settings { ..settings, softness: 1e300, friction: 1e-300 }, [0.0], [0.0])
+  expect glacier.advance([1000.0], [0.0]) fails :no_balance
+  expect glacier.profile().points[0].cover == :land
+}
+
 test "ice that can't be followed is refused" {
   var runny = Glacier.new(Settings { ..fjord(), softness: 1.0 }, [-9000.0], [1000.0])
   expect runny.advance([0.0], [0.0]) fails :too_fast

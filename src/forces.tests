@@ -26,3 +26,13 @@ test "the sea holds back most of a floating column's push" {
   afloat = valley().spreading(column_of(-2000, 1028)) else panic("it has ice")
   expect (afloat.force / on_land.force).is_near(111.0 / 1028.0, 1e-12)
 }
+
+// The length of a stable step depends on this.
+test "the push grows by its stated rate with one more meter of ice" {
+  bed = each(100, -300, -2000)
+  push = [499, 500, 501].map(thickness => {
+    valley().spreading(column_of(bed, thickness)) else panic("it has ice")
+  })
+
+  expect push[1].force_per_meter.is_near((push[2].force - push[0].force) / 2.0, 1.0)
+}

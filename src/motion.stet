@@ -80,6 +80,9 @@ pub fn solve_from(valley: Valley, columns: [Column], guess: [F64]) -> Motion {
 }
 
 fn balance(edit nodes: [Node]) {
+  // Speeds that didn't pass the check are never used.
+  claim if succeeds { last evaluate returned true }
+
   for _ in 0..max_rounds {
     if evaluate(edit nodes) { return }
     correct(edit nodes)

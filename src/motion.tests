@@ -53,6 +53,29 @@ test "the forces balance on any bed, under any ice" (columns: List<Column>) {
   expect motion.speeds.all(speed => speed.abs() * motion.stable_years < 500.0)
 }
 
+// Returns the speed that a force causes, by the cube law and its trace of linear flow.
+fn speed_from(force: F64, compliance: F64) -> F64 {
+  (force * compliance).powi(3) + 1e-4 * force * compliance
+}
+
+test "the speeds that are found do balance the forces" (columns: List<Column>) {
+  valley = valley_of(50_000.0)
+  motion = solve(valley, columns)
+  var mismatch = 0.0, top_speed = 1e-3
+  for i, speed in motion.speeds {
+    sliding = valley.sliding(columns[i], column.after(columns, i))
+    push = sliding.force + motion.back_forces[i] - (motion.back_forces.get(i + 1) else 0.0)
+    expect speed.is_near(speed_from(push, sliding.compliance), 1e-12 * speed.abs())
+
+    top_speed = max(top_speed, speed.abs())
+    spreading = valley.spreading(columns[i]) else continue
+    stretch = speed_from(spreading.force - motion.back_forces[i], spreading.compliance)
+    mismatch += (speed - (motion.speeds.get(i - 1) else 0.0) - stretch).abs()
+  }
+
+  expect mismatch <= 1.001e-5 * top_speed
+}
+
 test "forces that overflow are reported" {
   expect solve(Valley.new(1000.0, 1000.0, 1e300, 1e-300), slab()) fails NoBalance {}
 }

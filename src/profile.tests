@@ -31,6 +31,11 @@ test "there's no grounding line unless grounded ice reaches the sea" {
   expect inland.grounding_line is none and inland.front == 300.0
 }
 
+test "the front belongs to the ice that lifts off, or else to the ice nearest the head" {
+  expect landmarks([500, 0, 1100, 500, 0, 500]).1 == 400.0
+  expect profile_of(50, [0, 30, 0, 20, 20]).front == 200.0
+}
+
 test "a point describes the center of its cell" {
   points = profile_of(-2000, [1028, 0]).points
   expect points[0] == Point {

@@ -34,6 +34,56 @@ test "a shelf loses ice to both melt and icebergs, and neither raises the sea" {
   expect changes.flow.above_flotation < 0
 }
 
+fn without_climate(valley: Valley, cells: Int) -> Conditions {
+  nothing = List.filled(cells, Thickness(0))
+  Conditions { valley, calving_thickness: 1, snowfall: nothing, ocean_melt: nothing }
+}
+
+test "slow ice travels as far in a year as its speed says" {
+  conditions = without_climate(Valley.new(1000.0, 20_000.0, 1e-17, 20_000.0), 1)
+  var columns = [column_of(0, 100)]
+  first = motion.solve(conditions.valley, columns)
+  expect first.stable_years > 1.0
+
+  spilled = -column.meters(run_year(edit columns, first, conditions).icebergs.ice)
+  expect spilled > 0.1 and spilled.is_near(100.0 * first.speeds[0] / 1000.0, 2e-6)
+}
+
+test "a free shelf thins over a year as the exact solution does" {
+  softness = 1e-15
+  conditions = without_climate(Valley.new(1000.0, 1e12, softness, 20_000.0), 400)
+
+  // The ice on the shore keeps the shelf from drifting away.
+  var columns = [column_of(0, 1)] + List.filled(399, column_of(-2000, 400))
+  _ = run_year(edit columns, motion.solve(conditions.valley, columns), conditions)
+
+  // It stretches as the cube of its thickness, so it slows down as it thins.
+  first_rate = softness * (917.0 * 9.81 * (1.0 - 917.0 / 1028.0) * 400.0 / 4.0).powi(3)
+  exact = 400.0 / (1.0 + 3.0 * first_rate).cbrt()
+  expect (column.meters(columns[150].thickness) / exact).is_near(1.0, 1e-3)
+}
+
+test "a year may take nearly 100,000 steps, and no more" {
+  // One cell of runny ice loses just what it gains from snow, so every step is as long as the last.
+  (softness, is_accepted) = each((1e-6, true), (1.1e-6, false))
+  valley = Valley.new(1.0, 1e12, softness, 1e-9)
+  var columns = [column_of(0, 1)]
+  first = motion.solve(valley, columns)
+  snowfall = (first.speeds[0] * 1e6).to_int(0, column.max_height) else panic("it's under 100 km")
+  conditions = Conditions { ..without_climate(valley, 1), snowfall: [snowfall] }
+  steps = 1.0 / first.stable_years
+  if is_accepted {
+    expect 90_000.0 < steps and run_year(edit columns, first, conditions).snow.ice == snowfall
+  } else {
+    expect steps < 110_000.0
+    expect run_year(edit columns, first, conditions) fails TooFast {}
+  }
+}
+
+test "a speed that would drain more than half of a cell is refused" {
+  expect to_share(each(0.51, -0.51, F64.nan()) * F64(whole_share)) fails TooFast {}
+}
+
 test "the rest of the year is cut into equal steps" {
   expect next_span(0, F64.infinity()).end == seconds_per_year
   expect next_span(0, 0.9).end == seconds_per_year / 2
