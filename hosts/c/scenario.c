@@ -84,7 +84,8 @@ static const char *lay_out_cells(Draft *draft) {
   if (cell_length <= 0 || draft->station_count < 2 || scenario->period_count == 0)
     return "a scenario needs a cell_length above 0, two points and a period";
 
-  double cells = floor(draft->stations[draft->station_count - 1].distance / cell_length);
+  // The margin keeps a cell that only rounding would cut off, as it does in 0.3 / 0.1.
+  double cells = floor(draft->stations[draft->station_count - 1].distance / cell_length + 1e-9);
   if (cells < 1 || cells > glacier_max_cells) return "the bed has too few or too many cells";
 
   scenario->cells = (size_t)cells;

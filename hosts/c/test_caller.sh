@@ -44,6 +44,18 @@ done
 # With no ice, the grounding line and the front are left blank.
 grep -qx '1,,,0,0,0,0,0,0,0,0,0,0' "$work/bare.csv"
 
+# Runs a year with a meter of snow, after these lines of a scenario, and expects this much ice.
+expect_meters() {
+  printf "$1width 1000\nperiod 1 1 0\n" > "$work/small.txt"
+  "$glacier" "$work/small.txt" > "$work/small.csv"
+  awk -F, -v meters="$2" 'END { exit $4 != meters * 1e6 }' "$work/small.csv" ||
+    { echo "$1: expected $2 m of ice" >&2; exit 1; }
+}
+
+# The bed has every cell that fits, even if dividing its length comes out just short.
+expect_meters 'cell_length 0.1\npoint 0 0 0\npoint 0.3 0 0\n' 3
+expect_meters 'cell_length 0.1\npoint 0 0 0\npoint 0.299 0 0\n' 2
+
 # Edits the basin scenario with a sed command, and expects it to be refused with a message.
 refused() {
   sed "$1" scenarios/basin.txt > "$work/bad.txt"
