@@ -29,6 +29,12 @@ done
 expect basin 'line[1500] < line[200] - 40 && sea[1500] > sea[200] + 8'
 expect slope 'line[1500] > line[200] + 10 && sea[1500] < sea[500]'
 
+# These are the numbers in README.md, to within their last digit.
+expect basin '(line[100] - 174)^2 < 1 && (line[200] - 139)^2 < 1 && (line[1500] - 90)^2 < 1'
+expect slope '(line[100] - 174)^2 < 1 && (line[200] - 147)^2 < 1 && (line[1500] - 162)^2 < 1'
+expect basin '(sea[1500] - 11.4)^2 < 0.01'
+expect slope '(sea[1500] - 2.4)^2 < 0.01'
+
 # Each line of a scenario reaches the library, and each of its answers is put in the right place.
 "$glacier" hosts/c/test_output.txt "$work/output.svg" > "$work/output.csv"
 "$test_output" "$work/output.csv" "$work/output.svg"
@@ -44,6 +50,20 @@ done
 # With no ice, the grounding line and the front are left blank.
 grep -qx '1,,,0,0,0,0,0,0,0,0,0,0' "$work/bare.csv"
 
+# Snow falls on two hills from year 3, and a year later their ice meets over the sea between them.
+# So the plot has no ice or grounding line at first, then two outlines, and then one for each year.
+printf 'cell_length 1000\nwidth 1000\npoint 0 90 0\npoint 1500 -30 0\npoint 3000 90 0\n' \
+  > "$work/hills.txt"
+printf 'period 1 %s 0\n' 0 0 1 1 1 1 1 1 1 >> "$work/hills.txt"
+"$glacier" "$work/hills.txt" "$work/hills.svg" > /dev/null
+awk '
+  /by km from the head|Where the ice lifts off|Ice lost in mm/ { chart++ }
+  chart == 1 && match($0, />year [0-9]+/) { drawn = drawn substr($0, RSTART + 5, RLENGTH - 5) }
+  chart == 1 && /<polyline stroke=.#/ { outlines++ }
+  chart == 2 && /<polyline stroke=.#/ { years_with_line += gsub(/,/, "") }
+  END { exit !(drawn == " 1 3 5 7 9" && outlines == 2 + 3 && years_with_line == 7) }
+' "$work/hills.svg" || { echo "hills: the plot has the wrong years or outlines" >&2; exit 1; }
+
 # Runs a year with a meter of snow, after these lines of a scenario, and expects this much ice.
 expect_meters() {
   printf "$1width 1000\nperiod 1 1 0\n" > "$work/small.txt"
@@ -56,15 +76,33 @@ expect_meters() {
 expect_meters 'cell_length 0.1\npoint 0 0 0\npoint 0.3 0 0\n' 3
 expect_meters 'cell_length 0.1\npoint 0 0 0\npoint 0.299 0 0\n' 2
 
+# Points may be closer together than cells, and a file may have tabs and Windows line ends.
+expect_meters 'cell_length 1000\npoint 0 0 9\npoint 1 0 5\npoint 2 0 0\npoint 2000 0 0\n' 2
+expect_meters 'cell_length\t1000\r\npoint 0 0 0\r\n\r\npoint 2000 0 0\r\n' 2
+
+# Expects a command, which follows the first two arguments, to end with this status and message.
+fails() {
+  expected=$1 message=$2 status=0
+  shift 2
+  "$@" 2> "$work/error" || status=$?
+  if [ $status != "$expected" ] || ! grep -q "$message" "$work/error"; then
+    echo "expected \"$message\", but got status $status and: $(cat "$work/error")" >&2
+    exit 1
+  fi
+}
+
+fails 2 'usage' "$glacier"
+fails 1 'missing.txt' "$glacier" "$work/missing.txt"
+fails 1 'missing/plot.svg' "$glacier" "$work/bare.txt" "$work/missing/plot.svg" > /dev/null
+if [ -w /dev/full ]; then
+  fails 1 "couldn't write the table" "$glacier" "$work/bare.txt" > /dev/full
+  fails 1 '/dev/full' "$glacier" "$work/bare.txt" /dev/full > /dev/null
+fi
+
 # Edits the basin scenario with a sed command, and expects it to be refused with a message.
 refused() {
   sed "$1" scenarios/basin.txt > "$work/bad.txt"
-  status=0
-  "$glacier" "$work/bad.txt" > /dev/null 2> "$work/error" || status=$?
-  if [ $status != 1 ] || ! grep -q "$2" "$work/error"; then
-    echo "$1: expected \"$2\", but got status $status and: $(cat "$work/error")" >&2
-    exit 1
-  fi
+  fails 1 "$2" "$glacier" "$work/bad.txt" > /dev/null
 }
 
 refused 's/^width/breadth/' 'bad.txt:5: unknown name'
@@ -75,3 +113,14 @@ refused '/^period/d' 'a scenario needs'
 refused 's/^cell_length.*/cell_length 0.01/' 'too few or too many cells'
 refused '/^width/d' 'the width must be above 0'
 refused 's/0\.55/-1/' 'the snowfall in cell 0 must be'
+refused 's/^width.*/width/' 'bad.txt:5: unknown name, or the wrong count'
+refused 's/^width.*/width 1 2/' 'bad.txt:5: unknown name, or the wrong count'
+refused 's/^width.*/width nan/' 'bad.txt:5: expected a number'
+refused 's/^period.*/& 1/' 'bad.txt:17: too many numbers'
+refused '/^point  *0 /d' 'bad.txt:8: the points must start at 0'
+refused 's/110000/40000/' 'bad.txt:10: the points must start at 0 and run toward the sea'
+refused 's/1300/0/' 'the years must be a whole number'
+refused 's/1300/1.5/' 'the years must be a whole number'
+refused 's/1300/2147483648/' 'the years must be a whole number'
+refused 's/^period/spin_up/' 'bad.txt:17: there can be only one spin_up'
+refused 's/^cell_length.*/cell_length 300000/' 'too few or too many cells'

@@ -118,6 +118,7 @@ typedef struct {
 typedef struct {
   const char *svg;  // Everything after its axes.
   Axis x, y;
+  double top, height;
 } Chart;
 
 typedef struct {
@@ -146,6 +147,8 @@ static Chart find_chart(const char *svg, const char *title) {
     chart.svg = after(chart.svg, "\n");
   }
   CHECK(chart.x.places[0] < chart.x.places[1] && chart.y.places[0] > chart.y.places[1]);
+  const char *frame = "<rect x='%*f' y='%lf' width='%*f' height='%lf'";
+  CHECK(sscanf(chart.svg, frame, &chart.top, &chart.height) == 2);
   return chart;
 }
 
@@ -172,7 +175,8 @@ static bool is_at(Axis axis, double place, double value) {
 }
 
 static bool shows(Chart chart, Vertex vertex, double x, double y) {
-  return is_at(chart.x, vertex.x, x) && is_at(chart.y, vertex.y, y);
+  bool is_in_frame = chart.top <= vertex.y && vertex.y <= chart.top + chart.height;
+  return is_in_frame && is_at(chart.x, vertex.x, x) && is_at(chart.y, vertex.y, y);
 }
 
 // Only the second period is warm.
