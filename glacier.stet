@@ -14,6 +14,7 @@ import ./src/motion { Motion, NoBalance }
 import ./src/profile { Profile }
 import ./src/sea_level { SeaLevel, is_rise }
 import ./src/stepping { Conditions, TooFast }
+import ./src/transport
 
 pub type Glacier {
   valley: Valley,
@@ -165,8 +166,12 @@ export fn Glacier.advance(edit self, snowfall: [F64], ocean_melt: [F64]) -> Year
   claim before calving.calve(_, least) { least == old @calving_thickness }
   claim if succeeds { calving.is_all_held(@columns, @calving_thickness) }
 
-  // Bad input is refused, and good input is never called bad.
+  // Calving and flow see the whole glacier. Given a part, they'd shed ice that the rest holds.
   spec cells = old @columns.size
+  claim before calving.calve(given, _) { given.size == cells }
+  claim before transport.move_ice(given, _) { given.size == cells }
+
+  // Bad input is refused, and good input is never called bad.
   claim (input.are_valid_amounts(snowfall, cells) and input.are_valid_amounts(ocean_melt, cells))
     == (succeeds or fails :too_thick(_) or fails :too_fast or fails :no_balance)
 

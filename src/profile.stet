@@ -95,6 +95,7 @@ pub fn describe(columns: [Column], speeds: [F64], cell_length: F64) -> Profile {
   claim result.shows(columns)
   claim result.shows_lift_off(columns, cell_length)
 
+  // Each of a point's four lengths is small enough to survive the trip through a float.
   prove every cell in columns {
     is_in_meters(meters(cell.thickness), cell.thickness)
       and is_in_meters(meters(cell.bed), cell.bed)

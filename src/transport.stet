@@ -30,6 +30,10 @@ pub fn move_ice(edit columns: [Column], shares: [Share]) -> Moved {
 
   claim if succeeds { result.flow.ice == 0 }
   claim if succeeds { result.spilled.ice <= result.spilled.above_flotation <= 0 }
+  claim if succeeds {
+    -2 * result.spilled.ice <= (old columns)[columns.size - 1].thickness
+  }
+
   claim if succeeds and (old columns)[columns.size - 1].cover() is not :grounded {
     result.spilled.above_flotation == 0
   }
