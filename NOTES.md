@@ -12,7 +12,7 @@
 2. Thickness never goes negative.
 3. Each year's snow, melt and icebergs match the change in ice exactly, in whole units.
 4. Losing ice that already floats doesn't raise the sea, and the causes of a rise add up to all of it.
-5. The ocean melts only floating ice, and ice that the glacier still holds never breaks off.
+5. The ocean melts only floating ice, and ice that the glacier still holds never breaks off. Each year ends with all of its floating ice held.
 6. Bad input is refused, a year that's refused changes nothing, and no number crashes the library.
 7. A glacier pushed back onto a bed that deepens inland can keep retreating after the warming stops, where one on a bed that rises inland recovers.
 
@@ -23,6 +23,8 @@
 - Snow on the open sea isn't in the ledger, and nor is melt that finds no floating ice.
 - A cell is wholly grounded or wholly floating for melt and for the ledgers. Only the bed's forces and the reported grounding line look between cells.
 - A shelf may end in one cell that's thinner than the calving thickness. Grounded ice on either side can hold a shelf, and one that nothing holds breaks off whole.
+- A new glacier may have floating ice that nothing holds, and that breaks off in its first year.
+- Besides the cube law, ice has a trace of linear flow. It adds 1% to a speed of a millimeter a year, and 0.01% to one of a meter a year.
 - Lengths are rounded to the nearest micrometer. To keep the ledger within 64 bits, heights and yearly amounts are at most 100 km, and there are at most a million cells. A cell's length and width are at most 40,000 km.
 - A scenario's bed has as many whole cells as fit before its last point, and any length left over is dropped.
 - A year is refused if it needs over 100,000 steps or a step of under a second, if ice would pass 100 km, or if the forces can't be balanced.

@@ -57,21 +57,31 @@ dist/c/glacier.h describes every field. To save a run, keep the profile's thickn
 
 ## What's proved
 
-For every input:
-- Ice is reported as floating exactly when it weighs less than the seawater that would reach down to the bed.
-- No thickness is ever negative.
-- Each year's snow, melt and icebergs add up exactly to the change in the profile's ice, in whole units of a micrometer over one cell.
-- The causes add up exactly to the change in the ice above flotation, and melt's part is zero.
-- Melting and calving never take ice from a grounded cell, and calving takes exactly the ice that nothing holds.
-- A year that's refused leaves the glacier as it was.
-- No call panics, and each year ends. Running out of memory still aborts the program, unless you use `glacier_TRY`.
+These hold for every input, at the calls that C makes.
+
+- **Input.** Bad input is refused, and good input is never called bad. A glacier has the bed, ice and calving thickness that you gave it, to the nearest micrometer, and its bed and settings never change. Good input may still be refused as too thick, too fast or impossible to balance, and how seldom that happens is only tested.
+- **Floating.** Ice is reported as floating exactly when it weighs less than the seawater that would reach down to the bed.
+- **The profile.** No thickness is ever negative. Each point's bed, base, surface and thickness in meters round back to the model's own micrometers. There's a grounding line exactly when grounded ice meets the water, and it's within half a cell of the first edge where that happens.
+- **The ledger.** Each year's snow, melt and icebergs add up exactly to the change in the profile's ice, in whole units of a micrometer over one cell. Each entry is just what that cause changed.
+- **Snow and melt.** A year's steps share out exactly the amounts that you gave. In each step, snow lands everywhere but on the open sea, and the ocean melts only floating ice, up to what's there.
+- **Calving.** It takes exactly the ice that nothing holds, going by your calving thickness, so never any from a grounded cell. A year ends with all of its floating ice held. The only other icebergs are ice that flows off the end of the bed, which may be held or grounded.
+- **Sea level.** The causes add up exactly to the change in the ice above flotation, and neither melt nor calving has any part in it. The year's figures and both running totals are a millimeter for each 362.5 gigatonnes, apart from rounding in the 13th digit.
+- **Failure.** A year that's refused leaves the glacier as it was. No call panics, and each year ends. Running out of memory still aborts the program, unless you use `glacier_TRY`.
+
+The proofs know that flow loses no ice, but not how much it moves or which way.
+
+## What's checked as it runs
+
+Speeds are used only after a check that they balance the forces, at every step. Otherwise the year is refused. That check and the formulas for the forces are only tested.
 
 ## What's only tested
 
-- The flow. Speeds match exact solutions for a shelf, a slab and a channel to 0.1%. With 500 m cells, a settled grounding line is within 2% of Schoof's (2007) theory, whether it advances or retreats to get there. That the forces balance is checked at every step.
-- That reasonable years aren't refused, on a thousand rough beds.
-- That a whole year applies the snow and melt that you gave it, and books each cause under its own name.
-- Everything that's in meters or millimeters, which includes the grounding line, the front and the sea level.
-- The two scenarios above, and the C caller.
+- The flow. Speeds match exact solutions for a shelf, a slab and a channel to 0.1%, and so does a shelf's thinning over a year. The slab is tried with several values of friction, softness, width and cell length. With 500 m cells, a settled grounding line is within 2% of Schoof's (2007) theory, whether it advances or retreats to get there.
+- That reasonable years aren't refused, on a thousand rough beds, and the limit of 100,000 steps.
+- Which problem and which cell a refusal names.
+- Each point's distance and speed, how deep floating ice sits, the front, and the grounding line's place within that half a cell.
+- That a glacier rebuilt from its profile carries on exactly.
+- The two scenarios above, which are the only evidence for a retreat that outlasts the warming.
+- The C caller. One scenario's table and plot are compared with the same run made straight through the library, and bad files are refused.
 
 The timing of a retreat depends on the grid more than its outcome does. In the basin, year 300 has the grounding line at 119 km with 500 m cells and 133 km with 125 m ones, while the final sea levels differ by 3%. Halve the cell length before you trust a date.
