@@ -61,7 +61,7 @@ These hold for every input, at the calls that C makes.
 
 - **Input.** Bad input is refused, and good input is never called bad. A glacier has the bed, ice and calving thickness that you gave it, to the nearest micrometer, and its bed and settings never change. Good input may still be refused as too thick, too fast or impossible to balance, and how seldom that happens is only tested.
 - **Floating.** Ice is reported as floating exactly when it weighs less than the seawater that would reach down to the bed.
-- **The profile.** No thickness is ever negative. Each point's bed, base, surface and thickness in meters round back to the model's own micrometers. There's a grounding line exactly when grounded ice meets the water, and it's within half a cell of the first edge where that happens.
+- **The profile.** No thickness is ever negative. Each point's bed, base, surface and thickness in meters round back to the model's own micrometers. There's a grounding line exactly when some grounded ice has floating ice or open sea on its seaward side, and it's within half a cell of the first such edge.
 - **The ledger.** Each year's snow, melt and icebergs add up exactly to the change in the profile's ice, in whole units of a micrometer over one cell. Each entry is just what that cause changed.
 - **Snow and melt.** A year's steps share out exactly the amounts that you gave. In each step, snow lands everywhere but on the open sea, and the ocean melts only floating ice, up to what's there.
 - **Calving.** It takes exactly the ice that nothing holds, going by your calving thickness, so never any from a grounded cell. A year ends with all of its floating ice held. The only other icebergs are ice that flows off the end of the bed, which may be held or grounded.
