@@ -138,3 +138,30 @@ test "a long slab slides at the speed that the caller's friction, softness and w
   exact = root.powi(3) + 1e-4 * root  // The solver's trace of linear flow shows on the slowest ice.
   expect (glacier.profile().points[300].speed / exact).is_near(1.0, 1e-3)
 }
+
+// Returns the points after a century with a millimeter of snow a year.
+fn lightly_snowed_on(bed: [F64], thickness: [F64]) -> List<profile.Point> {
+  var glacier = Glacier.new(default_settings(1000.0, 20_000.0), bed, thickness)
+  for _ in 0..100 {
+    _ = glacier.advance(List.filled(bed.size, 0.001), List.filled(bed.size, 0.0))
+  }
+
+  glacier.profile().points
+}
+
+test "level ice in a bowl stays level when snow falls on the rim" {
+  bed = [900.0, 300.0, -200.0, 100.0, 250.0, 900.0]
+  for point in lightly_snowed_on(bed, bed.map(height => max(400.0 - height, 0.0)))[1..5] {
+    expect point.surface.is_near(400.1, 0.1) and point.speed.abs() < 0.01
+  }
+}
+
+test "a shelf doesn't climb a cliff that has snow on it" {
+  points = lightly_snowed_on([-300.0, -600.0, -600.0, 500.0], [400.0, 400.0, 400.0, 0.0])
+  expect points[2].cover == :floating and points[3].thickness <= 0.1
+}
+
+test "a little snow on a sea cliff stays there" {
+  top = lightly_snowed_on([500.0, -600.0], [0.0, 0.0])[0]
+  expect top.thickness.is_near(0.1, 0.001) and top.speed < 0.01
+}
