@@ -31,6 +31,7 @@ pub type Glacier {
   claim 0 <= @first_stock.above_flotation <= max_cells * max_height
   claim @motion.speeds.size == @columns.size == @motion.back_forces.size
   claim identical(@motion, motion.solve(@valley, @columns))
+  claim motion.never_climbs(@columns, @motion.speeds)
   claim 0.0 < @valley.cell_length <= 4e7
   claim 0.0 <= @cell_area <= sea_level.max_cell_area
 

@@ -51,6 +51,14 @@ type Node {
   ratio: F64 = 0.0,
 }
 
+// Says that no speed carries ice onto rock that stands above that ice's surface.
+pub spec fn never_climbs(columns: [Column], speeds: [F64]) -> Bool {
+  speeds.size == columns.size and every i in 1..columns.size {
+    not (speeds[i - 1] > 0.0 and columns[i].bed > columns[i - 1].surface())
+      and not (speeds[i - 1] < 0.0 and columns[i - 1].bed > columns[i].surface())
+  }
+}
+
 pub fn solve(valley: Valley, columns: [Column]) -> Motion {
   solve_from(valley, columns, List.filled(columns.size, 0.0))
 }
@@ -62,6 +70,8 @@ pub fn solve_from(valley: Valley, columns: [Column], guess: [F64]) -> Motion {
   claim if succeeds {
     result.speeds.size == columns.size == result.back_forces.size
   }
+
+  claim if succeeds { never_climbs(columns, result.speeds) }
 
   var nodes = List.filled_by(columns.size, i => {
     Node {

@@ -38,6 +38,20 @@ test "level ice in an uneven bowl stays still" {
   expect solve(valley_of(50_000.0), bowl).speeds.all(speed => speed.abs() < 1e-6)
 }
 
+type Bed = Int where -1500 <= it <= 1500
+type Ice = Int where 0 <= it <= 1500
+
+test "a trace of snow on bare rock changes no speed" (ground: [(Bed, Ice?); 6]) {
+  bare = ground.map(((bed, ice)) => column_of(bed, ice else 0))
+  dusted =
+    bare.map(cell => if cell.cover() is :land { Column { ..cell, thickness: 1 } } else { cell })
+  before = solve(valley_of(50_000.0), bare).speeds
+  top_speed = before.map(speed => speed.abs()).max() else panic("there are cells")
+  for i, speed in solve(valley_of(50_000.0), dusted).speeds {
+    expect speed.is_near(before[i], 1e-3 * top_speed + 1e-3)
+  }
+}
+
 test "a shelf slows the grounded ice behind it, but only if the sides hold the shelf" {
   grounded = List.filled_by(20, i => column_of(-500, 760 - 10 * i))
   short = grounded + List.filled(2, column_of(-500, 500))

@@ -76,6 +76,7 @@ pub fn run_year(edit columns: [Column], first: Motion, conditions: Conditions) -
   require 1 <= columns.size <= max_cells
   require first.speeds.size == columns.size, first.back_forces.size == columns.size
   require conditions.snowfall.size == columns.size, conditions.ocean_melt.size == columns.size
+  proved require motion.never_climbs(columns, first.speeds) and conditions.valley.cell_length > 0.0
 
   claim if succeeds {
     result.explains(old columns, columns) and is_physical(result, seconds_per_year)
@@ -91,6 +92,7 @@ pub fn run_year(edit columns: [Column], first: Motion, conditions: Conditions) -
     invariant changes.explains(old columns, columns) and is_physical(changes, now)
     invariant is_booked(changes) and has_run_until(now)
     invariant has_same_bed(columns, old columns)
+    invariant motion.never_climbs(columns, moving.speeds)
 
     span = next_span(now, moving.stable_years)
     changes = changes.plus(run_step(edit columns, moving.speeds, conditions, span))
@@ -115,6 +117,7 @@ fn next_span(now: Second, stable_years: F64) -> Span {
 fn run_step(edit columns: [Column], speeds: [F64], conditions: Conditions, span: Span) -> Changes {
   require 1 <= columns.size <= max_cells, speeds.size == columns.size
   require conditions.snowfall.size == columns.size, conditions.ocean_melt.size == columns.size
+  proved require motion.never_climbs(columns, speeds) and conditions.valley.cell_length > 0.0
 
   claim if succeeds { result.explains(old columns, columns) }
   claim if succeeds { is_physical(result, span.end - span.start) }
@@ -122,12 +125,25 @@ fn run_step(edit columns: [Column], speeds: [F64], conditions: Conditions, span:
   claim if succeeds { has_same_bed(columns, old columns) }
   claim if succeeds { calving.is_all_held(columns, conditions.calving_thickness) }
 
-  share_per_speed = span.years() / conditions.valley.cell_length * F64(whole_share)
-  moved = transport.move_ice(edit columns, speeds.map(speed => to_share(speed * share_per_speed)))
+  moved = transport.move_ice(edit columns, to_shares(speeds, span, conditions.valley.cell_length))
   snow = climate.add_snow(edit columns, conditions.snowfall, span)
   melt = climate.melt(edit columns, conditions.ocean_melt, span)
   calved = calving.calve(edit columns, conditions.calving_thickness)
   Changes { snow, flow: moved.flow, melt, icebergs: moved.spilled.plus(calved) }
+}
+
+fn to_shares(speeds: [F64], span: Span, cell_length: F64) -> List<Share> {
+  proved require cell_length > 0.0
+
+  // Ice moves only in the direction of its speed.
+  claim if succeeds {
+    result.size == speeds.size and every i, share in result {
+      (share <= 0 or speeds[i] > 0.0) and (share >= 0 or speeds[i] < 0.0)
+    }
+  }
+
+  share_per_speed = span.years() / cell_length * F64(whole_share)
+  speeds.map(speed => to_share(speed * share_per_speed))
 }
 
 fn to_share(amount: F64) -> Share {

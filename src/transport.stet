@@ -20,9 +20,25 @@ fn crossing(upstream: Thickness, downstream: Thickness, share: Share) -> Int {
   if share >= 0 { upstream * share / whole_share } else { -(downstream * -share / whole_share) }
 }
 
+// Says that no share sends ice onto rock that stands above that ice's surface.
+pub spec fn lifts_nothing(columns: [Column], shares: [Share]) -> Bool {
+  shares.size == columns.size and every i in 1..columns.size {
+    (shares[i - 1] <= 0 or columns[i].bed <= columns[i - 1].surface())
+      and (shares[i - 1] >= 0 or columns[i - 1].bed <= columns[i].surface())
+  }
+}
+
 // `shares` has one item for each cell's seaward edge. Nothing crosses the glacier's head.
 pub fn move_ice(edit columns: [Column], shares: [Share]) -> Moved {
   require shares.size == columns.size, 1 <= columns.size <= max_cells
+  proved require lifts_nothing(columns, shares)
+
+  // A cell gains ice only from a share that points at it.
+  claim if succeeds {
+    every i, was in old columns {
+      columns[i].thickness <= was.thickness or shares[i] < 0 or (i > 0 and shares[i - 1] > 0)
+    }
+  }
 
   claim if succeeds {
     result.flow.plus(result.spilled).explains(old columns, columns)
