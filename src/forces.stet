@@ -51,15 +51,13 @@ pub fn Valley.spreading(self, cell: Column) -> Spreading? {
 pub data Sliding {
   // The pull of gravity along the bed, toward the sea.
   force: F64 = 0.0,
-  // For the speed of the edge between the cells. It's zero if no ice can cross.
+  // For the speed of the edge between the cells. It's zero if neither has any ice.
   compliance: F64 = 0.0,
 }
 
 pub fn Valley.sliding(self, upstream: Column, downstream: Column) -> Sliding {
   thickness = meters(upstream.thickness + downstream.thickness) / 2.0
-  if thickness == 0.0 or is_wall(upstream, downstream) or is_wall(downstream, upstream) {
-    return Sliding {}
-  }
+  if thickness == 0.0 { return Sliding {} }
 
   grounded = grounded_fraction(upstream, downstream)
   load = meters(upstream.above_flotation() + downstream.above_flotation()) / 2.0
@@ -68,14 +66,21 @@ pub fn Valley.sliding(self, upstream: Column, downstream: Column) -> Sliding {
   depth = meters(max(-upstream.bed, 0) + max(-downstream.bed, 0)) / 2.0
   dry_drop = meters(max(upstream.bed, 0) - max(downstream.bed, 0))
   drop = meters(upstream.bed - downstream.bed)
+  pull = ice_weight * load * drop + seawater_weight * depth * dry_drop
+
+  dry_weight = ice_weight * load + seawater_weight * depth
+  excess =
+    excess_pull(upstream, downstream, dry_weight) - excess_pull(downstream, upstream, dry_weight)
   Sliding {
-    force: grounded * (ice_weight * load * drop + seawater_weight * depth * dry_drop),
+    force: grounded * (pull - excess),
     compliance: 1.0 / (@bed_drag * grounded + @side_drag * thickness),
   }
 }
 
-fn is_wall(cell: Column, neighbor: Column) -> Bool {
-  cell.thickness == 0 and cell.bed >= neighbor.surface()
+// The face of a cliff bears only the ice that comes over its top, however much lies at its foot.
+// This returns the extra pull that comes of giving it two cells' mean weight.
+fn excess_pull(top: Column, foot: Column, mean_weight: F64) -> F64 {
+  meters(top.cliff_above(foot)) * max(mean_weight - ice_weight * meters(top.thickness), 0.0)
 }
 
 // Returns how much of the way between two cells' centers is grounded. Without this, friction would

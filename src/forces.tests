@@ -15,10 +15,16 @@ test "the bed's slope pulls grounded ice downhill, and floating ice not at all" 
   expect valley().sliding(column_of(-500, 100), column_of(-900, 100)).force == 0.0
 }
 
-test "bare rock that stands above the ice is a wall" {
-  expect valley().sliding(column_of(0, 100), column_of(100, 0)) == Sliding {}
-  expect valley().sliding(column_of(100, 0), column_of(0, 100)) == Sliding {}
-  expect valley().sliding(column_of(0, 100), column_of(99, 0)).compliance > 0.0
+test "a bare cliff of any height pushes back just as hard as the ice pushes on it" {
+  (ice, cliff) = (column_of(0, 100), column_of(each(100, 101, 5000), 0))
+  push = valley().spreading(ice) else panic("it has ice")
+  expect valley().sliding(ice, cliff).force.is_near(-push.force, 1e-3)
+  expect valley().sliding(cliff, ice).force.is_near(push.force, 1e-3)
+}
+
+test "a cliff's face bears the ice from its top, and no more" {
+  pull = [500, 501].map(top => valley().sliding(column_of(top, 10), column_of(0, 300)).force)
+  expect (pull[1] - pull[0]).is_near(917.0 * 9.81 * 10.0, 1e-3)
 }
 
 test "the sea holds back most of a floating column's push" {

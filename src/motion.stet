@@ -43,12 +43,27 @@ fn respond(force: F64, compliance: F64) -> Response {
 type Node {
   spreading: Spreading?,
   sliding: Sliding,
+  // A cliff stops ice from crossing the edge toward it, but any on its top may come down.
+  has_cliff_ahead: Bool,
+  has_cliff_behind: Bool,
   back_force: F64,
   stretch: Response = Response {},
   edge: Response = Response {},
   // The next correction to the back force is `offset + ratio * the next cell's correction`.
   offset: F64 = 0.0,
   ratio: F64 = 0.0,
+}
+  claim not @is_stopped(@edge.speed)
+
+fn Node.is_stopped(self, speed: F64) -> Bool {
+  (speed > 0.0 and @has_cliff_ahead) or (speed < 0.0 and @has_cliff_behind)
+}
+
+spec fn has_same_cliffs(one: [Node], other: [Node]) -> Bool {
+  one.size == other.size and every i, node in one {
+    node.has_cliff_ahead == other[i].has_cliff_ahead
+      and node.has_cliff_behind == other[i].has_cliff_behind
+  }
 }
 
 // Says that no speed carries ice onto rock that stands above that ice's surface.
@@ -74,10 +89,13 @@ pub fn solve_from(valley: Valley, columns: [Column], guess: [F64]) -> Motion {
   claim if succeeds { never_climbs(columns, result.speeds) }
 
   var nodes = List.filled_by(columns.size, i => {
+    (cell, next) = (columns[i], column.after(columns, i))
     Node {
-      spreading: valley.spreading(columns[i]),
-      sliding: valley.sliding(columns[i], column.after(columns, i)),
-      back_force: if columns[i].thickness > 0 { guess[i] } else { 0.0 },
+      spreading: valley.spreading(cell),
+      sliding: valley.sliding(cell, next),
+      has_cliff_ahead: next.cliff_above(cell) > 0,
+      has_cliff_behind: cell.cliff_above(next) > 0,
+      back_force: if cell.thickness > 0 { guess[i] } else { 0.0 },
     }
   })
 
@@ -92,6 +110,7 @@ pub fn solve_from(valley: Valley, columns: [Column], guess: [F64]) -> Motion {
 fn balance(edit nodes: [Node]) {
   // Speeds that didn't pass the check are never used.
   claim if succeeds { last evaluate returned true }
+  claim has_same_cliffs(nodes, old nodes)
 
   for _ in 0..max_rounds {
     if evaluate(edit nodes) { return }
@@ -107,7 +126,8 @@ fn evaluate(edit nodes: [Node]) -> Bool {
   for i in 0..nodes.size {
     force_ahead = if i + 1 < nodes.size { nodes[i + 1].back_force } else { 0.0 }
     edit node = nodes[i]
-    node.edge = respond(node.sliding.force + node.back_force - force_ahead, node.sliding.compliance)
+    edge = respond(node.sliding.force + node.back_force - force_ahead, node.sliding.compliance)
+    node.edge = if node.is_stopped(edge.speed) { Response {} } else { edge }
     if node.spreading is some(spreading) {
       node.stretch = respond(spreading.force - node.back_force, spreading.compliance)
       mismatch += (node.edge.speed - speed_behind - node.stretch.speed).abs()

@@ -38,17 +38,31 @@ test "level ice in an uneven bowl stays still" {
   expect solve(valley_of(50_000.0), bowl).speeds.all(speed => speed.abs() < 1e-6)
 }
 
+test "ice that's pushed against rock crosses it only if its surface is as high" {
+  (rock, is_crossed) = each((99, true), (101, false))
+  ahead = [column_of(0, 300), column_of(0, 100), column_of(rock, each(0, 1))]
+  behind = ahead.reversed() + [column_of(900, 0)]
+  direction = if is_crossed { 1.0 } else { 0.0 }
+  expect solve(valley_of(50_000.0), ahead).speeds[1].sign() == direction
+  expect solve(valley_of(50_000.0), behind).speeds[0].sign() == -direction
+}
+
 type Bed = Int where -1500 <= it <= 1500
 type Ice = Int where 0 <= it <= 1500
 
-test "a trace of snow on bare rock changes no speed" (ground: [(Bed, Ice?); 6]) {
+test "a trace of snow on bare rock changes no other ice's speed" (ground: [(Bed, Ice?); 6]) {
   bare = ground.map(((bed, ice)) => column_of(bed, ice else 0))
   dusted =
     bare.map(cell => if cell.cover() is :land { Column { ..cell, thickness: 1 } } else { cell })
   before = solve(valley_of(50_000.0), bare).speeds
   top_speed = before.map(speed => speed.abs()).max() else panic("there are cells")
   for i, speed in solve(valley_of(50_000.0), dusted).speeds {
-    expect speed.is_near(before[i], 1e-3 * top_speed + 1e-3)
+    if bare[i].thickness > 0 or column.after(bare, i).thickness > 0 {
+      expect speed.is_near(before[i], 1e-3 * top_speed + 1e-3)
+    } else {
+      // Only the snow is here, and it moves only as the ice nearby shoves it.
+      expect speed.abs() <= 1.001 * top_speed + 1e-3
+    }
   }
 }
 
@@ -77,9 +91,17 @@ test "the speeds that are found do balance the forces" (columns: List<Column>) {
   motion = solve(valley, columns)
   var mismatch = 0.0, top_speed = 1e-3
   for i, speed in motion.speeds {
-    sliding = valley.sliding(columns[i], column.after(columns, i))
+    (cell, next) = (columns[i], column.after(columns, i))
+    sliding = valley.sliding(cell, next)
     push = sliding.force + motion.back_forces[i] - (motion.back_forces.get(i + 1) else 0.0)
-    expect speed.is_near(speed_from(push, sliding.compliance), 1e-12 * speed.abs())
+    is_borne_by_rock = if push > 0.0 {
+      next.bed > cell.surface()
+    } else {
+      cell.bed > next.surface()
+    }
+
+    exact = if is_borne_by_rock { 0.0 } else { speed_from(push, sliding.compliance) }
+    expect speed.is_near(exact, 1e-12 * speed.abs())
 
     top_speed = max(top_speed, speed.abs())
     spreading = valley.spreading(columns[i]) else continue

@@ -54,7 +54,7 @@ grep -qx '1,,,0,0,0,0,0,0,0,0,0,0' "$work/bare.csv"
 # So the plot has no ice or grounding line at first, then two outlines, and then one for each year.
 printf 'cell_length 1000\nwidth 1000\npoint 0 90 0\npoint 1500 -30 0\npoint 3000 90 0\n' \
   > "$work/hills.txt"
-printf 'period 1 %s 0\n' 0 0 1 1 1 1 1 1 1 >> "$work/hills.txt"
+printf 'period 1 %s 0\n' 0 0 9 1 1 1 1 1 1 >> "$work/hills.txt"
 "$glacier" "$work/hills.txt" "$work/hills.svg" > /dev/null
 awk '
   /by km from the head|Where the ice lifts off|Ice lost in mm/ { chart++ }
