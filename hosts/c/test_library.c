@@ -94,6 +94,48 @@ static void test_the_largest_glacier_is_counted_exactly(void) {
   glacier_drop_Glacier(&glacier);
 }
 
+// The bed and the ice at a distance from the head. Between two of these, they follow straight lines.
+typedef struct {
+  double distance, bed, ice;
+} Station;
+
+enum { stations = 6 };
+
+// Cuts a glacier into this many cells, and returns the speed of its fastest ice.
+static double top_speed(const Station shape[stations], double width, int cells) {
+  static double bed[glacier_max_cells], ice[glacier_max_cells];
+  double cell_length = shape[stations - 1].distance / cells;
+  for (int i = 0; i < cells; i++) {
+    double center = (i + 0.5) * cell_length;
+    while (shape[1].distance < center) shape++;
+    double part = (center - shape->distance) / (shape[1].distance - shape->distance);
+    bed[i] = shape->bed + part * (shape[1].bed - shape->bed);
+    ice[i] = shape->ice + part * (shape[1].ice - shape->ice);
+  }
+
+  glacier_Glacier glacier = make(glacier_default_settings(cell_length, width), bed, ice, cells);
+  glacier_Profile profile = glacier_Glacier_profile(&glacier);
+  double top = 0;
+  for (int i = 0; i < cells; i++) top = fmax(top, fabs(profile.points.data[i].speed));
+  glacier_drop_Profile(&profile);
+  glacier_drop_Glacier(&glacier);
+  return top;
+}
+
+static void check_finer_cells(const Station shape[stations], double width, int cells) {
+  CHECK(fabs(top_speed(shape, width, cells) / top_speed(shape, width, cells / 2) - 1) < 0.02);
+}
+
+static void test_a_pinned_shelf_and_the_basin_flow_alike_in_very_short_cells(void) {
+  Station pinned[] = {{0, 0, 1500},       {50e3, -500, 600},  {60e3, -900, 450},
+                      {140e3, -900, 400}, {150e3, -300, 400}, {160e3, -900, 250}};
+  check_finer_cells(pinned, 4e7, 10000);
+
+  Station basin[] = {{0, 400, 1100},     {40e3, 0, 1450},    {110e3, -850, 2050},
+                     {160e3, -550, 850}, {175e3, -625, 550}, {260e3, -1000, 0}};
+  check_finer_cells(basin, 60000, glacier_max_cells);
+}
+
 static double sloping_bed(double distance) { return -100 - 0.004 * distance; }
 
 // Finds where a meter of snow a year equals the flux over an unconfined grounding line, by the
@@ -155,6 +197,7 @@ int main(void) {
   test_a_glacier_grows_from_snow_until_it_sheds_icebergs();
   test_a_refusal_names_its_cell_and_leaves_the_glacier_usable();
   test_the_largest_glacier_is_counted_exactly();
+  test_a_pinned_shelf_and_the_basin_flow_alike_in_very_short_cells();
   test_the_grounding_line_settles_where_theory_puts_it(30000);
   test_the_grounding_line_settles_where_theory_puts_it(90000);
   for (int seed = 0; seed < 1000; seed++) test_ragged_ice_on_a_rough_bed_keeps_the_rules(seed);
