@@ -193,6 +193,17 @@ static void test_ragged_ice_on_a_rough_bed_keeps_the_rules(int seed) {
   glacier_drop_Glacier(&glacier);
 }
 
+static void test_any_smooth_glacier_flows_alike_in_shorter_cells(int seed) {
+  srand48(seed);
+  Station shape[stations];
+  double distance = 0;
+  for (int i = 0; i < stations; i++, distance += draw(5000, 50000))
+    shape[i] = (Station){distance, 200 - 1200 * drand48(), draw(200, 1000)};
+
+  double width = draw(5000, 4e7);
+  check_finer_cells(shape, width, draw(8000, 200000));
+}
+
 int main(void) {
   test_a_glacier_grows_from_snow_until_it_sheds_icebergs();
   test_a_refusal_names_its_cell_and_leaves_the_glacier_usable();
@@ -201,5 +212,7 @@ int main(void) {
   test_the_grounding_line_settles_where_theory_puts_it(30000);
   test_the_grounding_line_settles_where_theory_puts_it(90000);
   for (int seed = 0; seed < 1000; seed++) test_ragged_ice_on_a_rough_bed_keeps_the_rules(seed);
+  for (int seed = 0; seed < 70; seed++) test_any_smooth_glacier_flows_alike_in_shorter_cells(seed);
+  test_any_smooth_glacier_flows_alike_in_shorter_cells(224);  // This takes over 200 rounds.
   return 0;
 }
