@@ -14,9 +14,9 @@ const tolerance = 1e-5
 // A speed that's too small to matter, in meters a year.
 const negligible_speed = 1e-3
 
-// A guess that's far too high shrinks by a third in each round, so this allows for one that's
-// 10^30 times too high. A real glacier takes about 25 rounds, or 4 from the last step's answer.
-const max_rounds = 200
+// A real glacier takes about 25 rounds, or 4 from the last step's answer. In very short cells, one
+// edge after another overshoots, and it can take a few hundred.
+const max_rounds = 2000
 
 // A trace of linear flow, without which still ice would be infinitely stiff.
 const creep = 1e-4
@@ -120,9 +120,32 @@ fn balance(edit nodes: [Node]) {
   fail NoBalance {}
 }
 
+// How far the edges' speeds are from agreeing with the cells' stretching, in meters a year.
+type Mismatch {
+  total: F64 = 0.0,
+  // How much of that total could come of rounding the back forces.
+  blur: F64 = 0.0,
+  // The latest edge's speed, less what the stretching behind it adds up to.
+  drift: F64 = 0.0,
+  top_drift: F64 = 0.0,
+}
+
+fn Mismatch.add(edit self, difference: F64, blur: F64) {
+  @total += difference.abs()
+  @blur += blur
+  @drift += difference
+  @top_drift = max(@top_drift, @drift.abs())
+}
+
+// Over many short cells, rounding alone would pass the limit, so the total is let off that much.
+// It cancels from one cell to the next, and so the drift gets no such allowance.
+fn Mismatch.is_within(self, limit: F64) -> Bool {
+  @total.is_finite() and @total <= limit + @blur and @top_drift <= limit
+}
+
 // Works out the speeds from the back forces, and returns whether they agree with the stretching.
 fn evaluate(edit nodes: [Node]) -> Bool {
-  var mismatch = 0.0, top_speed = negligible_speed, speed_behind = 0.0
+  var mismatch = Mismatch {}, top_speed = negligible_speed, speed_behind = 0.0
   for i in 0..nodes.size {
     force_ahead = if i + 1 < nodes.size { nodes[i + 1].back_force } else { 0.0 }
     edit node = nodes[i]
@@ -130,18 +153,20 @@ fn evaluate(edit nodes: [Node]) -> Bool {
     node.edge = if node.is_stopped(edge.speed) { Response {} } else { edge }
     if node.spreading is some(spreading) {
       node.stretch = respond(spreading.force - node.back_force, spreading.compliance)
-      mismatch += (node.edge.speed - speed_behind - node.stretch.speed).abs()
+      blur = F64.epsilon() * node.edge.slope * (node.back_force.abs() + force_ahead.abs())
+      mismatch.add(node.edge.speed - speed_behind - node.stretch.speed, blur)
     }
 
     speed_behind = node.edge.speed
     top_speed = max(top_speed, speed_behind.abs())
   }
 
-  mismatch.is_finite() and mismatch <= tolerance * top_speed
+  mismatch.is_within(tolerance * top_speed)
 }
 
-// Takes one step of Newton's method, whose equations are tridiagonal. The pivots are built without
-// subtraction, since thin ice beside thick ice would otherwise cancel all their digits.
+// Takes one step of Newton's method, whose equations are tridiagonal. What's carried from cell to
+// cell is built without subtraction, since thin ice beside thick ice, or an edge that has overshot,
+// would otherwise cancel all of its digits.
 fn correct(edit nodes: [Node]) {
   var speed_behind = 0.0, slope_behind = 0.0
   for edit node in nodes {
@@ -153,8 +178,9 @@ fn correct(edit nodes: [Node]) {
     slope = node.stretch.slope + slope_behind
     pivot = slope + node.edge.slope
     node.ratio = node.edge.slope / pivot
-    node.offset = (speed_behind + node.stretch.speed - node.edge.speed) / pivot
-    speed_behind = node.edge.speed + node.edge.slope * node.offset
+    stretched = speed_behind + node.stretch.speed
+    node.offset = (stretched - node.edge.speed) / pivot
+    speed_behind = slope / pivot * node.edge.speed + node.ratio * stretched
     slope_behind = node.ratio * slope
   }
 
@@ -163,6 +189,9 @@ fn correct(edit nodes: [Node]) {
     correction = nodes[i].offset + nodes[i].ratio * correction
     nodes[i].back_force += correction
   }
+
+  // An overflow in any cell reaches the first, and no later round could mend it.
+  if not correction.is_finite() { fail NoBalance {} }
 }
 
 // The part of a cell that ice may cross in one step. Moving the ice allows up to a half.

@@ -115,3 +115,15 @@ test "the speeds that are found do balance the forces" (columns: List<Column>) {
 test "forces that overflow are reported" {
   expect solve(Valley.new(1000.0, 1000.0, 1e300, 1e-300), slab()) fails NoBalance {}
 }
+
+test "rounding excuses differences that cancel, but none that build up" {
+  (differences, blur, is_balanced) = each(
+    ([0.4, -0.4, 0.4, -0.4], 0.2, true),
+    ([0.4, -0.4, 0.4, -0.4], 0.1, false),
+    ([0.4, 0.4, 0.4, -1.2], 9.0, false),
+  )
+
+  var mismatch = Mismatch {}
+  for difference in differences { mismatch.add(difference, blur) }
+  expect mismatch.is_within(1.0) == is_balanced
+}
