@@ -99,6 +99,11 @@ if [ -w /dev/full ]; then
   fails 1 '/dev/full' "$glacier" "$work/bare.txt" /dev/full > /dev/null
 fi
 
+# With two scenarios in a folder, `glacier *.txt` names the second as the plot.
+cp scenarios/slope.txt "$work/second.txt"
+fails 1 "second.txt: this isn't a plot" "$glacier" "$work/bare.txt" "$work/second.txt" > /dev/null
+cmp scenarios/slope.txt "$work/second.txt"
+
 # Edits the basin scenario with a sed command, and expects it to be refused with a message.
 refused() {
   sed "$1" scenarios/basin.txt > "$work/bad.txt"
