@@ -99,6 +99,31 @@ if [ -w /dev/full ]; then
   fails 1 '/dev/full' "$glacier" "$work/bare.txt" /dev/full > /dev/null
 fi
 
+# A plot may replace only an empty file or an earlier plot, by whatever name it's reached.
+: > "$work/empty"
+echo '<s' > "$work/short"
+echo '<svg><circle r="1"/></svg>' > "$work/drawing.svg"
+for name in empty basin.svg bare.txt basin.csv short drawing.svg; do
+  for route in target symbolic.svg hard.svg; do
+    folder=$(mktemp -d "$work/XXXXXX")
+    cp "$work/$name" "$folder/target"
+    ln -s target "$folder/symbolic.svg"
+    ln "$folder/target" "$folder/hard.svg"
+    case $name in
+      empty | basin.svg) expected_status=0 expected_text=bare.svg ;;
+      *) expected_status=1 expected_text=$name ;;
+    esac
+    status=0
+    "$glacier" "$work/bare.txt" "$folder/$route" > /dev/null 2>&1 || status=$?
+    cmp "$work/$expected_text" "$folder/target"
+    [ $status = $expected_status ] || { echo "$name as $route: got status $status" >&2; exit 1; }
+  done
+done
+
+# Nor may it replace the table that was just written.
+fails 1 "this isn't a plot" "$glacier" "$work/bare.txt" "$work/both" > "$work/both"
+cmp "$work/bare.csv" "$work/both"
+
 # With two scenarios in a folder, `glacier *.txt` names the second as the plot.
 cp scenarios/slope.txt "$work/second.txt"
 fails 1 "second.txt: this isn't a plot" "$glacier" "$work/bare.txt" "$work/second.txt" > /dev/null
