@@ -109,7 +109,10 @@ int main(int argc, char **argv) {
     fputs("couldn't write the table\n", stderr);
     status = 1;
   }
-  if (argc == 3 && !write_plot(argv[2], &scenario, &history)) {
+  if (argc == 3 && holds_other_work(argv[2])) {
+    fprintf(stderr, "%s: this isn't a plot, so it wasn't replaced\n", argv[2]);
+    status = 1;
+  } else if (argc == 3 && !write_plot(argv[2], &scenario, &history)) {
     perror(argv[2]);
     status = 1;
   }

@@ -2,6 +2,8 @@
 
 #include <math.h>
 #include <stdio.h>
+#include <string.h>
+#include <sys/stat.h>
 
 enum { left = 70, width = 800 };
 
@@ -180,12 +182,27 @@ static void draw_sea_level(FILE *file, const Scenario *scenario, const History *
   end_line(&chart);
 }
 
+static const char opening[] =
+    "<svg xmlns='http://www.w3.org/2000/svg' width='900' height='790' font-family='sans-serif'";
+
+bool holds_other_work(const char *path) {
+  struct stat info;
+  if (stat(path, &info) != 0 || !S_ISREG(info.st_mode) || info.st_size == 0) return false;
+
+  FILE *file = fopen(path, "r");
+  if (!file) return true;
+  char start[sizeof opening];
+  bool is_plot = fgets(start, sizeof start, file) && !strcmp(start, opening);
+  fclose(file);
+  return !is_plot;
+}
+
 bool write_plot(const char *path, const Scenario *scenario, const History *history) {
   FILE *file = fopen(path, "w");
   if (!file) return false;
 
-  fputs("<svg xmlns='http://www.w3.org/2000/svg' width='900' height='790' font-family='sans-serif'"
-        " font-size='14'>\n<rect width='900' height='790' fill='white'/>\n", file);
+  fputs(opening, file);
+  fputs(" font-size='14'>\n<rect width='900' height='790' fill='white'/>\n", file);
   draw_profiles(file, scenario, history);
   draw_grounding_line(file, scenario, history);
   draw_sea_level(file, scenario, history);

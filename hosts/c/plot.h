@@ -17,6 +17,9 @@ typedef struct {
   glacier_Profile *profiles;  // One for the end of each of the scenario's periods.
 } History;
 
+// Says whether a plot written here would destroy anything but an earlier plot.
+bool holds_other_work(const char *path);
+
 // Returns false if the file couldn't be written.
 bool write_plot(const char *path, const Scenario *scenario, const History *history);
 
