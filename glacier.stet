@@ -71,6 +71,7 @@ export fn Glacier.new(settings: Settings, bed: [F64], thickness: [F64]) -> Glaci
     input.in_units(settings.calving_thickness) == result.calving_thickness
   }
 
+  claim if succeeds { result.valley.cell_length == settings.cell_length }
   claim if succeeds { result.cell_area == settings.cell_length * settings.width }
   claim if succeeds {
     identical(

@@ -77,6 +77,9 @@ pub fn Column.base(self) -> Elevation {
   claim result >= @bed
   claim (result > @bed) == (@cover() is :floating | :sea)
 
+  // Floating ice displaces its own weight of seawater, to within a unit.
+  claim if @cover() is :floating | :sea { 0 <= @thickness * 917 + result * 1028 < 1028 }
+
   if @flotation_margin() < 0 { -(@thickness * ice_density / seawater_density) } else { @bed }
 }
 

@@ -50,6 +50,12 @@ pub fn move_ice(edit columns: [Column], shares: [Share]) -> Moved {
     -2 * result.spilled.ice <= (old columns)[columns.size - 1].thickness
   }
 
+  // What spills comes off the top of the last cell, so it raises the sea as far as that cell can.
+  claim if succeeds {
+    result.spilled.above_flotation
+      == max(result.spilled.ice, -(old columns)[columns.size - 1].above_flotation())
+  }
+
   claim if succeeds and (old columns)[columns.size - 1].cover() is not :grounded {
     result.spilled.above_flotation == 0
   }
