@@ -1,10 +1,12 @@
 # Notes
 
 ## Open questions
+- **Should the bed's end act as a calving front?** Here it does, without warning, and both scenarios' shelves reach it. That decides their outcome. With the basin's bed cut at 200 km, the glacier collapses before any warming, and with it carried on to 400 km, the retreat stops when the warming does. The alternatives are to refuse a year in which ice gets there, or to report that ice apart from other icebergs.
 - **What is a "cause" of sea level?** Here it's the process that changed the ice above flotation: snow, flow, melt or icebergs. So ocean melt scores zero, and the rise that it sets off by thinning the shelf appears under flow. To find all that a warming is to blame for, run the scenario with and without it.
-- **Should floating ice count for anything?** Here it doesn't, as is usual. Its fresh meltwater really takes up about 3% more room than the seawater that it displaced, and that's left out.
+- **Should floating ice count for anything?** Here it doesn't, as is usual. Its fresh meltwater really takes up about 3% more room than the seawater that it displaced, and that's left out. It would add 0.2 mm to the basin's 11.4.
 - **What is a "whole unit"?** Here it's a micrometer of ice over one cell.
-- **Which lift-off point, if there are several?** Here it's the one nearest the glacier's head, so a shelf that touches a shoal further out doesn't move it. It can jump when the water behind such a shoal opens or closes.
+- **Which lift-off point, if there are several?** Here it's the one nearest the glacier's head, so a shelf that touches a shoal further out doesn't move it. It can jump when the water behind such a shoal opens or closes. Snow counts as ice, so a centimeter of it beside a hollow below sea level takes both the grounding line and the front away from a glacier further down. The alternative is to follow the largest body of ice.
+- **How much grounded ice does it take to hold a shelf?** Here any does. So 300 m of floating ice that would drift away from a bare cliff stays if a micrometer of snow lies on the top. The alternative is to ask for a least thickness, which would let more of a thin glacier's shelf break off.
 - **Does the sea reach every bed below sea level?** Here it does, as if by going around whatever is in the way. So an inland basin isn't a lake: thin ice there floats, melts and breaks off.
 
 ## Rules that must always hold
@@ -14,11 +16,12 @@
 4. Losing ice that already floats doesn't raise the sea, and the causes of a rise add up to all of it.
 5. The ocean melts only floating ice, and ice that the glacier still holds never breaks off. Each year ends with all of its floating ice held.
 6. Bad input is refused, a year that's refused changes nothing, and no number crashes the library.
-7. A glacier pushed back onto a bed that deepens inland can keep retreating after the warming stops, where one on a bed that rises inland recovers.
+7. Ice never flows onto rock that stands above its surface, whatever lies on that rock.
+8. A glacier pushed back onto a bed that deepens inland can keep retreating after the warming stops, where one on a bed that rises inland recovers.
 
 ## Other rules
 - The head is an ice divide, and no ice crosses it.
-- Ice that passes the end of the bed counts as icebergs. That cuts a shelf short, and a short shelf holds back less ice, so where the bed ends affects the result.
+- Ice that passes the end of the bed counts as icebergs. That's so even if the bed ends on land, and such ice raises the sea.
 - Snowfall and melt can't be negative, so there's no melting at the surface and no freezing on from below.
 - Snow on the open sea isn't in the ledger, and nor is melt that finds no floating ice.
 - A cell is wholly grounded or wholly floating for melt and for the ledgers. Only the bed's forces and the reported grounding line look between cells.
@@ -27,5 +30,6 @@
 - Besides the cube law, ice has a trace of linear flow. It adds 1% to a speed of a millimeter a year, and 0.01% to one of a meter a year.
 - Lengths are rounded to the nearest micrometer. To keep the ledger within 64 bits, heights and yearly amounts are at most 100 km, and there are at most a million cells. A cell's length and width are at most 40,000 km.
 - A scenario's bed has as many whole cells as fit before its last point, and any length left over is dropped.
+- If a scenario gives a setting twice, the last one counts. Its thicknesses and climates are checked only as the cells and years that use them are reached.
 - A year is refused if it needs over 100,000 steps or a step of under a second, if ice would pass 100 km, or if the forces can't be balanced.
 - Ice weighs 917 kg and seawater 1,028 kg per cubic meter, and 362.5 gigatonnes raise the sea a millimeter. The bed and the local sea level never move.

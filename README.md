@@ -19,9 +19,11 @@ Each run takes a second or two, and writes a plot and a table of years. In both,
 
 Melting thins the shelf, which then holds back less ice. In the basin, each step back puts the grounding line in deeper water, where thicker ice flows out faster, so the retreat carries on by itself.
 
+Both results depend on where the bed ends, since that cuts the shelf off at 260 km. If the basin's bed runs on to 400 km, the longer shelf holds the glacier at 210 km, and after the same warming it returns to 176 km.
+
 Only ice above the thickness at which it would float can raise the sea. So melt and icebergs are how ice is lost, but the sea rises earlier, when that ice flows off the bed.
 
-A scenario file has `cell_length` and `width`, `point` lines for the bed and a sketch of the ice, an optional `spin_up` that lets the sketch settle, and `period` lines for the climate. It may also set `softness`, `friction` and `calving_thickness`. Lengths are in meters, and snowfall and melt are in meters of ice a year. The caller's source is in hosts/c/.
+A scenario file has `cell_length` and `width`, `point` lines for the bed and a sketch of the ice, an optional `spin_up` that lets the sketch settle, and `period` lines for the climate. It may also set `softness`, `friction` and `calving_thickness`. Lengths are in meters, and snowfall and melt are in meters of ice a year. The caller won't write its plot over anything but an empty file or an earlier plot. Its source is in hosts/c/.
 
 ## Call it from C
 
@@ -59,8 +61,8 @@ dist/c/glacier.h describes every field. To save a run, keep the profile's thickn
 
 These hold for every input, at the calls that C makes.
 
-- **Input.** Bad input is refused, and good input is never called bad. A glacier has the bed, ice and calving thickness that you gave it, to the nearest micrometer, and its bed and settings never change. Good input may still be refused as too thick, too fast or impossible to balance, and how seldom that happens is only tested.
-- **Floating.** Ice is reported as floating exactly when it weighs less than the seawater that would reach down to the bed.
+- **Input.** Bad input is refused, and good input is never called bad. A glacier has the cell length that you gave it, and your bed, ice and calving thickness to the nearest micrometer, and its bed and settings never change. Good input may still be refused as too thick, too fast or impossible to balance, and how seldom that happens is only tested.
+- **Floating.** Ice is reported as floating exactly when it weighs less than the seawater that would reach down to the bed. It then displaces its own weight, to within a micrometer.
 - **The profile.** No thickness is ever negative. Each point's bed, base, surface and thickness in meters round back to the model's own micrometers. There's a grounding line exactly when some grounded ice has floating ice or open sea on its seaward side, and it's within half a cell of the first such edge.
 - **The ledger.** Each year's snow, melt and icebergs add up exactly to the change in the profile's ice, in whole units of a micrometer over one cell. Each entry is just what that cause changed.
 - **Snow and melt.** A year's steps share out exactly the amounts that you gave. In each step, snow lands everywhere but on the open sea, and the ocean melts only floating ice, up to what's there.
@@ -68,7 +70,7 @@ These hold for every input, at the calls that C makes.
 - **Sea level.** The causes add up exactly to the change in the ice above flotation, and neither melt nor calving has any part in it. The year's figures and both running totals are a millimeter for each 362.5 gigatonnes, apart from rounding in the 13th digit.
 - **Failure.** A year that's refused leaves the glacier as it was. No call panics, and each year ends. Running out of memory still aborts the program, unless you use `glacier_TRY`.
 
-The proofs know that flow loses no ice, but not how much it moves or which way.
+The proofs know that flow loses no ice, and that no speed carries ice onto rock that stands above that ice's surface. They don't know how much it moves, or that it otherwise goes downhill.
 
 ## What's checked as it runs
 
@@ -77,11 +79,14 @@ Speeds are used only after a check that they balance the forces, at every step. 
 ## What's only tested
 
 - The flow. Speeds match exact solutions for a shelf, a slab and a channel to 0.1%, and so does a shelf's thinning over a year. The slab is tried with several values of friction, softness, width and cell length. With 500 m cells, a settled grounding line is within 2% of Schoof's (2007) theory, whether it advances or retreats to get there.
-- That reasonable years aren't refused, on a thousand rough beds, and the limit of 100,000 steps.
+- That level ice on the bed stays still, and that a trace of snow on a cliff changes no other ice's speed.
+- That reasonable years aren't refused, on a thousand rough beds, and the limit of 100,000 steps. That the forces balance in short cells, on 70 smooth beds and one with a million cells.
 - Which problem and which cell a refusal names.
-- Each point's distance and speed, how deep floating ice sits, the front, and the grounding line's place within that half a cell.
+- Each point's distance and speed, the front, and the grounding line's place within that half a cell.
 - That a glacier rebuilt from its profile carries on exactly.
 - The two scenarios above, which are the only evidence for a retreat that outlasts the warming.
 - The C caller. One scenario's table and plot are compared with the same run made straight through the library, and bad files are refused.
 
-The timing of a retreat depends on the grid more than its outcome does. In the basin, year 300 has the grounding line at 119 km with 500 m cells and 133 km with 125 m ones, while the final sea levels differ by 3%. Halve the cell length before you trust a date.
+The timing of a retreat depends on the grid more than its outcome does. In the basin, year 300 has the grounding line at 119 km with 500 m cells and 133 km with 125 m ones, while the final sea levels differ by 3%. Halve the cell length before you trust a date. That takes three or four times as long: a year of the basin takes about half a second with 10,000 cells, and over half a minute with 100,000.
+
+Use short cells, too, where a shelf meets steep rock. If the bed rises by hundreds of meters from one cell to the next there, the shelf can push ice tens of meters above its own surface.
