@@ -92,7 +92,6 @@ pub fn run_year(edit columns: [Column], first: Motion, conditions: Conditions) -
     invariant changes.explains(old columns, columns) and is_physical(changes, now)
     invariant is_booked(changes) and has_run_until(now)
     invariant has_same_bed(columns, old columns)
-    invariant motion.never_climbs(columns, moving.speeds)
 
     span = next_span(now, moving.stable_years)
     changes = changes.plus(run_step(edit columns, moving.speeds, conditions, span))

@@ -94,7 +94,7 @@ static void test_the_largest_glacier_is_counted_exactly(void) {
   glacier_drop_Glacier(&glacier);
 }
 
-// The bed and the ice at a distance from the head. Between two of these, they follow straight lines.
+// The bed and the ice at a distance from the head. Between two, they follow straight lines.
 typedef struct {
   double distance, bed, ice;
 } Station;
