@@ -18,8 +18,29 @@ expect() {
   ' "$work/$1.csv" || { echo "$1: expected a balanced ledger and $2" >&2; exit 1; }
 }
 
-"$glacier" scenarios/basin.txt "$work/basin.svg" > "$work/basin.csv"
-"$glacier" scenarios/slope.txt > "$work/slope.csv"
+# Runs the caller with the arguments after the first, which names its table and its messages.
+run() {
+  run_name=$1
+  shift
+  "$glacier" "$@" > "$work/$run_name.csv" 2> "$work/$run_name.log" ||
+    { echo "$run_name: got status $? and: $(cat "$work/$run_name.log")" >&2; exit 1; }
+}
+
+# Expects a run's only message to be a warning that ice first left by the bed's end at this time.
+expect_warning() {
+  [ "$(grep -c '' "$work/$1.log")" = 1 ] &&
+    grep -q "in $2, so the result depends on where the bed ends" "$work/$1.log" ||
+    { echo "$1: expected one warning about $2, but got: $(cat "$work/$1.log")" >&2; exit 1; }
+}
+
+# A bed that cuts off the shelf gets a warning, and still gets its table and its plot.
+run short_bed hosts/c/test_short_bed.txt "$work/short_bed.svg"
+expect_warning short_bed 'the spin-up'
+expect short_bed 'line[100] == 174.306 && line[1500] == 89.921 && (sea[1500] - 11.4)^2 < 0.01'
+grep -q '</svg>' "$work/short_bed.svg"
+
+run basin scenarios/basin.txt "$work/basin.svg"
+run slope scenarios/slope.txt
 
 # Both glaciers are steady until the ocean warms in year 101. It cools again after year 200.
 for name in basin slope; do
