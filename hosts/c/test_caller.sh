@@ -56,6 +56,43 @@ expect slope '(line[100] - 174)^2 < 1 && (line[200] - 147)^2 < 1 && (line[1500] 
 expect basin '(sea[1500] - 11.4)^2 < 0.01'
 expect slope '(sea[1500] - 2.4)^2 < 0.01'
 
+# Expects a run of this scenario to have given the same table as one with 100 km more of level bed.
+expect_same_on_longer_bed() {
+  awk '{ print } $1 == "point" { end = $2; bed = $3 } END { print "point", end + 1e5, bed, 0 }' \
+    "$2" > "$work/longer.txt"
+  run longer "$work/longer.txt"
+  cmp "$work/$1.csv" "$work/longer.csv" || { cat "$2" >&2; exit 1; }
+}
+
+# Prints a small scenario for a seed. Its bed ends level and bare, under the sea.
+draw_scenario() {
+  awk -v seed="$1" '
+    function draw(low, high) {
+      seed = seed * 48271 % 2147483647
+      return low + seed % (high - low + 1)
+    }
+    BEGIN {
+      print "cell_length 1000\nwidth", draw(5000, 60000), "\ncalving_thickness", draw(20, 300)
+      for (i = 0; i < 4; i++) print "point", 3000 * i, draw(-700, 200), draw(0, 700)
+      bed = draw(-700, -1)
+      print "point 10000", bed, 0, "\npoint", 1000 * draw(11, 20), bed, 0
+      if (draw(0, 1)) print "spin_up", draw(1, 20), draw(0, 3), draw(0, 20)
+      for (i = 0; i < 2; i++) print "period", draw(1, 30), draw(0, 3), draw(0, 20)
+    }'
+}
+
+# Unless the caller warns, the place where the bed ends makes no difference.
+quiet=0
+for seed in $(seq 200); do
+  draw_scenario $seed > "$work/drawn.txt"
+  run drawn "$work/drawn.txt"
+  if [ ! -s "$work/drawn.log" ]; then
+    expect_same_on_longer_bed drawn "$work/drawn.txt"
+    quiet=$((quiet + 1))
+  fi
+done
+[ $quiet -ge 50 ] && [ $quiet -le 150 ] || { echo "$quiet of 200 runs didn't warn" >&2; exit 1; }
+
 # Each line of a scenario reaches the library, and each of its answers is put in the right place.
 "$glacier" hosts/c/test_output.txt "$work/output.svg" > "$work/output.csv"
 "$test_output" "$work/output.csv" "$work/output.svg"
