@@ -48,6 +48,9 @@ pub data Year {
   sea_level_so_far: F64,
   // What that would be if all of the ice lost had raised the sea.
   ice_lost_so_far: F64,
+  // The part of `ice.icebergs` that left by the bed's end, and so is negative too. Unless it's
+  // zero, the result depends on where the bed ends.
+  off_end_units: Int,
 }
 
 // Returns settings for a valley of this size, in meters, with usual values for the rest.
@@ -157,6 +160,10 @@ export fn Glacier.advance(edit self, snowfall: [F64], ocean_melt: [F64]) -> Year
       and stepping.is_all_icebergs(result.ice.icebergs, result.above_flotation.icebergs)
   }
 
+  // The ice that left by the bed's end is reported exactly, and is among the icebergs.
+  claim if succeeds { stepping.is_all_off_end(result.off_end_units) }
+  claim if succeeds { result.ice.icebergs <= result.off_end_units <= 0 }
+
   // Snow and melt go by the caller's amounts, in spans that cover the year with no gap or overlap.
   claim before climate.add_snow(_, yearly, _) { input.amounts_match(yearly, snowfall) }
   claim before climate.melt(_, yearly, _) { input.amounts_match(yearly, ocean_melt) }
@@ -216,5 +223,6 @@ export fn Glacier.advance(edit self, snowfall: [F64], ocean_melt: [F64]) -> Year
       @cell_area,
     ),
     ice_lost_so_far: sea_level.rise(closing.ice - @first_stock.ice, @cell_area),
+    off_end_units: changes.off_end.ice,
   }
 }

@@ -48,6 +48,29 @@ test "grounded ice that runs off the end of the bed raises the sea as icebergs" 
   expect sea.icebergs > 0.0 and sea.total == sea.icebergs
 }
 
+test "a shelf that's cut off by the bed's end loses its icebergs that way" {
+  settings = default_settings(1000.0, 20_000.0)
+  var glacier =
+    Glacier.new(settings, [-300.0, -400.0, -500.0, -600.0], [600.0, 550.0, 400.0, 300.0])
+  year = glacier.advance([0.5; 4], [10.0; 4])
+  expect year.ice.icebergs == -191_900_691 and year.off_end_units == -191_900_691
+}
+
+test "a shelf that breaks off before the bed's end loses nothing that way" {
+  bed = [500.0, -600.0, -600.0, -600.0, -600.0]
+  var glacier = Glacier.new(default_settings(1000.0, 20_000.0), bed, [0.0, 300.0, 300.0, 0.0, 0.0])
+  year = glacier.advance([0.0; 5], [0.0; 5])
+  expect year.ice.icebergs == -600_000_000 and year.off_end_units == 0
+}
+
+test "ice that runs off the bed's end on land is told apart from the same year's calving" {
+  // A ridge keeps a shelf that nothing holds apart from the ice on land.
+  var glacier = Glacier.new(fjord(), [-600.0, 900.0, 10.0], [300.0, 0.0, 300.0])
+  year = glacier.advance([0.0; 3], [0.0; 3])
+  expect year.off_end_units == year.profile.points[2].ice_units - 300_000_000
+  expect year.off_end_units < 0 and year.ice.icebergs == year.off_end_units - 300_000_000
+}
+
 test "snow on land starts a glacier, and lowers the sea by its weight" {
   var glacier = Glacier.new(fjord(), [10.0, 5.0, -5.0], [0.0; 3])
   year = glacier.advance([1.0, 0.5, 9.0], [4.0; 3])

@@ -50,10 +50,16 @@ pub data Changes {
   flow: Change = Change {},
   melt: Change = Change {},
   icebergs: Change = Change {},
+  // The part of the icebergs that left by the bed's end.
+  off_end: Change = Change {},
 }
 
 spec fn Changes.has_room(self) -> Bool {
-  @snow.has_room() and @flow.has_room() and @melt.has_room() and @icebergs.has_room()
+  @snow.has_room()
+    and @flow.has_room()
+    and @melt.has_room()
+    and @icebergs.has_room()
+    and @off_end.has_room()
 }
 
 pub fn Changes.plus(self, other: Changes) -> Changes {
@@ -64,6 +70,7 @@ pub fn Changes.plus(self, other: Changes) -> Changes {
     flow: @flow.plus(other.flow),
     melt: @melt.plus(other.melt),
     icebergs: @icebergs.plus(other.icebergs),
+    off_end: @off_end.plus(other.off_end),
   }
 }
 

@@ -30,6 +30,7 @@ spec fn is_physical(changes: Changes, seconds: Int) -> Bool {
     and changes.flow.ice == 0
     and changes.melt.ice <= changes.melt.above_flotation == 0
     and changes.icebergs.ice <= changes.icebergs.above_flotation <= 0
+    and changes.icebergs.ice <= changes.off_end.ice <= changes.off_end.above_flotation <= 0
 }
 
 // These say that the amounts are the totals of one cause's calls so far.
@@ -50,10 +51,15 @@ pub spec fn is_all_icebergs(ice: Int, above_flotation: Int) -> Bool {
       == transport.move_ice.calls.sum(call => call.result?.spilled.above_flotation else 0)
 }
 
+pub spec fn is_all_off_end(ice: Int) -> Bool {
+  ice == transport.move_ice.calls.sum(call => call.result?.spilled.ice else 0)
+}
+
 spec fn is_booked(changes: Changes) -> Bool {
   is_all_snow(changes.snow.ice, changes.snow.above_flotation)
     and is_all_melt(changes.melt.ice)
     and is_all_icebergs(changes.icebergs.ice, changes.icebergs.above_flotation)
+    and is_all_off_end(changes.off_end.ice)
 }
 
 // These say where in the year the latest call ended.
@@ -128,7 +134,13 @@ fn run_step(edit columns: [Column], speeds: [F64], conditions: Conditions, span:
   snow = climate.add_snow(edit columns, conditions.snowfall, span)
   melt = climate.melt(edit columns, conditions.ocean_melt, span)
   calved = calving.calve(edit columns, conditions.calving_thickness)
-  Changes { snow, flow: moved.flow, melt, icebergs: moved.spilled.plus(calved) }
+  Changes {
+    snow,
+    flow: moved.flow,
+    melt,
+    icebergs: moved.spilled.plus(calved),
+    off_end: moved.spilled,
+  }
 }
 
 fn to_shares(speeds: [F64], span: Span, cell_length: F64) -> List<Share> {

@@ -50,6 +50,12 @@ pub fn move_ice(edit columns: [Column], shares: [Share]) -> Moved {
     -2 * result.spilled.ice <= (old columns)[columns.size - 1].thickness
   }
 
+  // What spills is just the last cell's share for its seaward edge.
+  claim if succeeds {
+    end = columns.size - 1
+    -result.spilled.ice == (old columns)[end].thickness * max(shares[end], 0) / whole_share
+  }
+
   // What spills comes off the top of the last cell, so it raises the sea as far as that cell can.
   claim if succeeds {
     result.spilled.above_flotation

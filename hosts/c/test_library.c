@@ -47,6 +47,7 @@ static glacier_Ledger run(glacier_Glacier *glacier, const double *snow, const do
     ledger = year.ok.ice;
     units += ledger.snow + ledger.melt + ledger.icebergs;
     CHECK(audit(&year.ok.profile) == units && ledger.closing == units);
+    CHECK(ledger.icebergs <= year.ok.off_end_units && year.ok.off_end_units <= 0);
     glacier_drop_Year(&year.ok);
   }
   return ledger;
