@@ -1,7 +1,6 @@
 # Notes
 
 ## Open questions
-- **Should the bed's end act as a calving front?** Here it does, without warning, and both scenarios' shelves reach it. That decides their outcome. With the basin's bed cut at 200 km, the glacier collapses before any warming, and with it carried on to 400 km, the retreat stops when the warming does. The alternatives are to refuse a year in which ice gets there, or to report that ice apart from other icebergs.
 - **What is a "cause" of sea level?** Here it's the process that changed the ice above flotation: snow, flow, melt or icebergs. So ocean melt scores zero, and the rise that it sets off by thinning the shelf appears under flow. To find all that a warming is to blame for, run the scenario with and without it.
 - **Should floating ice count for anything?** Here it doesn't, as is usual. Its fresh meltwater really takes up about 3% more room than the seawater that it displaced, and that's left out. It would add 0.2 mm to the basin's 11.4.
 - **What is a "whole unit"?** Here it's a micrometer of ice over one cell.
@@ -18,10 +17,11 @@
 6. Bad input is refused, a year that's refused changes nothing, and no number crashes the library.
 7. Ice never flows onto rock that stands above its surface, whatever lies on that rock.
 8. A glacier pushed back onto a bed that deepens inland can keep retreating after the warming stops, where one on a bed that rises inland recovers.
+9. The ice reported as leaving by the bed's end is exactly what left that way, and never more than the year's icebergs.
 
 ## Other rules
 - The head is an ice divide, and no ice crosses it.
-- Ice that passes the end of the bed counts as icebergs. That's so even if the bed ends on land, and such ice raises the sea.
+- Ice that passes the end of the bed counts as icebergs, and the year isn't refused. That's so even if the bed ends on land, and such ice raises the sea.
 - Snowfall and melt can't be negative, so there's no melting at the surface and no freezing on from below.
 - Snow on the open sea isn't in the ledger, and nor is melt that finds no floating ice.
 - A cell is wholly grounded or wholly floating for melt and for the ledgers. Only the bed's forces and the reported grounding line look between cells.

@@ -21,6 +21,8 @@ Melting thins the shelf, which then holds back less ice. In the basin, each step
 
 Both results depend on where the bed ends, since that cuts the shelf off at 260 km. If the basin's bed runs on to 400 km, the longer shelf holds the glacier at 210 km, and after the same warming it returns to 176 km.
 
+If any ice leaves by the bed's end, the result depends on where you cut the bed off, so carry it on further. The table's last column, `off_end_units`, is the part of each year's icebergs that left that way. The caller warns of it once on standard error, naming the spin-up or else the first such year. It still writes its table and plot, and exits with 0.
+
 Only ice above the thickness at which it would float can raise the sea. So melt and icebergs are how ice is lost, but the sea rises earlier, when that ice flows off the bed.
 
 A scenario file has `cell_length` and `width`, `point` lines for the bed and a sketch of the ice, an optional `spin_up` that lets the sketch settle, and `period` lines for the climate. It may also set `softness`, `friction` and `calving_thickness`. Lengths are in meters, and snowfall and melt are in meters of ice a year. The caller won't write its plot over anything but an empty file or an earlier plot. Its source is in hosts/c/.
@@ -67,6 +69,7 @@ These hold for every input, at the calls that C makes.
 - **The ledger.** Each year's snow, melt and icebergs add up exactly to the change in the profile's ice, in whole units of a micrometer over one cell. Each entry is just what that cause changed.
 - **Snow and melt.** A year's steps share out exactly the amounts that you gave. In each step, snow lands everywhere but on the open sea, and the ocean melts only floating ice, up to what's there.
 - **Calving.** It takes exactly the ice that nothing holds, going by your calving thickness, so never any from a grounded cell. A year ends with all of its floating ice held. The only other icebergs are ice that flows off the end of the bed, which may be held or grounded.
+- **The bed's end.** A year's `off_end_units` is exactly the ice that its steps moved past the last cell's seaward edge. It's never positive, and never more ice than the year's icebergs.
 - **Sea level.** The causes add up exactly to the change in the ice above flotation, and neither melt nor calving has any part in it. The year's figures and both running totals are a millimeter for each 362.5 gigatonnes, apart from rounding in the 13th digit.
 - **Failure.** A year that's refused leaves the glacier as it was. No call panics, and each year ends. Running out of memory still aborts the program, unless you use `glacier_TRY`.
 
@@ -85,7 +88,7 @@ Speeds are used only after a check that they balance the forces, at every step. 
 - Each point's distance and speed, the front, and the grounding line's place within that half a cell.
 - That a glacier rebuilt from its profile carries on exactly.
 - The two scenarios above, which are the only evidence for a retreat that outlasts the warming.
-- The C caller. One scenario's table and plot are compared with the same run made straight through the library, and bad files are refused.
+- The C caller. One scenario's table and plot are compared with the same run made straight through the library, and bad files are refused. On 200 drawn scenarios, a warning names the right time, and a run without one prints the same table on a longer bed.
 
 The timing of a retreat depends on the grid more than its outcome does. In the basin, year 300 has the grounding line at 119 km with 500 m cells and 133 km with 125 m ones, while the final sea levels differ by 3%. Halve the cell length before you trust a date. That takes three or four times as long: a year of the basin takes about half a second with 10,000 cells, and over half a minute with 100,000.
 

@@ -37,11 +37,25 @@ static glacier_Year advance(glacier_Glacier *glacier, size_t cells, Period perio
   return year.ok;
 }
 
+// Warns the first time that ice leaves by the bed's end. The spin-up's years are all numbered 0.
+static void warn_of_bed_end(size_t number, const glacier_Year *year) {
+  static bool has_warned;
+  if (has_warned || year->off_end_units == 0) return;
+  has_warned = true;
+
+  char when[32] = "the spin-up";
+  if (number > 0) snprintf(when, sizeof when, "year %zu", number);
+  fflush(stdout);  // If both go to one file, the warning mustn't split a row of the table.
+  fprintf(stderr, "warning: ice left by the bed's end in %s, so the result depends on where the "
+                  "bed ends\n", when);
+}
+
 // Replaces the scenario's rough sketch of the ice with what that settles into.
 static void spin_up(Scenario *scenario) {
   glacier_Glacier glacier = make_glacier(scenario);
   for (int i = 0; i < scenario->spin_up.years; i++) {
     glacier_Year year = advance(&glacier, scenario->cells, scenario->spin_up);
+    warn_of_bed_end(0, &year);
     glacier_drop_Year(&year);
   }
 
@@ -54,7 +68,8 @@ static void spin_up(Scenario *scenario) {
 
 static const char heading[] =
     "year,grounding_line_m,front_m,ice_units,snow_units,melt_units,iceberg_units,"
-    "above_flotation_units,sea_snow_mm,sea_flow_mm,sea_melt_mm,sea_icebergs_mm,sea_so_far_mm";
+    "above_flotation_units,sea_snow_mm,sea_flow_mm,sea_melt_mm,sea_icebergs_mm,sea_so_far_mm,"
+    "off_end_units";
 
 static void print_distance(glacier_F64OrNone distance) {
   putchar(',');
@@ -69,7 +84,8 @@ static void print_year(size_t number, const glacier_Year *year) {
   print_distance(year->profile.front);
   printf(",%" PRId64 ",%" PRId64 ",%" PRId64 ",%" PRId64 ",%" PRId64, ice.closing, ice.snow,
          ice.melt, ice.icebergs, year->above_flotation.closing);
-  printf(",%g,%g,%g,%g,%g\n", sea.snow, sea.flow, sea.melt, sea.icebergs, year->sea_level_so_far);
+  printf(",%g,%g,%g,%g,%g", sea.snow, sea.flow, sea.melt, sea.icebergs, year->sea_level_so_far);
+  printf(",%" PRId64 "\n", year->off_end_units);
 }
 
 // Runs the scenario's periods, and prints each year.
@@ -85,6 +101,7 @@ static History run(const Scenario *scenario) {
       history.samples[history.years++] =
           (Sample){year.profile.grounding_line, year.ice_lost_so_far, year.sea_level_so_far};
       print_year(history.years, &year);
+      warn_of_bed_end(history.years, &year);
       glacier_drop_Year(&year);
     }
     history.profiles[index] = glacier_Glacier_profile(&glacier);

@@ -75,26 +75,37 @@ draw_scenario() {
       print "cell_length 1000\nwidth", draw(5000, 60000), "\ncalving_thickness", draw(20, 300)
       for (i = 0; i < 4; i++) print "point", 3000 * i, draw(-700, 200), draw(0, 700)
       bed = draw(-700, -1)
-      print "point 10000", bed, 0, "\npoint", 1000 * draw(11, 20), bed, 0
+      print "point 10000", bed, 0, "\npoint", 1000 * draw(11, 13), bed, 0
       if (draw(0, 1)) print "spin_up", draw(1, 20), draw(0, 3), draw(0, 20)
       for (i = 0; i < 2; i++) print "period", draw(1, 30), draw(0, 3), draw(0, 20)
     }'
 }
 
-# Unless the caller warns, the place where the bed ends makes no difference.
-quiet=0
+# Unless the caller warns, the place where the bed ends makes no difference. If it does, it names
+# the first time that ice left that way, which shows in a table once the spin-up is made a period.
 for seed in $(seq 200); do
   draw_scenario $seed > "$work/drawn.txt"
   run drawn "$work/drawn.txt"
-  if [ ! -s "$work/drawn.log" ]; then
+  sed 's/^spin_up/period/' "$work/drawn.txt" > "$work/whole.txt"
+  run whole "$work/whole.txt"
+  unreported=$(($(wc -l < "$work/whole.csv") - $(wc -l < "$work/drawn.csv")))
+  when=$(awk -F, -v unreported=$unreported '
+    NR > 1 && $14 != 0 { print ($1 <= unreported ? "the spin-up" : "year " $1 - unreported); exit }
+  ' "$work/whole.csv")
+  if [ -n "$when" ]; then
+    expect_warning drawn "$when"
+  else
+    cmp /dev/null "$work/drawn.log"
     expect_same_on_longer_bed drawn "$work/drawn.txt"
-    quiet=$((quiet + 1))
   fi
+  echo "${when:-never}" >> "$work/times"
 done
-[ $quiet -ge 50 ] && [ $quiet -le 150 ] || { echo "$quiet of 200 runs didn't warn" >&2; exit 1; }
+for when in never 'the spin-up' year; do
+  [ "$(grep -c "$when" "$work/times")" -ge 20 ] || { echo "too few runs of: $when" >&2; exit 1; }
+done
 
 # Each line of a scenario reaches the library, and each of its answers is put in the right place.
-"$glacier" hosts/c/test_output.txt "$work/output.svg" > "$work/output.csv"
+run output hosts/c/test_output.txt "$work/output.svg"
 "$test_output" "$work/output.csv" "$work/output.svg"
 
 # A plot is whole and has only real numbers, even if there's no ice to draw.
@@ -106,14 +117,14 @@ for name in basin bare; do
 done
 
 # With no ice, the grounding line and the front are left blank.
-grep -qx '1,,,0,0,0,0,0,0,0,0,0,0' "$work/bare.csv"
+grep -qx '1,,,0,0,0,0,0,0,0,0,0,0,0' "$work/bare.csv"
 
 # Snow falls on two hills from year 3, and a year later their ice meets over the sea between them.
 # So the plot has no ice or grounding line at first, then two outlines, and then one for each year.
 printf 'cell_length 1000\nwidth 1000\npoint 0 90 0\npoint 1500 -30 0\npoint 3000 90 0\n' \
   > "$work/hills.txt"
 printf 'period 1 %s 0\n' 0 0 9 1 1 1 1 1 1 >> "$work/hills.txt"
-"$glacier" "$work/hills.txt" "$work/hills.svg" > /dev/null
+run hills "$work/hills.txt" "$work/hills.svg"
 awk '
   /by km from the head|Where the ice lifts off|Ice lost in mm/ { chart++ }
   chart == 1 && match($0, />year [0-9]+/) { drawn = drawn substr($0, RSTART + 5, RLENGTH - 5) }
@@ -125,7 +136,7 @@ awk '
 # Runs a year with a meter of snow, after these lines of a scenario, and expects this much ice.
 expect_meters() {
   printf "$1width 1000\nperiod 1 1 0\n" > "$work/small.txt"
-  "$glacier" "$work/small.txt" > "$work/small.csv"
+  run small "$work/small.txt"
   awk -F, -v meters="$2" 'END { exit $4 != meters * 1e6 }' "$work/small.csv" ||
     { echo "$1: expected $2 m of ice" >&2; exit 1; }
 }
@@ -156,6 +167,11 @@ if [ -w /dev/full ]; then
   fails 1 "couldn't write the table" "$glacier" "$work/bare.txt" > /dev/full
   fails 1 '/dev/full' "$glacier" "$work/bare.txt" /dev/full > /dev/null
 fi
+
+# The years before one that's refused have their warning too.
+printf 'cell_length 1000\nwidth 1000\npoint 0 0 99\npoint 1000 0 99\nperiod 1 0 0\nperiod 1 1e5 0\n' \
+  > "$work/buried.txt"
+fails 1 "by the bed's end in year 1," "$glacier" "$work/buried.txt" > /dev/null
 
 # A plot may replace only an empty file or an earlier plot, by whatever name it's reached.
 : > "$work/empty"

@@ -104,6 +104,7 @@ static void test_each_number_is_under_its_own_heading(const char *table) {
     check_millimeters(table, number, "sea_melt_mm", year->sea_level.melt);
     check_millimeters(table, number, "sea_icebergs_mm", year->sea_level.icebergs);
     check_millimeters(table, number, "sea_so_far_mm", year->sea_level_so_far);
+    check_cell(table, number, "off_end_units", year->off_end_units, 0);
   }
 
   for (int line = 0; line <= years; line++) table = after(table, "\n");
