@@ -10,16 +10,14 @@ Ice flows along one line by the shallow shelf approximation, held back by its be
     dist/glacier scenarios/basin.txt dist/basin.svg > dist/basin.csv
     dist/glacier scenarios/slope.txt dist/slope.svg > dist/slope.csv
 
-Each run takes a second or two, and writes a plot and a table of years. In both, the ocean is warm from year 101 to 200.
+Each run takes about two seconds, and writes a plot and a table of years. In both, the ocean is warm from year 101 to 200.
 
 | Bed | Grounding line in year 100 | In 200 | In 1500 | Sea level in 1500 |
 |-|-|-|-|-|
-| A basin behind a ridge | 174 km | 139 km | 90 km | +11.4 mm |
-| A slope that rises inland | 174 km | 147 km | 162 km | +2.4 mm |
+| A basin behind a ridge | 169 km | 125 km | 79 km | +11.3 mm |
+| A slope that rises inland | 169 km | 145 km | 152 km | +2.9 mm |
 
-Melting thins the shelf, which then holds back less ice. In the basin, each step back puts the grounding line in deeper water, where thicker ice flows out faster, so the retreat carries on by itself.
-
-Both results depend on where the bed ends, since that cuts the shelf off at 260 km. If the basin's bed runs on to 400 km, the longer shelf holds the glacier at 210 km, and after the same warming it returns to 176 km.
+Melting thins the shelf, which then holds back less ice. In the basin, each step back puts the grounding line in deeper water, where thicker ice flows out faster, so the retreat carries on by itself. Without the warming, neither line moves. Both shelves end by themselves, well short of the bed's end at 400 km.
 
 If any ice leaves by the bed's end, the result depends on where you cut the bed off, so carry it on further. The table's last column, `off_end_units`, is the part of each year's icebergs that left that way. The caller warns of it once on standard error, naming the spin-up or else the first such year. It still writes its table and plot, and exits with 0.
 
@@ -87,9 +85,9 @@ Speeds are used only after a check that they balance the forces, at every step. 
 - Which problem and which cell a refusal names.
 - Each point's distance and speed, the front, and the grounding line's place within that half a cell.
 - That a glacier rebuilt from its profile carries on exactly.
-- The two scenarios above, which are the only evidence for a retreat that outlasts the warming.
+- The two scenarios above, which are the only evidence for a retreat that outlasts the warming. Each is also run without the warming, and on a longer bed.
 - The C caller. One scenario's table and plot are compared with the same run made straight through the library, and bad files are refused. On 200 drawn scenarios, a warning names the right time, and a run without one prints the same table on a longer bed.
 
-The timing of a retreat depends on the grid more than its outcome does. In the basin, year 300 has the grounding line at 119 km with 500 m cells and 133 km with 125 m ones, while the final sea levels differ by 3%. Halve the cell length before you trust a date. That takes three or four times as long: a year of the basin takes about half a second with 10,000 cells, and over half a minute with 100,000.
+The timing of a retreat depends on the grid more than its outcome does. In the basin, year 300 has the grounding line at 101 km with 500 m cells and 107 km with 125 m ones, while the final sea levels differ by under 2%. Halve the cell length before you trust a date. That takes two to four times as long: the first year of the basin's spin-up takes a twentieth of a second with 10,000 cells, and five seconds with 100,000.
 
 Use short cells, too, where a shelf meets steep rock. If the bed rises by hundreds of meters from one cell to the next there, the shelf can push ice tens of meters above its own surface.

@@ -5,15 +5,16 @@ cell_length 500
 width       60000
 
 #     distance    bed  thickness
-point        0    400       1100
-point    40000      0       1450
-point   110000   -850       2050
-point   160000   -550        850
-point   175000   -625        550
+point        0    400        800
+point    40000      0       1150
+point   110000   -850       1750
+point   160000   -550        750
+point   175000   -625        450
 point   260000  -1000          0
+point   400000  -1000          0
 
 #       years  snowfall  ocean melt
-spin_up  5000      0.55           1
-period    100      0.55           1
+spin_up  5000      0.55         1.2
+period    100      0.55         1.2
 period    100      0.55          30
-period   1300      0.55           1
+period   1300      0.55         1.2

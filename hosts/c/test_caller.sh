@@ -9,11 +9,14 @@ work=$(mktemp -d)
 trap 'rm -r "$work"' EXIT
 
 # Checks a condition on a scenario's table, in which `line` is each year's grounding line in km and
-# `sea` is the rise so far in mm. It also checks every year's ledger.
+# `sea` is the rise so far in mm. `nearest` and `furthest` bound the line over the whole run. It
+# also checks every year's ledger.
 expect() {
   awk -F, '
     NR > 2 && $4 != ice + $5 + $6 + $7 { unbalanced = 1 }
     NR > 1 { ice = $4; line[$1] = $2 / 1000; sea[$1] = $13 }
+    NR == 2 || NR > 2 && line[$1] < nearest { nearest = line[$1] }
+    NR == 2 || NR > 2 && line[$1] > furthest { furthest = line[$1] }
     END { exit unbalanced || NR != 1501 || !('"$2"') }
   ' "$work/$1.csv" || { echo "$1: expected a balanced ledger and $2" >&2; exit 1; }
 }
@@ -33,6 +36,14 @@ expect_warning() {
     { echo "$1: expected one warning about $2, but got: $(cat "$work/$1.log")" >&2; exit 1; }
 }
 
+# Expects a run of this scenario to have given the same table as one with 100 km more of level bed.
+expect_same_on_longer_bed() {
+  awk '{ print } $1 == "point" { end = $2; bed = $3 } END { print "point", end + 1e5, bed, 0 }' \
+    "$2" > "$work/longer.txt"
+  run longer "$work/longer.txt"
+  cmp "$work/$1.csv" "$work/longer.csv" || { cat "$2" >&2; exit 1; }
+}
+
 # A bed that cuts off the shelf gets a warning, and still gets its table and its plot.
 run short_bed hosts/c/test_short_bed.txt "$work/short_bed.svg"
 expect_warning short_bed 'the spin-up'
@@ -42,27 +53,33 @@ grep -q '</svg>' "$work/short_bed.svg"
 run basin scenarios/basin.txt "$work/basin.svg"
 run slope scenarios/slope.txt
 
+# The scenarios differ only in their points, and their shelves end by themselves.
+[ "$(grep -Ev '^(#|point)' scenarios/basin.txt)" = "$(grep -Ev '^(#|point)' scenarios/slope.txt)" ]
+for name in basin slope; do
+  cmp /dev/null "$work/$name.log"
+  expect_same_on_longer_bed $name scenarios/$name.txt
+done
+
+# With the warm period made cool, neither grounding line moves far.
+for name in basin slope; do
+  sed 's/ 30$/ 1.2/' scenarios/$name.txt > "$work/cool.txt"
+  run cool_$name "$work/cool.txt"
+  expect cool_$name 'furthest - nearest < 5'
+done
+
 # Both glaciers are steady until the ocean warms in year 101. It cools again after year 200.
 for name in basin slope; do
   expect $name '(line[100] - line[1])^2 < 0.01 && sea[100]^2 < 0.0001'
   expect $name 'line[200] < line[100] - 20 && sea[200] > 1'
 done
-expect basin 'line[1500] < line[200] - 40 && sea[1500] > sea[200] + 8'
-expect slope 'line[1500] > line[200] + 10 && sea[1500] < sea[500]'
+expect basin 'line[1500] < line[200] - 40 && sea[1500] > sea[200] + 7'
+expect slope 'line[1500] > line[200] + 5 && sea[1500] < sea[500]'
 
 # These are the numbers in README.md, to within their last digit.
-expect basin '(line[100] - 174)^2 < 1 && (line[200] - 139)^2 < 1 && (line[1500] - 90)^2 < 1'
-expect slope '(line[100] - 174)^2 < 1 && (line[200] - 147)^2 < 1 && (line[1500] - 162)^2 < 1'
-expect basin '(sea[1500] - 11.4)^2 < 0.01'
-expect slope '(sea[1500] - 2.4)^2 < 0.01'
-
-# Expects a run of this scenario to have given the same table as one with 100 km more of level bed.
-expect_same_on_longer_bed() {
-  awk '{ print } $1 == "point" { end = $2; bed = $3 } END { print "point", end + 1e5, bed, 0 }' \
-    "$2" > "$work/longer.txt"
-  run longer "$work/longer.txt"
-  cmp "$work/$1.csv" "$work/longer.csv" || { cat "$2" >&2; exit 1; }
-}
+expect basin '(line[100] - 169)^2 < 1 && (line[200] - 125)^2 < 1 && (line[1500] - 79)^2 < 1'
+expect slope '(line[100] - 169)^2 < 1 && (line[200] - 145)^2 < 1 && (line[1500] - 152)^2 < 1'
+expect basin '(sea[1500] - 11.3)^2 < 0.01'
+expect slope '(sea[1500] - 2.9)^2 < 0.01'
 
 # Prints a small scenario for a seed. Its bed ends level and bare, under the sea.
 draw_scenario() {
@@ -220,11 +237,11 @@ refused 's/0\.55/-1/' 'the snowfall in cell 0 must be'
 refused 's/^width.*/width/' 'bad.txt:5: unknown name, or the wrong count'
 refused 's/^width.*/width 1 2/' 'bad.txt:5: unknown name, or the wrong count'
 refused 's/^width.*/width nan/' 'bad.txt:5: expected a number'
-refused 's/^period.*/& 1/' 'bad.txt:17: too many numbers'
+refused 's/^period.*/& 1/' 'bad.txt:18: too many numbers'
 refused '/^point  *0 /d' 'bad.txt:8: the points must start at 0'
 refused 's/110000/40000/' 'bad.txt:10: the points must start at 0 and run toward the sea'
 refused 's/1300/0/' 'the years must be a whole number'
 refused 's/1300/1.5/' 'the years must be a whole number'
 refused 's/1300/2147483648/' 'the years must be a whole number'
-refused 's/^period/spin_up/' 'bad.txt:17: there can be only one spin_up'
-refused 's/^cell_length.*/cell_length 300000/' 'too few or too many cells'
+refused 's/^period/spin_up/' 'bad.txt:18: there can be only one spin_up'
+refused 's/^cell_length.*/cell_length 500000/' 'too few or too many cells'
