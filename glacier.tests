@@ -162,6 +162,34 @@ test "a long slab slides at the speed that the caller's friction, softness and w
   expect (glacier.profile().points[300].speed / exact).is_near(1.0, 1e-3)
 }
 
+// Expects a new glacier to have this grounding line, to the centimeter, and this front.
+fn expect_landmarks(bed: [F64], thickness: [F64], line: F64?, front: F64) {
+  shown = Glacier.new(default_settings(1000.0, 20_000.0), bed, thickness).profile()
+  expect shown.grounding_line.map(meters => (meters * 100.0).round() / 100.0) == line
+  expect shown.front == front
+}
+
+test "snow beside a hollow takes neither the grounding line nor the front" {
+  bed = [100.0, -5.0, 50.0, -300.0, -400.0, -500.0, -600.0, -700.0]
+  snow: List<F64> = each([0.01, 0.0, 0.0], [0.01, 0.01, 0.01], [0.0, 0.0, 0.0])
+  expect_landmarks(bed, snow + [600.0, 550.0, 400.0, 300.0, 0.0], 4887.56, 7000.0)
+}
+
+test "the stretch with the most ice has the line, and a tie goes to the one nearest the head" {
+  bed = [10.0, -100.0, 10.0, -100.0]
+  expect_landmarks(bed, [50.0, 0.0, 50.0, 0.0], 1000.0, 1000.0)
+  expect_landmarks(bed, [50.0, 0.0, 50.000001, 0.0], 3000.0, 3000.0)
+}
+
+test "a glacier that ends on land has no line, even if snow elsewhere meets the sea" {
+  expect_landmarks([100.0, -5.0, 300.0, 200.0, 100.0], [0.01, 0.0, 400.0, 300.0, 0.0], none, 4000.0)
+}
+
+test "a shelf that touches a shoal keeps its line and its front" {
+  bed = [-300.0, -600.0, -300.0, -600.0, -700.0]
+  expect_landmarks(bed, [900.0, 400.0, 400.0, 300.0, 0.0], 1174.01, 4000.0)
+}
+
 // Returns the points after a century with a millimeter of snow a year.
 fn lightly_snowed_on(bed: [F64], thickness: [F64]) -> List<profile.Point> {
   var glacier = Glacier.new(default_settings(1000.0, 20_000.0), bed, thickness)
