@@ -102,7 +102,7 @@ export fn Glacier.new(settings: Settings, bed: [F64], thickness: [F64]) -> Glaci
 // Returns the glacier as it is now.
 export fn Glacier.profile(self) -> Profile {
   claim result.shows(@columns)
-  claim result.shows_lift_off(@columns, @valley.cell_length)
+  claim result.shows_landmarks(@columns, @valley.cell_length)
 
   profile.describe(@columns, @motion.speeds, @valley.cell_length)
 }
@@ -147,7 +147,10 @@ export fn Glacier.advance(edit self, snowfall: [F64], ocean_melt: [F64]) -> Year
 
   // The caller sees the ice that was counted, and none of it is negative.
   claim if succeeds { result.profile.shows(@columns) }
-  claim if succeeds { result.profile.shows_lift_off(@columns, @valley.cell_length) }
+  claim if succeeds {
+    result.profile.shows_landmarks(@columns, @valley.cell_length)
+  }
+
   claim if succeeds {
     every point in result.profile.points { point.ice_units >= 0 and point.thickness >= 0.0 }
   }

@@ -3,6 +3,7 @@
 import ./column { Column, Cover, max_cells, max_height, meters }
 import ./forces { grounded_fraction }
 import ./input { in_units }
+import ./ledger { total_ice }
 
 // The glacier at the center of one cell. Lengths are in meters, and heights are above sea level.
 pub data Point {
@@ -74,17 +75,66 @@ spec fn is_near_edge(distance: F64, at: Int, cell_length: F64) -> Bool {
   (distance - F64(at + 1) * cell_length).abs() <= 0.500001 * cell_length + 1e-30
 }
 
-// Says that the grounding line is at the first place where the ice lifts off, if there is one.
-pub spec fn Profile.shows_lift_off(self, columns: [Column], cell_length: F64) -> Bool {
-  if @grounding_line is some(line) {
-    any at in 0..columns.size {
-      is_lift_off(columns, at)
-        and (every i in 0..at { not is_lift_off(columns, i) })
-        and is_near_edge(line, at, cell_length)
+spec fn is_grounded(columns: [Column], at: Int) -> Bool {
+  columns.get(at) is some(cell) and cell.cover() is :grounded
+}
+
+// Says that the cells from `first` to `last` are an unbroken run of grounded ones, which is as long
+// as it can be.
+spec fn is_stretch(columns: [Column], first: Int, last: Int) -> Bool {
+  0 <= first <= last < columns.size
+    and (every i in first..=last { is_grounded(columns, i) })
+    and not is_grounded(columns, first - 1)
+    and not is_grounded(columns, last + 1)
+}
+
+// Says that no stretch holds more ice than this one, and that those nearer the head hold less.
+spec fn is_main_stretch(columns: [Column], first: Int, last: Int) -> Bool {
+  is_stretch(columns, first, last) and every from in 0..columns.size {
+    every to in from..columns.size {
+      if is_stretch(columns, from, to) {
+        lead = total_ice(columns[first..last + 1]) - total_ice(columns[from..to + 1])
+        lead > 0 or (lead == 0 and first <= from)
+      }
     }
-  } else {
-    every at in 0..columns.size { not is_lift_off(columns, at) }
   }
+}
+
+// Says that the front is where the unbroken ice in this cell ends, toward the sea.
+spec fn Profile.shows_front(self, columns: [Column], at: Int, cell_length: F64) -> Bool {
+  0 <= at < columns.size <= max_cells and any end in at + 1..=columns.size {
+    (every i in at..end { columns[i].thickness > 0 })
+      and (end == columns.size or columns[end].thickness == 0)
+      and identical(@front, some(F64(end) * cell_length))
+  }
+}
+
+// Says that the grounding line is at this cell's seaward edge, or is none if that's on land.
+spec fn Profile.shows_line(self, columns: [Column], at: Int, cell_length: F64) -> Bool {
+  if @grounding_line is some(line) {
+    is_lift_off(columns, at) and is_near_edge(line, at, cell_length)
+  } else {
+    not is_lift_off(columns, at)
+  }
+}
+
+// Says that the grounding line and the front belong to the main stretch. With no grounded ice,
+// there's no line, and the front is that of the ice nearest the head.
+pub spec fn Profile.shows_landmarks(self, columns: [Column], cell_length: F64) -> Bool {
+  if any i in 0..columns.size { is_grounded(columns, i) } {
+    return any last in 0..columns.size {
+      (any first in 0..=last { is_main_stretch(columns, first, last) })
+        and @shows_line(columns, last, cell_length)
+        and @shows_front(columns, last, cell_length)
+    }
+  }
+
+  @grounding_line is none
+    and if columns.find_where(cell => cell.thickness > 0) is some(at) {
+      @shows_front(columns, at, cell_length)
+    } else {
+      @front is none
+    }
 }
 
 // `speeds` has one item for each cell's seaward edge.
@@ -93,7 +143,7 @@ pub fn describe(columns: [Column], speeds: [F64], cell_length: F64) -> Profile {
   proved require 0.0 < cell_length <= 4e7
 
   claim result.shows(columns)
-  claim result.shows_lift_off(columns, cell_length)
+  claim result.shows_landmarks(columns, cell_length)
 
   // Each of a point's four lengths is small enough to survive the trip through a float.
   prove every cell in columns {

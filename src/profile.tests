@@ -58,3 +58,26 @@ test "a point moves at the mean speed of its two edges" {
   expect points.map(point => point.speed) == [5.0, 20.0, 0.0, -3.0]
   expect points.map(point => point.distance) == [50.0, 150.0, 250.0, 350.0]
 }
+
+// In whole meters.
+type Height = Int where -300 <= it <= 300
+type Depth = Int where 0 <= it <= 400
+
+// Returns the grounding line and the front of some ice, with a bare cell and then other ground on
+// each side of it. That ground has this many micrometers of snow.
+fn landmarks_between(ground: [Height], ice: [Column], snow: column.Thickness) -> (F64?, F64?) {
+  side = ground.map(bed => Column { ..column_of(bed, 0), thickness: snow })
+  columns = side + [column_of(-5, 0)] + ice + [column_of(-5, 0)] + side
+  found = describe(columns, List.filled(columns.size, 0.0), 100.0)
+  (found.grounding_line, found.front)
+}
+
+test "a dusting apart from the glacier moves neither its line nor its front" (
+  ground: [Height; 4],
+  cells: List<(Height, Depth)>,
+) {
+  ice = cells.map(((bed, thickness)) => column_of(bed, thickness))
+  if ice.any(cell => cell.cover() is :grounded) {
+    expect landmarks_between(ground, ice, 10_000) == landmarks_between(ground, ice, 0)
+  }
+}
