@@ -4,7 +4,6 @@
 - **What is a "cause" of sea level?** Here it's the process that changed the ice above flotation: snow, flow, melt or icebergs. So ocean melt scores zero, and the rise that it sets off by thinning the shelf appears under flow. To find all that a warming is to blame for, run the scenario with and without it.
 - **Should floating ice count for anything?** Here it doesn't, as is usual. Its fresh meltwater really takes up about 3% more room than the seawater that it displaced, and that's left out. It would add 0.2 mm to the basin's 11.4.
 - **What is a "whole unit"?** Here it's a micrometer of ice over one cell.
-- **Which lift-off point, if there are several?** Here it's the one nearest the glacier's head, so a shelf that touches a shoal further out doesn't move it. It can jump when the water behind such a shoal opens or closes. Snow counts as ice, so a centimeter of it beside a hollow below sea level takes both the grounding line and the front away from a glacier further down. The alternative is to follow the largest body of ice.
 - **How much grounded ice does it take to hold a shelf?** Here any does. So 300 m of floating ice that would drift away from a bare cliff stays if a micrometer of snow lies on the top. The alternative is to ask for a least thickness, which would let more of a thin glacier's shelf break off.
 - **Does the sea reach every bed below sea level?** Here it does, as if by going around whatever is in the way. So an inland basin isn't a lake: thin ice there floats, melts and breaks off.
 
@@ -18,12 +17,14 @@
 7. Ice never flows onto rock that stands above its surface, whatever lies on that rock.
 8. A glacier pushed back onto a bed that deepens inland can keep retreating after the warming stops, where one on a bed that rises inland recovers.
 9. The ice reported as leaving by the bed's end is exactly what left that way, and never more than the year's icebergs.
+10. The grounding line and the front always belong to the main stretch, as README.md defines it.
 
 ## Other rules
 - The head is an ice divide, and no ice crosses it.
 - Ice that passes the end of the bed counts as icebergs, and the year isn't refused. That's so even if the bed ends on land, and such ice raises the sea.
 - Snowfall and melt can't be negative, so there's no melting at the surface and no freezing on from below.
 - Snow on the open sea isn't in the ledger, and nor is melt that finds no floating ice.
+- With no grounded ice, there's no grounding line, and the front is where the ice nearest the head ends.
 - A cell is wholly grounded or wholly floating for melt and for the ledgers. Only the bed's forces and the reported grounding line look between cells.
 - A shelf may end in one cell that's thinner than the calving thickness. Grounded ice on either side can hold a shelf, and one that nothing holds breaks off whole.
 - A new glacier may have floating ice that nothing holds, and that breaks off in its first year.

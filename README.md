@@ -21,6 +21,8 @@ Melting thins the shelf, which then holds back less ice. In the basin, each step
 
 If any ice leaves by the bed's end, the result depends on where you cut the bed off, so carry it on further. The table's last column, `off_end_units`, is the part of each year's icebergs that left that way. The caller warns of it once on standard error, naming the spin-up or else the first such year. It still writes its table and plot, and exits with 0.
 
+A *stretch* is an unbroken run of grounded cells, as long as it can be. The *main* one holds the most ice, and a tie goes to the one nearest the head. The grounding line is at its seaward end, and there's none if it ends on land. The front is where the unbroken ice that includes it ends, toward the sea. So the line can jump, when stretches join or part, or when another becomes the main one.
+
 Only ice above the thickness at which it would float can raise the sea. So melt and icebergs are how ice is lost, but the sea rises earlier, when that ice flows off the bed.
 
 A scenario file has `cell_length` and `width`, `point` lines for the bed and a sketch of the ice, an optional `spin_up` that lets the sketch settle, and `period` lines for the climate. It may also set `softness`, `friction` and `calving_thickness`. Lengths are in meters, and snowfall and melt are in meters of ice a year. The caller won't write its plot over anything but an empty file or an earlier plot. Its source is in hosts/c/.
@@ -63,7 +65,8 @@ These hold for every input, at the calls that C makes.
 
 - **Input.** Bad input is refused, and good input is never called bad. A glacier has the cell length that you gave it, and your bed, ice and calving thickness to the nearest micrometer, and its bed and settings never change. Good input may still be refused as too thick, too fast or impossible to balance, and how seldom that happens is only tested.
 - **Floating.** Ice is reported as floating exactly when it weighs less than the seawater that would reach down to the bed. It then displaces its own weight, to within a micrometer.
-- **The profile.** No thickness is ever negative. Each point's bed, base, surface and thickness in meters round back to the model's own micrometers. There's a grounding line exactly when some grounded ice has floating ice or open sea on its seaward side, and it's within half a cell of the first such edge.
+- **The profile.** No thickness is ever negative. Each point's bed, base, surface and thickness in meters round back to the model's own micrometers.
+- **The line and the front.** There's a grounding line exactly when the main stretch has floating ice or open sea on its seaward side, and it's within half a cell of that edge. The front is just where the unbroken ice that includes that stretch ends. With no grounded ice, there's no line, and the front is that of the ice nearest the head.
 - **The ledger.** Each year's snow, melt and icebergs add up exactly to the change in the profile's ice, in whole units of a micrometer over one cell. Each entry is just what that cause changed.
 - **Snow and melt.** A year's steps share out exactly the amounts that you gave. In each step, snow lands everywhere but on the open sea, and the ocean melts only floating ice, up to what's there.
 - **Calving.** It takes exactly the ice that nothing holds, going by your calving thickness, so never any from a grounded cell. A year ends with all of its floating ice held. The only other icebergs are ice that flows off the end of the bed, which may be held or grounded.
@@ -83,7 +86,7 @@ Speeds are used only after a check that they balance the forces, at every step. 
 - That level ice on the bed stays still, and that a trace of snow on a cliff changes no other ice's speed.
 - That reasonable years aren't refused, on a thousand rough beds, and the limit of 100,000 steps. That the forces balance in short cells, on 70 smooth beds and one with a million cells.
 - Which problem and which cell a refusal names.
-- Each point's distance and speed, the front, and the grounding line's place within that half a cell.
+- Each point's distance and speed, and the grounding line's place within that half a cell.
 - That a glacier rebuilt from its profile carries on exactly.
 - The two scenarios above, which are the only evidence for a retreat that outlasts the warming. Each is also run without the warming, and on a longer bed.
 - The C caller. One scenario's table and plot are compared with the same run made straight through the library, and bad files are refused. On 200 drawn scenarios, a warning names the right time, and a run without one prints the same table on a longer bed.

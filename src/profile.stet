@@ -23,10 +23,12 @@ pub data Point {
 
 pub data Profile {
   points: List<Point>,
-  // The first place where ice lifts off the bed or stands in open sea, in meters from the head.
-  // There's none if no grounded ice reaches the sea.
+  // Where the main stretch lifts off the bed or stands in open sea, in meters from the head. That's
+  // the unbroken run of grounded cells with the most ice, or in a tie, the one nearest the head.
+  // There's none if it ends on land, or if no ice is grounded.
   grounding_line: F64?,
-  // Where that ice ends, or with no grounding line, where the ice nearest the head ends.
+  // Where the unbroken ice that includes the main stretch ends, toward the sea. With no grounded
+  // ice, it's where the ice nearest the head ends.
   front: F64?,
 }
 
@@ -173,8 +175,9 @@ pub fn describe(columns: [Column], speeds: [F64], cell_length: F64) -> Profile {
     }
   })
 
-  lift_off = find_lift_off(columns)
-  first_of_front = lift_off else columns.find_where(cell => cell.thickness > 0)
+  main_end = find_main_end(columns)
+  lift_off = if main_end is some(at) and lifts_off_after(columns, at) { main_end } else { none }
+  first_of_front = main_end else columns.find_where(cell => cell.thickness > 0)
   Profile {
     points,
     grounding_line: lift_off.map(at => lift_off_distance(columns, at, cell_length)),
@@ -190,16 +193,89 @@ fn lifts_off_after(columns: [Column], at: Int) -> Bool {
   columns[at].cover() is :grounded and column.after(columns, at).cover() is :floating | :sea
 }
 
-// Returns the last grounded cell before the grounding line.
-fn find_lift_off(columns: [Column]) -> Int? {
-  claim if result is some(at) { 0 <= at < columns.size and is_lift_off(columns, at) }
-  claim every i in 0..(result else columns.size) { not is_lift_off(columns, i) }
+// Returns the ice in the unbroken run of grounded cells that leads up to this one, and includes it.
+spec fn run_ice(columns: [Column], at: Int) -> Int {
+  decreases max(at + 1, 0)
 
-  for i in 0..columns.size {
-    if lifts_off_after(columns, i) { return i }
+  claim 0 <= result <= max(at + 1, 0) * max_height
+  claim (result > 0) == is_grounded(columns, at)
+
+  if is_grounded(columns, at) { run_ice(columns, at - 1) + columns[at].thickness } else { 0 }
+}
+
+// Returns that run's first cell.
+spec fn run_start(columns: [Column], at: Int) -> Int {
+  decreases max(at + 1, 0)
+
+  claim result <= at + 1 and not is_grounded(columns, result - 1)
+  claim every i in result..=at { is_grounded(columns, i) }
+
+  if is_grounded(columns, at) { run_start(columns, at - 1) } else { at + 1 }
+}
+
+proof fn run_ice_is_total(columns: [Column], first: Int, last: Int) {
+  require 0 <= first <= last + 1 <= columns.size and not is_grounded(columns, first - 1)
+  require every i in first..=last { is_grounded(columns, i) }
+  decreases last + 1
+
+  claim run_ice(columns, last) == total_ice(columns[first..last + 1])
+
+  if first <= last { run_ice_is_total(columns, first, last - 1) }
+}
+
+// Each grounded cell adds some ice, so the first run that has the most is a whole stretch.
+proof fn largest_run_is_main(columns: [Column], last: Int) {
+  require 0 <= last < columns.size and is_grounded(columns, last)
+  require every i in 0..columns.size { run_ice(columns, i) <= run_ice(columns, last) }
+  require every i in 0..last { run_ice(columns, i) < run_ice(columns, last) }
+
+  claim is_main_stretch(columns, run_start(columns, last), last)
+
+  first = run_start(columns, last)
+  prove not is_grounded(columns, last + 1) by { unfold run_ice(columns, last + 1) 1 }
+  prove is_stretch(columns, first, last)
+  run_ice_is_total(columns, first, last)
+  prove every from in 0..columns.size {
+    every to in from..columns.size {
+      if is_stretch(columns, from, to) { run_ice(columns, to) == total_ice(columns[from..to + 1]) }
+    }
+  } by {
+    run_ice_is_total(columns, from, to)
+  }
+}
+
+// Returns the main stretch's last cell, or none if no ice is grounded.
+fn find_main_end(columns: [Column]) -> Int? {
+  require columns.size <= max_cells
+
+  claim (result is none) == every i in 0..columns.size { not is_grounded(columns, i) }
+  claim if result is some(last) {
+    0 <= last < columns.size and any first in 0..=last { is_main_stretch(columns, first, last) }
   }
 
-  none
+  var main_end: Int? = none, most = 0, ice = 0
+  for i, cell in columns {
+    invariant ice == run_ice(columns, i - 1) and every j in 0..i { run_ice(columns, j) <= most }
+    invariant if main_end is some(last) {
+      0 <= last < i
+        and 0 < most == run_ice(columns, last)
+        and every j in 0..last { run_ice(columns, j) < most }
+    } else {
+      most == 0
+    }
+
+    ice = if cell.cover() is :grounded { ice + cell.thickness } else { 0 }
+    if ice > most {
+      main_end = i
+      most = ice
+    }
+  }
+
+  if main_end is some(last) {
+    proof largest_run_is_main(columns, last)
+  }
+
+  main_end
 }
 
 // Returns the grounding line's distance from the head.

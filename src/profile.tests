@@ -15,8 +15,15 @@ test "the grounding line lies between the centers of two cells" {
   expect landmarks([1200, 1038, 998, 500, 0]) == (some(175.0), some(400.0))
 }
 
-test "a shoal further out doesn't move the grounding line, and an island isn't the front" {
-  expect landmarks([1038, 998, 1100, 500, 0, 1100]) == (some(75.0), some(400.0))
+test "a shoal takes the grounding line only if it has more ice, and an island isn't the front" {
+  expect landmarks([1118, 998, 1100, 500, 0, 1100]) == (some(125.0), some(400.0))
+  expect landmarks([1038, 998, 1100, 500, 0, 1100]) == (some(262.0), some(400.0))
+}
+
+test "a stretch is weighed by all of its own ice, and by nothing else" {
+  expect landmarks([2000, 0, 1100, 1100]).0 == 400.0  // It isn't the one with the thickest cell,
+  expect landmarks([1100, 1100, 0, 2300]).0 == 400.0  // or the longest,
+  expect landmarks([1100, 900, 900, 0, 1200]).0 == 500.0  // or the one with the largest shelf.
 }
 
 test "a cliff in the water is both the grounding line and the front" {
@@ -31,9 +38,10 @@ test "there's no grounding line unless grounded ice reaches the sea" {
   expect inland.grounding_line is none and inland.front == 300.0
 }
 
-test "the front belongs to the ice that lifts off, or else to the ice nearest the head" {
+test "the front belongs to the main stretch, or else to the ice nearest the head" {
   expect landmarks([500, 0, 1100, 500, 0, 500]).1 == 400.0
-  expect profile_of(50, [0, 30, 0, 20, 20]).front == 200.0
+  expect profile_of(50, [0, 30, 0, 20, 20]).front == 500.0
+  expect landmarks([0, 300, 0, 500, 500]) == (none, some(200.0))
 }
 
 test "a point describes the center of its cell" {

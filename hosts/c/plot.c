@@ -96,7 +96,7 @@ static void shade_warm_periods(const Chart *chart, const Scenario *scenario) {
   }
 }
 
-// Outlines each unbroken stretch of ice.
+// Outlines each unbroken body of ice.
 static void draw_ice(const Chart *chart, glacier_PointList points, const char *stroke,
                      const char *fill) {
   for (size_t start = 0, end; start < points.size; start = end + 1) {
