@@ -245,3 +245,25 @@ refused 's/1300/1.5/' 'the years must be a whole number'
 refused 's/1300/2147483648/' 'the years must be a whole number'
 refused 's/^period/spin_up/' 'bad.txt:18: there can be only one spin_up'
 refused 's/^cell_length.*/cell_length 500000/' 'too few or too many cells'
+
+# Expects a file to be refused at this line, with this message and no table.
+refused_at() {
+  fails 1 "$1:$2: $3" "$glacier" "$1" > "$work/refused.csv"
+  cmp /dev/null "$work/refused.csv"
+}
+
+printf 'cell_length 1000\nwidth 20000\npoint 0 -300 600\npoint 4000 -600 0\nperiod 3 0.5 1\n' \
+  > "$work/plain.txt"
+run plain "$work/plain.txt"
+
+{ cat "$work/plain.txt"; echo 'width 20000'; } > "$work/bad.txt"
+refused_at "$work/bad.txt" 6 'this setting was already given'
+{ cat "$work/plain.txt"; echo 'period 3 0.5 -1'; } > "$work/bad.txt"
+refused_at "$work/bad.txt" 6 'the ocean melt must be from 0 to 100 km a year'
+sed 's/-600 0/-600 -50/' "$work/plain.txt" > "$work/bad.txt"
+refused_at "$work/bad.txt" 4 'the thickness must be from 0 to 100 km'
+
+mark=$(printf '\357\273\277')  # A UTF-8 byte-order mark.
+{ printf %s "$mark"; cat "$work/plain.txt"; } > "$work/marked.txt"
+run marked "$work/marked.txt"
+cmp "$work/plain.csv" "$work/marked.csv"
