@@ -267,3 +267,45 @@ mark=$(printf '\357\273\277')  # A UTF-8 byte-order mark.
 { printf %s "$mark"; cat "$work/plain.txt"; } > "$work/marked.txt"
 run marked "$work/marked.txt"
 cmp "$work/plain.csv" "$work/marked.csv"
+
+# The rest try each line of a scenario that has every kind of line.
+full=hosts/c/test_output.txt
+last=$(grep -c '' $full)
+
+# Any setting is refused the second time, wherever that is and whatever either line says.
+for at in $(awk '{ sub(/#.*/, "") } NF == 2 { print NR }' $full); do
+  for again in "$(sed -n ${at}p $full)" "$(awk -v at=$at 'NR == at { print $1, 0 }' $full)"; do
+    { echo "$again"; cat $full; } > "$work/bad.txt"
+    refused_at "$work/bad.txt" $((at + 1)) 'this setting was already given'
+    { cat $full; echo "$again"; } > "$work/bad.txt"
+    refused_at "$work/bad.txt" $((last + 1)) 'this setting was already given'
+  done
+done
+
+# Any amount of ice is refused on its own line, just if it's outside 0 to 100 km. With a good one,
+# reading goes on to a bad line at the file's end.
+awk '
+  $1 == "point" { print NR, 4, "thickness" }
+  $1 == "spin_up" || $1 == "period" { print NR, 3, "snowfall"; print NR, 4, "ocean melt" }
+' $full | while read -r at field name; do
+  for amount in -1e300 -50 -1e-9 -0 0 1e-9 100000 100000.0000001 1e300; do
+    awk -v at=$at -v field=$field -v amount=$amount '
+      NR == at { $field = amount "" } { print } END { print "nonsense" }
+    ' $full > "$work/bad.txt"
+    case $amount in
+      -0 | 0 | 1e-9 | 100000) refused_at "$work/bad.txt" $((last + 1)) 'unknown name' ;;
+      *) refused_at "$work/bad.txt" $at "the $name must be from 0 to 100 km" ;;
+    esac
+  done
+done
+
+# A byte-order mark is ignored before any kind of first line, and nowhere else.
+for first in '# A comment.' '' ' softness 1e-17'; do
+  { echo "$mark$first"; cat "$work/plain.txt"; } > "$work/marked.txt"
+  run marked "$work/marked.txt"
+  cmp "$work/plain.csv" "$work/marked.csv"
+done
+for at in 2 3 4 5; do
+  sed "${at}s/^/$mark/" "$work/plain.txt" > "$work/bad.txt"
+  refused_at "$work/bad.txt" $at 'unknown name'
+done
