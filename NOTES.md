@@ -31,6 +31,6 @@
 - Besides the cube law, ice has a trace of linear flow. It adds 1% to a speed of a millimeter a year, and 0.01% to one of a meter a year.
 - Lengths are rounded to the nearest micrometer. To keep the ledger within 64 bits, heights and yearly amounts are at most 100 km, and there are at most a million cells. A cell's length and width are at most 40,000 km.
 - A scenario's bed has as many whole cells as fit before its last point, and any length left over is dropped.
-- If a scenario gives a setting twice, the last one counts. Its thicknesses and climates are checked only as the cells and years that use them are reached.
+- A setting that's given twice is refused even if both values agree. The limits of 0 to 100 km in a scenario apply before any rounding. Its bed is checked only at the cells' centers.
 - A year is refused if it needs over 100,000 steps or a step of under a second, if ice would pass 100 km, or if the forces can't be balanced.
 - Ice weighs 917 kg and seawater 1,028 kg per cubic meter, and 362.5 gigatonnes raise the sea a millimeter. The bed and the local sea level never move.

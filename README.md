@@ -25,7 +25,7 @@ A *stretch* is an unbroken run of grounded cells, as long as it can be. The *mai
 
 Only ice above the thickness at which it would float can raise the sea. So melt and icebergs are how ice is lost, but the sea rises earlier, when that ice flows off the bed.
 
-A scenario file has `cell_length` and `width`, `point` lines for the bed and a sketch of the ice, an optional `spin_up` that lets the sketch settle, and `period` lines for the climate. It may also set `softness`, `friction` and `calving_thickness`. Lengths are in meters, and snowfall and melt are in meters of ice a year. The caller won't write its plot over anything but an empty file or an earlier plot. Its source is in hosts/c/.
+A scenario file has `cell_length` and `width`, `point` lines for the bed and a sketch of the ice, an optional `spin_up` that lets the sketch settle, and `period` lines for the climate. It may also set `softness`, `friction` and `calving_thickness`. Lengths are in meters, and snowfall and melt are in meters of ice a year. A repeated setting, or a thickness, snowfall or melt outside 0 to 100 km, is refused with the file's name and line, no table and an exit status of 1. A UTF-8 byte-order mark at the file's start is ignored. The caller won't write its plot over anything but an empty file or an earlier plot. Its source is in hosts/c/.
 
 ## Call it from C
 

@@ -7,6 +7,7 @@
 #include <string.h>
 
 static const char blanks[] = " \t\r\n";
+static const char byte_order_mark[] = "\xEF\xBB\xBF";
 
 // A place where the bed and the ice are given. Between two, they follow straight lines.
 typedef struct {
@@ -14,7 +15,14 @@ typedef struct {
 } Station;
 
 typedef struct {
+  const char *name;
+  double *value;
+  bool is_given;
+} Setting;
+
+typedef struct {
   Scenario scenario;
+  Setting *settings;  // The last has no name.
   size_t station_count;
   Station *stations;
 } Draft;
@@ -26,11 +34,22 @@ void *resize(void *items, size_t count, size_t item_size) {
   exit(1);
 }
 
-// This and the next three functions return what's wrong, or NULL.
+// The library has the same limits, but it sees only cells' centers, and only one year at a time.
+static bool is_amount_of_ice(double meters) { return 0 <= meters && meters <= 100000; }
+
+// This and the next four functions return what's wrong, or NULL.
+static const char *set_once(Setting *setting, double value) {
+  if (setting->is_given) return "this setting was already given";
+  setting->is_given = true;
+  *setting->value = value;
+  return NULL;
+}
+
 static const char *add_station(Draft *draft, Station station) {
   size_t count = draft->station_count;
   if (count == 0 ? station.distance != 0 : station.distance <= draft->stations[count - 1].distance)
     return "the points must start at 0 and run toward the sea";
+  if (!is_amount_of_ice(station.thickness)) return "the thickness must be from 0 to 100 km";
   draft->stations = resize(draft->stations, count + 1, sizeof station);
   draft->stations[draft->station_count++] = station;
   return NULL;
@@ -41,6 +60,8 @@ static const char *add_period(Scenario *scenario, const double numbers[3], bool 
     return "the years must be a whole number from 1 to 2147483647";
 
   Period period = {(int)numbers[0], numbers[1], numbers[2]};
+  if (!is_amount_of_ice(period.snowfall)) return "the snowfall must be from 0 to 100 km a year";
+  if (!is_amount_of_ice(period.ocean_melt)) return "the ocean melt must be from 0 to 100 km a year";
   if (is_spin_up) {
     if (scenario->spin_up.years > 0) return "there can be only one spin_up";
     scenario->spin_up = period;
@@ -64,18 +85,13 @@ static const char *read_line(Draft *draft, char *line) {
     if (*end || !isfinite(numbers[count])) return "expected a number";
   }
 
-  glacier_Settings *settings = &draft->scenario.settings;
   if (count == 3 && !strcmp(name, "point"))
     return add_station(draft, (Station){numbers[0], numbers[1], numbers[2]});
   if (count == 3 && !strcmp(name, "spin_up")) return add_period(&draft->scenario, numbers, true);
   if (count == 3 && !strcmp(name, "period")) return add_period(&draft->scenario, numbers, false);
-  if (count == 1 && !strcmp(name, "cell_length")) settings->cell_length = numbers[0];
-  else if (count == 1 && !strcmp(name, "width")) settings->width = numbers[0];
-  else if (count == 1 && !strcmp(name, "softness")) settings->softness = numbers[0];
-  else if (count == 1 && !strcmp(name, "friction")) settings->friction = numbers[0];
-  else if (count == 1 && !strcmp(name, "calving_thickness")) settings->calving_thickness = numbers[0];
-  else return "unknown name, or the wrong count of numbers for it";
-  return NULL;
+  for (Setting *setting = draft->settings; setting->name; setting++)
+    if (count == 1 && !strcmp(name, setting->name)) return set_once(setting, numbers[0]);
+  return "unknown name, or the wrong count of numbers for it";
 }
 
 static const char *lay_out_cells(Draft *draft) {
@@ -104,12 +120,22 @@ static const char *lay_out_cells(Draft *draft) {
 
 Scenario read_scenario(const char *path) {
   Draft draft = {.scenario.settings = glacier_default_settings(0, 0)};
+  glacier_Settings *settings = &draft.scenario.settings;
+  draft.settings = (Setting[]){{"cell_length", &settings->cell_length, false},
+                               {"width", &settings->width, false},
+                               {"softness", &settings->softness, false},
+                               {"friction", &settings->friction, false},
+                               {"calving_thickness", &settings->calving_thickness, false},
+                               {0}};
+
   FILE *file = fopen(path, "r");
   char *line = NULL;
   size_t capacity = 0;
   const char *problem;
   for (long number = 1; file && getline(&line, &capacity, file) >= 0; number++) {
-    if ((problem = read_line(&draft, line))) {
+    size_t mark_size = strlen(byte_order_mark);
+    bool has_mark = number == 1 && !strncmp(line, byte_order_mark, mark_size);
+    if ((problem = read_line(&draft, has_mark ? line + mark_size : line))) {
       fprintf(stderr, "%s:%ld: %s\n", path, number, problem);
       exit(1);
     }

@@ -189,6 +189,7 @@ fi
 printf 'cell_length 1000\nwidth 1000\npoint 0 0 99\npoint 1000 0 99\nperiod 1 0 0\nperiod 1 1e5 0\n' \
   > "$work/buried.txt"
 fails 1 "by the bed's end in year 1," "$glacier" "$work/buried.txt" > /dev/null
+grep -q 'the ice in cell 0 would be over 100 km thick' "$work/error"
 
 # A plot may replace only an empty file or an earlier plot, by whatever name it's reached.
 : > "$work/empty"
@@ -233,7 +234,7 @@ refused 's/1300/0.5/' 'the years must be a whole number'
 refused '/^period/d' 'a scenario needs'
 refused 's/^cell_length.*/cell_length 0.01/' 'too few or too many cells'
 refused '/^width/d' 'the width must be above 0'
-refused 's/0\.55/-1/' 'the snowfall in cell 0 must be'
+refused 's/0\.55/-1/' 'bad.txt:17: the snowfall must be'
 refused 's/^width.*/width/' 'bad.txt:5: unknown name, or the wrong count'
 refused 's/^width.*/width 1 2/' 'bad.txt:5: unknown name, or the wrong count'
 refused 's/^width.*/width nan/' 'bad.txt:5: expected a number'
