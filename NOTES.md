@@ -1,11 +1,7 @@
 # Notes
 
 ## Open questions
-- **What is a "cause" of sea level?** Here it's the process that changed the ice above flotation: snow, flow, melt or icebergs. So ocean melt scores zero, and the rise that it sets off by thinning the shelf appears under flow. To find all that a warming is to blame for, run the scenario with and without it.
-- **Should floating ice count for anything?** Here it doesn't, as is usual. Its fresh meltwater really takes up about 3% more room than the seawater that it displaced, and that's left out. It would add 0.2 mm to the basin's 11.4.
-- **What is a "whole unit"?** Here it's a micrometer of ice over one cell.
-- **How much grounded ice does it take to hold a shelf?** Here any does. So 300 m of floating ice that would drift away from a bare cliff stays if a micrometer of snow lies on the top. The alternative is to ask for a least thickness, which would let more of a thin glacier's shelf break off.
-- **Does the sea reach every bed below sea level?** Here it does, as if by going around whatever is in the way. So an inland basin isn't a lake: thin ice there floats, melts and breaks off.
+None.
 
 ## Rules that must always hold
 1. Ice counts as floating only when it's too thin to rest on the bed at that depth.
@@ -20,6 +16,11 @@
 10. The grounding line and the front always belong to the main stretch, as README.md defines it.
 
 ## Other rules
+- A year's causes of sea level are the processes that changed the ice above flotation: snow, flow, melt and icebergs. So melt scores zero, and the rise that it sets off by thinning the shelf appears under flow. To find all that a warming is to blame for, run the scenario with and without it.
+- Floating ice counts for nothing in sea level, though its fresh meltwater really takes up about 3% more room than the seawater that it displaced.
+- The unit is a micrometer of ice over one cell.
+- Any grounded ice, however thin, holds a shelf.
+- The sea reaches every bed below sea level, as if by going around whatever is in the way. So an inland basin isn't a lake: thin ice there floats, melts and breaks off.
 - The head is an ice divide, and no ice crosses it.
 - Ice that passes the end of the bed counts as icebergs, and the year isn't refused. That's so even if the bed ends on land, and such ice raises the sea.
 - Snowfall and melt can't be negative, so there's no melting at the surface and no freezing on from below.

@@ -94,3 +94,5 @@ Speeds are used only after a check that they balance the forces, at every step. 
 The timing of a retreat depends on the grid more than its outcome does. In the basin, year 300 has the grounding line at 101 km with 500 m cells and 107 km with 125 m ones, while the final sea levels differ by under 2%. Halve the cell length before you trust a date. That takes two to four times as long: the first year of the basin's spin-up takes a twentieth of a second with 10,000 cells, and five seconds with 100,000.
 
 Use short cells, too, where a shelf meets steep rock. If the bed rises by hundreds of meters from one cell to the next there, the shelf can push ice tens of meters above its own surface.
+
+Any grounded ice, however thin, holds a shelf. So 300 m of floating ice that would drift away from a bare cliff stays if a micrometer of snow lies on the top.
