@@ -154,6 +154,7 @@ pub fn describe(columns: [Column], speeds: [F64], cell_length: F64) -> Profile {
       and is_in_meters(meters(cell.base()), cell.base())
       and is_in_meters(meters(cell.surface()), cell.surface())
   } by {
+    // The same lemma covers each one.
     meters_read_back(cell.thickness)
     meters_read_back(cell.bed)
     meters_read_back(cell.base())
@@ -231,10 +232,7 @@ proof fn largest_run_is_main(columns: [Column], last: Int) {
 
   claim is_main_stretch(columns, run_start(columns, last), last)
 
-  first = run_start(columns, last)
   prove not is_grounded(columns, last + 1) by { unfold run_ice(columns, last + 1) 1 }
-  prove is_stretch(columns, first, last)
-  run_ice_is_total(columns, first, last)
   prove every from in 0..columns.size {
     every to in from..columns.size {
       if is_stretch(columns, from, to) { run_ice(columns, to) == total_ice(columns[from..to + 1]) }
