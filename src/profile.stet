@@ -291,6 +291,9 @@ fn lift_off_distance(columns: [Column], at: Int, cell_length: F64) -> F64 {
 fn end_of_ice(columns: [Column], from: Int) -> Int {
   require 0 <= from < columns.size
 
+  claim from <= result <= columns.size and every i in from..result { columns[i].thickness > 0 }
+  claim result == columns.size or columns[result].thickness == 0
+
   for i in from..columns.size {
     if columns[i].thickness == 0 { return i }
   }
