@@ -14,9 +14,15 @@ None.
 8. A glacier pushed back onto a bed that deepens inland can keep retreating after the warming stops, where one on a bed that rises inland recovers.
 9. The ice reported as leaving by the bed's end is exactly what left that way, and never more than the year's icebergs.
 10. The grounding line and the front always belong to the main stretch, as README.md defines it.
+11. A study's four parts add up exactly to the real change, in whole units. While the real melt has always been the usual one, ocean and both are exactly zero, and likewise for snowfall and both.
+12. An outlook is exactly what would really happen, and taking one changes nothing that follows.
 
 ## Other rules
-- A year's causes of sea level are the processes that changed the ice above flotation: snow, flow, melt and icebergs. So melt scores zero, and the rise that it sets off by thinning the shelf appears under flow. To find all that a warming is to blame for, run the scenario with and without it.
+- A year's causes of sea level are the processes that changed the ice above flotation: snow, flow, melt and icebergs. So melt scores zero, and the rise that it sets off by thinning the shelf appears under flow. A study finds all that a warming is to blame for.
+- A study's blame and outlooks count from the study's start, while the running totals in its years still count from when the glacier was made.
+- An outlook has no limit on its years, and takes as long as running them. It follows the real glacier alone, so it can be taken even when another run's next year would be refused.
+- If a study's year or an outlook is refused, the caller says which run or outlook it was, and exits with 1. The table stops before that year's row, and there's no plot.
+- A `stop_in` line's STEP has no upper limit. Its need for `usual` and its LAST are checked once the rest of the file is found good, and a refusal still names its line.
 - Floating ice counts for nothing in sea level, though its fresh meltwater really takes up about 3% more room than the seawater that it displaced.
 - The unit is a micrometer of ice over one cell.
 - Any grounded ice, however thin, holds a shelf.
