@@ -14,14 +14,15 @@ import ./src/motion { Motion, NoBalance }
 import ./src/profile { Profile }
 import ./src/sea_level { SeaLevel, is_rise }
 import ./src/stepping { Conditions, TooFast }
+import ./src/study
 import ./src/transport
 
 pub type Glacier {
   valley: Valley,
-  cell_area: F64,
+  pub readonly cell_area: F64,
   calving_thickness: CalvingThickness,
   first_stock: Change,
-  columns: List<Column>,
+  pub readonly columns: List<Column>,
   // This is always solved from scratch, so the future depends on the columns alone, and a glacier
   // that's rebuilt from a saved profile carries on exactly as this one would.
   motion: Motion,

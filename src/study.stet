@@ -1,0 +1,139 @@
+// Runs one glacier under four climates, to find what each part of the real one is to blame for.
+
+import ../glacier { Glacier, Year }
+import ./input { Problem }
+import ./ledger
+import ./sea_level
+
+// A study's runs 1 to 4. The last two take the rest of their climate from the usual one.
+pub type Run = real | usual | real_melt | real_snowfall
+
+// Why a study's year was refused. `run` is the first one whose own year was.
+pub data RunProblem { run: Run, problem: Problem }
+
+// Returns a sentence for the user.
+export fn RunProblem.message(self) -> Text {
+  run = match @run {
+    :real => "run 1, with the real climate"
+    :usual => "run 2, with the usual climate"
+    :real_melt => "run 3, with the real melt and the usual snowfall"
+    :real_snowfall => "run 4, with the real snowfall and the usual melt"
+  }
+
+  "in {run}, {@problem.message()}"
+}
+
+// A change in the ice above flotation since a study began.
+pub data Effect {
+  // A loss of ice is negative.
+  units: Int,
+  // The rise in sea level, so a loss of ice is positive.
+  millimeters: F64,
+}
+
+// The real run's change, and the four parts that it's split into.
+pub data Blame {
+  // The usual run's change, which would have happened anyway.
+  drift: Effect,
+  // What the real melt alone adds to the drift.
+  ocean: Effect,
+  // What the real snowfall alone adds to the drift.
+  snowfall: Effect,
+  // The rest, which it takes the two together to cause.
+  both: Effect,
+  total: Effect,
+}
+
+// What happened in one year of a study.
+pub data StudyYear {
+  // Just what the glacier's own year would have been.
+  real: Year,
+  blame: Blame,
+  // Whether ice left by the bed's end this year, in any of the four runs.
+  has_ice_off_end: Bool,
+}
+
+pub type Study {
+  usual_snowfall: List<F64>,
+  usual_melt: List<F64>,
+  // The units of ice above flotation when the study began.
+  opening: Int,
+  real: Glacier,
+  usual: Glacier,
+  real_melt: Glacier,
+  real_snowfall: Glacier,
+}
+
+// Starts a study from a copy of the glacier as it stands. The usual climate is each cell's snowfall
+// and ocean melt, in meters of ice a year.
+export fn Study.new(start: Glacier, usual_snowfall: [F64], usual_melt: [F64]) -> Study
+    fails Problem {
+  _ = input.read_yearly(usual_snowfall, start.columns.size, cell => :bad_snowfall(cell))
+  _ = input.read_yearly(usual_melt, start.columns.size, cell => :bad_ocean_melt(cell))
+  Study {
+    usual_snowfall,
+    usual_melt,
+    opening: ledger.take_stock(start.columns).above_flotation,
+    real: start,
+    usual: start,
+    real_melt: start,
+    real_snowfall: start,
+  }
+}
+
+// Runs one year of all four runs, given the real climate as a glacier takes it.
+export fn Study.advance(edit self, snowfall: [F64], ocean_melt: [F64]) -> StudyYear
+    fails RunProblem {
+  // No run is moved on until all four years have been accepted.
+  real = try_run(:real, @real, snowfall, ocean_melt)
+  usual = try_run(:usual, @usual, @usual_snowfall, @usual_melt)
+  real_melt = try_run(:real_melt, @real_melt, @usual_snowfall, ocean_melt)
+  real_snowfall = try_run(:real_snowfall, @real_snowfall, snowfall, @usual_melt)
+
+  has_ice_off_end = real.year.off_end_units != 0
+    or usual.year.off_end_units != 0
+    or real_melt.year.off_end_units != 0
+    or real_snowfall.year.off_end_units != 0
+
+  @real = real.glacier
+  @usual = usual.glacier
+  @real_melt = real_melt.glacier
+  @real_snowfall = real_snowfall.glacier
+  StudyYear { real: real.year, blame: @blame(), has_ice_off_end }
+}
+
+// A year, and the glacier at its end.
+data Advanced { glacier: Glacier, year: Year }
+
+fn advanced(start: Glacier, snowfall: [F64], ocean_melt: [F64]) -> Advanced fails Problem {
+  var glacier = start
+  year = glacier.advance(snowfall, ocean_melt)
+  Advanced { glacier, year }
+}
+
+fn try_run(run: Run, start: Glacier, snowfall: [F64], ocean_melt: [F64]) -> Advanced
+    fails RunProblem {
+  advanced(start, snowfall, ocean_melt) catch problem { fail RunProblem { run, problem } }
+}
+
+fn Study.blame(self) -> Blame {
+  total = @change_in(@real)
+  drift = @change_in(@usual)
+  ocean = @change_in(@real_melt) - drift
+  snowfall = @change_in(@real_snowfall) - drift
+  Blame {
+    drift: @effect(drift),
+    ocean: @effect(ocean),
+    snowfall: @effect(snowfall),
+    both: @effect(total - drift - ocean - snowfall),
+    total: @effect(total),
+  }
+}
+
+fn Study.change_in(self, run: Glacier) -> Int {
+  ledger.take_stock(run.columns).above_flotation - @opening
+}
+
+fn Study.effect(self, units: Int) -> Effect {
+  Effect { units, millimeters: sea_level.rise(units, @real.cell_area) }
+}
