@@ -33,6 +33,7 @@ pub type Problem =
   | too_thick(Int)
   | too_fast
   | no_balance
+  | negative_years
 
 // Returns a sentence for the user.
 export fn Problem.message(self) -> Text {
@@ -51,6 +52,7 @@ export fn Problem.message(self) -> Text {
     :too_thick(cell) => "the ice in cell {cell} would be over 100 km thick"
     :too_fast => "the ice moves too fast for cells this short"
     :no_balance => "no speeds were found that balance the forces on the ice"
+    :negative_years => "an outlook's years can't be negative"
   }
 }
 

@@ -3,6 +3,7 @@
 import ../glacier { Glacier, Year }
 import ./input { Problem }
 import ./ledger
+import ./profile { Profile }
 import ./sea_level
 
 // A study's runs 1 to 4. The last two take the rest of their climate from the usual one.
@@ -53,6 +54,16 @@ pub data StudyYear {
   has_ice_off_end: Bool,
 }
 
+// What would follow from a study's real glacier, if the usual climate returned.
+pub data Outlook {
+  // The glacier at the outlook's end.
+  profile: Profile,
+  // This counts from the study's start, and not from the outlook's.
+  change: Effect,
+  // Whether ice left by the bed's end in any of the outlook's own years.
+  has_ice_off_end: Bool,
+}
+
 pub type Study {
   usual_snowfall: List<F64>,
   usual_melt: List<F64>,
@@ -100,6 +111,19 @@ export fn Study.advance(edit self, snowfall: [F64], ocean_melt: [F64]) -> StudyY
   @real_melt = real_melt.glacier
   @real_snowfall = real_snowfall.glacier
   StudyYear { real: real.year, blame: @blame(), has_ice_off_end }
+}
+
+// Runs a copy of the real glacier for this many years of the usual climate.
+export fn Study.outlook(self, years: Int) -> Outlook fails Problem {
+  if years < 0 { fail :negative_years }
+
+  var future = @real, has_ice_off_end = false
+  for _ in 0..years {
+    year = future.advance(@usual_snowfall, @usual_melt)
+    if year.off_end_units != 0 { has_ice_off_end = true }
+  }
+
+  Outlook { profile: future.profile(), change: @effect(@change_in(future)), has_ice_off_end }
 }
 
 // A year, and the glacier at its end.

@@ -147,3 +147,56 @@ test "ice that left by the bed's end isn't reported again in later years" {
 
 expect RunProblem { run: :usual, problem: :too_thick(0) }.message()
   == "in run 2, with the usual climate, the ice in cell 0 would be over 100 km thick"
+
+test "an outlook adds the usual snow to what has really fallen" {
+  var study = Study.new(walled(), [0.5, 0.0], [0.0; 2])
+  _ = study.run(3, [2.0, 0.0], [0.0; 2])
+  for (years, thickness, units) in [(4, 58.0, 8_000_000), (0, 56.0, 6_000_000)] {
+    outlook = study.outlook(years)
+    expect outlook.profile.points[0].thickness == thickness and outlook.change.units == units
+  }
+
+  expect study.outlook(each(-1, Int.min_value())) fails :negative_years
+}
+
+test "an outlook can lose the grounding line, and the study goes on as if it hadn't been taken" {
+  var study = Study.new(marine(), [0.5; cells], [10.0; cells])
+  _ = study.run(5, [1.0; cells], [40.0; cells])
+  var untouched = copy study
+
+  outlook = study.outlook(10)
+  expect outlook.change.units == -365_267_175 and outlook.profile.grounding_line is none
+  expect not outlook.has_ice_off_end
+  expect study.advance([1.0; cells], [40.0; cells])
+    == untouched.advance([1.0; cells], [40.0; cells])
+}
+
+test "an outlook is refused if one of its years is" {
+  var study = Study.new(walled(), [100_000.0, 0.0], [0.0; 2])
+  expect study.refusal([2.0, 0.0], [0.0; 2]) is not none
+  expect study.outlook(each(1, Int.max_value())) fails :too_thick(0)
+  expect study.outlook(0).profile.points[0].thickness == 50.0
+}
+
+test "an outlook reports ice that left by the bed's end on the way, and none from before it" {
+  var study = Study.new(trace_of_shelf(), [0.0; 2], [0.0, 200.0])
+  expect study.run(2, [0.0, 300.0], [0.0; 2]).has_ice_off_end
+  expect not study.outlook(0).has_ice_off_end and study.outlook(9).has_ice_off_end
+
+  // The shelf is gone well before that outlook's last year.
+  expect not study.run(8, [0.0; 2], [0.0, 200.0]).has_ice_off_end
+  expect not study.outlook(1).has_ice_off_end
+}
+
+test "an outlook is what really happens" (usual: Climate, past: [Climate; 3], years: u8) {
+  var start = marine()
+  _ = start.advance([1.0; cells], [1.0; cells])
+  var study = Study.new(start, usual.snow(), usual.ocean())
+  for real in past { _ = study.advance(real.snow(), real.ocean()) }
+
+  outlook = study.outlook(Int(years) + 1)
+  future = List.filled_by(Int(years) + 1, _ => study.advance(usual.snow(), usual.ocean()))
+  expect outlook.profile == future[years].real.profile
+  expect outlook.change == future[years].blame.total
+  expect outlook.has_ice_off_end == future.any(year => year.real.off_end_units != 0)
+}
