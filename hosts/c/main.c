@@ -7,8 +7,7 @@
 #include <stdio.h>
 #include <stdlib.h>
 
-static void refuse(const glacier_Problem *problem) {
-  glacier_Text message = glacier_Problem_message(problem);
+static void refuse(glacier_Text message) {
   fprintf(stderr, "%.*s\n", (int)message.size, message.data);
   glacier_drop_Text(&message);
   exit(1);
@@ -18,29 +17,54 @@ static glacier_Glacier make_glacier(const Scenario *scenario) {
   glacier_F64Slice bed = {scenario->bed, scenario->cells};
   glacier_F64Slice thickness = {scenario->thickness, scenario->cells};
   glacier_GlacierOrProblem made = glacier_Glacier_new(&scenario->settings, bed, thickness);
-  if (made.kind == glacier_GlacierOrProblem_failed) refuse(&made.failed);
+  if (made.kind == glacier_GlacierOrProblem_failed) refuse(glacier_Problem_message(&made.failed));
   return made.ok;
 }
 
 // The library takes a climate for each cell. A scenario has the same one everywhere.
-static glacier_Year advance(glacier_Glacier *glacier, size_t cells, Period period) {
+typedef struct {
+  double *memory;  // This holds both slices, and has to be freed.
+  glacier_F64Slice snowfall, melt;
+} Amounts;
+
+static Amounts spread(size_t cells, Climate climate) {
   double *snowfall = resize(NULL, 2 * cells, sizeof(double)), *melt = snowfall + cells;
   for (size_t i = 0; i < cells; i++) {
-    snowfall[i] = period.snowfall;
-    melt[i] = period.ocean_melt;
+    snowfall[i] = climate.snowfall;
+    melt[i] = climate.ocean_melt;
   }
+  return (Amounts){snowfall, {snowfall, cells}, {melt, cells}};
+}
 
-  glacier_YearOrProblem year = glacier_Glacier_advance(glacier, (glacier_F64Slice){snowfall, cells},
-                                                       (glacier_F64Slice){melt, cells});
-  free(snowfall);
-  if (year.kind == glacier_YearOrProblem_failed) refuse(&year.failed);
+static glacier_Year advance(glacier_Glacier *glacier, size_t cells, Climate climate) {
+  Amounts amounts = spread(cells, climate);
+  glacier_YearOrProblem year = glacier_Glacier_advance(glacier, amounts.snowfall, amounts.melt);
+  free(amounts.memory);
+  if (year.kind == glacier_YearOrProblem_failed) refuse(glacier_Problem_message(&year.failed));
+  return year.ok;
+}
+
+static glacier_Study make_study(const glacier_Glacier *start, const Scenario *scenario) {
+  Amounts usual = spread(scenario->cells, scenario->usual);
+  glacier_StudyOrProblem made = glacier_Study_new(start, usual.snowfall, usual.melt);
+  free(usual.memory);
+  if (made.kind == glacier_StudyOrProblem_failed) refuse(glacier_Problem_message(&made.failed));
+  return made.ok;
+}
+
+static glacier_StudyYear advance_study(glacier_Study *study, size_t cells, Climate climate) {
+  Amounts real = spread(cells, climate);
+  glacier_StudyYearOrRunProblem year = glacier_Study_advance(study, real.snowfall, real.melt);
+  free(real.memory);
+  if (year.kind == glacier_StudyYearOrRunProblem_failed)
+    refuse(glacier_RunProblem_message(&year.failed));
   return year.ok;
 }
 
 // Warns the first time that ice leaves by the bed's end. The spin-up's years are all numbered 0.
-static void warn_of_bed_end(size_t number, const glacier_Year *year) {
+static void warn_of_bed_end(size_t number, bool has_ice_off_end) {
   static bool has_warned;
-  if (has_warned || year->off_end_units == 0) return;
+  if (has_warned || !has_ice_off_end) return;
   has_warned = true;
 
   char when[32] = "the spin-up";
@@ -54,8 +78,8 @@ static void warn_of_bed_end(size_t number, const glacier_Year *year) {
 static void spin_up(Scenario *scenario) {
   glacier_Glacier glacier = make_glacier(scenario);
   for (int i = 0; i < scenario->spin_up.years; i++) {
-    glacier_Year year = advance(&glacier, scenario->cells, scenario->spin_up);
-    warn_of_bed_end(0, &year);
+    glacier_Year year = advance(&glacier, scenario->cells, scenario->spin_up.climate);
+    warn_of_bed_end(0, year.off_end_units != 0);
     glacier_drop_Year(&year);
   }
 
@@ -70,6 +94,7 @@ static const char heading[] =
     "year,grounding_line_m,front_m,ice_units,snow_units,melt_units,iceberg_units,"
     "above_flotation_units,sea_snow_mm,sea_flow_mm,sea_melt_mm,sea_icebergs_mm,sea_so_far_mm,"
     "off_end_units";
+static const char blame_heading[] = ",blame_drift_mm,blame_ocean_mm,blame_snowfall_mm,blame_both_mm";
 
 static void print_distance(glacier_F64OrNone distance) {
   putchar(',');
@@ -85,28 +110,64 @@ static void print_year(size_t number, const glacier_Year *year) {
   printf(",%" PRId64 ",%" PRId64 ",%" PRId64 ",%" PRId64 ",%" PRId64, ice.closing, ice.snow,
          ice.melt, ice.icebergs, year->above_flotation.closing);
   printf(",%g,%g,%g,%g,%g", sea.snow, sea.flow, sea.melt, sea.icebergs, year->sea_level_so_far);
-  printf(",%" PRId64 "\n", year->off_end_units);
+  printf(",%" PRId64, year->off_end_units);
+}
+
+static void print_blame(glacier_Blame blame) {
+  printf(",%g,%g,%g,%g", blame.drift.millimeters, blame.ocean.millimeters,
+         blame.snowfall.millimeters, blame.both.millimeters);
+}
+
+// Returns the year's number.
+static size_t add_sample(History *history, const glacier_Year *year) {
+  history->samples[history->years] =
+      (Sample){year->profile.grounding_line, year->ice_lost_so_far, year->sea_level_so_far};
+  return ++history->years;
+}
+
+// This and the next function run the year after those in the history, print its row and add it to
+// the history. They return its profile, which is all that a year owns.
+static glacier_Profile run_year(glacier_Glacier *glacier, const Scenario *scenario, Climate climate,
+                                History *history) {
+  glacier_Year year = advance(glacier, scenario->cells, climate);
+  size_t number = add_sample(history, &year);
+  print_year(number, &year);
+  putchar('\n');
+  warn_of_bed_end(number, year.off_end_units != 0);
+  return year.profile;
+}
+
+static glacier_Profile run_study_year(glacier_Study *study, const Scenario *scenario,
+                                      Climate climate, History *history) {
+  glacier_StudyYear year = advance_study(study, scenario->cells, climate);
+  size_t number = add_sample(history, &year.real);
+  print_year(number, &year.real);
+  print_blame(year.blame);
+  putchar('\n');
+  warn_of_bed_end(number, year.has_ice_off_end);
+  return year.real.profile;
 }
 
 // Runs the scenario's periods, and prints each year.
 static History run(const Scenario *scenario) {
   glacier_Glacier glacier = make_glacier(scenario);
+  glacier_Study study;
+  if (scenario->has_study) study = make_study(&glacier, scenario);
+
   History history = {.profiles = resize(NULL, scenario->period_count, sizeof(glacier_Profile))};
-  puts(heading);
+  printf("%s%s\n", heading, scenario->has_study ? blame_heading : "");
   for (size_t index = 0; index < scenario->period_count; index++) {
     Period period = scenario->periods[index];
     history.samples = resize(history.samples, history.years + period.years, sizeof(Sample));
     for (int i = 0; i < period.years; i++) {
-      glacier_Year year = advance(&glacier, scenario->cells, period);
-      history.samples[history.years++] =
-          (Sample){year.profile.grounding_line, year.ice_lost_so_far, year.sea_level_so_far};
-      print_year(history.years, &year);
-      warn_of_bed_end(history.years, &year);
-      glacier_drop_Year(&year);
+      if (i > 0) glacier_drop_Profile(&history.profiles[index]);  // Only the last one is kept.
+      history.profiles[index] = scenario->has_study
+                                    ? run_study_year(&study, scenario, period.climate, &history)
+                                    : run_year(&glacier, scenario, period.climate, &history);
     }
-    history.profiles[index] = glacier_Glacier_profile(&glacier);
   }
 
+  if (scenario->has_study) glacier_drop_Study(&study);
   glacier_drop_Glacier(&glacier);
   return history;
 }

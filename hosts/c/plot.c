@@ -88,10 +88,11 @@ static void shade(const Chart *chart, Range x, double y, const char *color) {
 static void shade_warm_periods(const Chart *chart, const Scenario *scenario) {
   double coolest = INFINITY, start = 0;
   for (size_t i = 0; i < scenario->period_count; i++)
-    coolest = fmin(coolest, scenario->periods[i].ocean_melt);
+    coolest = fmin(coolest, scenario->periods[i].climate.ocean_melt);
   for (size_t i = 0; i < scenario->period_count; i++) {
     Range years = {start, start + scenario->periods[i].years};
-    if (scenario->periods[i].ocean_melt > coolest) shade(chart, years, chart->y.high, "#fde3d0");
+    if (scenario->periods[i].climate.ocean_melt > coolest)
+      shade(chart, years, chart->y.high, "#fde3d0");
     start = years.high;
   }
 }

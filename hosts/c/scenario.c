@@ -37,7 +37,7 @@ void *resize(void *items, size_t count, size_t item_size) {
 // The library has the same limits, but it sees only cells' centers, and only one year at a time.
 static bool is_amount_of_ice(double meters) { return 0 <= meters && meters <= 100000; }
 
-// This and the next four functions return what's wrong, or NULL.
+// This and the functions up to read_scenario return what's wrong, or NULL.
 static const char *set_once(Setting *setting, double value) {
   if (setting->is_given) return "this setting was already given";
   setting->is_given = true;
@@ -55,13 +55,26 @@ static const char *add_station(Draft *draft, Station station) {
   return NULL;
 }
 
+static const char *check_climate(Climate climate) {
+  if (!is_amount_of_ice(climate.snowfall)) return "the snowfall must be from 0 to 100 km a year";
+  if (!is_amount_of_ice(climate.ocean_melt)) return "the ocean melt must be from 0 to 100 km a year";
+  return NULL;
+}
+
+static const char *set_usual(Scenario *scenario, Climate usual) {
+  if (scenario->has_study) return "there can be only one usual";
+  scenario->has_study = true;
+  scenario->usual = usual;
+  return check_climate(usual);
+}
+
 static const char *add_period(Scenario *scenario, const double numbers[3], bool is_spin_up) {
   if (numbers[0] < 1 || numbers[0] > INT_MAX || numbers[0] != floor(numbers[0]))
     return "the years must be a whole number from 1 to 2147483647";
 
-  Period period = {(int)numbers[0], numbers[1], numbers[2]};
-  if (!is_amount_of_ice(period.snowfall)) return "the snowfall must be from 0 to 100 km a year";
-  if (!is_amount_of_ice(period.ocean_melt)) return "the ocean melt must be from 0 to 100 km a year";
+  Period period = {(int)numbers[0], {numbers[1], numbers[2]}};
+  const char *problem = check_climate(period.climate);
+  if (problem) return problem;
   if (is_spin_up) {
     if (scenario->spin_up.years > 0) return "there can be only one spin_up";
     scenario->spin_up = period;
@@ -89,6 +102,8 @@ static const char *read_line(Draft *draft, char *line) {
     return add_station(draft, (Station){numbers[0], numbers[1], numbers[2]});
   if (count == 3 && !strcmp(name, "spin_up")) return add_period(&draft->scenario, numbers, true);
   if (count == 3 && !strcmp(name, "period")) return add_period(&draft->scenario, numbers, false);
+  if (count == 2 && !strcmp(name, "usual"))
+    return set_usual(&draft->scenario, (Climate){numbers[0], numbers[1]});
   for (Setting *setting = draft->settings; setting->name; setting++)
     if (count == 1 && !strcmp(name, setting->name)) return set_once(setting, numbers[0]);
   return "unknown name, or the wrong count of numbers for it";

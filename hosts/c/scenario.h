@@ -5,8 +5,12 @@
 #include "glacier.h"
 
 typedef struct {
-  int years;
   double snowfall, ocean_melt;
+} Climate;
+
+typedef struct {
+  int years;
+  Climate climate;
 } Period;
 
 typedef struct {
@@ -16,6 +20,8 @@ typedef struct {
   Period spin_up;  // These years are run first, and aren't reported.
   size_t period_count;
   Period *periods;
+  bool has_study;
+  Climate usual;  // What the study compares the periods with.
 } Scenario;
 
 // Reads a file, or says what's wrong with it and exits.

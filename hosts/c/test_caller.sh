@@ -5,8 +5,7 @@ set -eu
 
 glacier=$1
 test_output=$2
-work=$(mktemp -d)
-trap 'rm -r "$work"' EXIT
+. hosts/c/test_helpers.sh
 
 # Checks a condition on a scenario's table, in which `line` is each year's grounding line in km and
 # `sea` is the rise so far in mm. `nearest` and `furthest` bound the line over the whole run. It
@@ -19,29 +18,6 @@ expect() {
     NR == 2 || NR > 2 && line[$1] > furthest { furthest = line[$1] }
     END { exit unbalanced || NR != 1501 || !('"$2"') }
   ' "$work/$1.csv" || { echo "$1: expected a balanced ledger and $2" >&2; exit 1; }
-}
-
-# Runs the caller with the arguments after the first, which names its table and its messages.
-run() {
-  run_name=$1
-  shift
-  "$glacier" "$@" > "$work/$run_name.csv" 2> "$work/$run_name.log" ||
-    { echo "$run_name: got status $? and: $(cat "$work/$run_name.log")" >&2; exit 1; }
-}
-
-# Expects a run's only message to be a warning that ice first left by the bed's end at this time.
-expect_warning() {
-  [ "$(grep -c '' "$work/$1.log")" = 1 ] &&
-    grep -q "in $2, so the result depends on where the bed ends" "$work/$1.log" ||
-    { echo "$1: expected one warning about $2, but got: $(cat "$work/$1.log")" >&2; exit 1; }
-}
-
-# Expects a run of this scenario to have given the same table as one with 100 km more of level bed.
-expect_same_on_longer_bed() {
-  awk '{ print } $1 == "point" { end = $2; bed = $3 } END { print "point", end + 1e5, bed, 0 }' \
-    "$2" > "$work/longer.txt"
-  run longer "$work/longer.txt"
-  cmp "$work/$1.csv" "$work/longer.csv" || { cat "$2" >&2; exit 1; }
 }
 
 # A bed that cuts off the shelf gets a warning, and still gets its table and its plot.
@@ -80,23 +56,6 @@ expect basin '(line[100] - 169)^2 < 1 && (line[200] - 125)^2 < 1 && (line[1500] 
 expect slope '(line[100] - 169)^2 < 1 && (line[200] - 145)^2 < 1 && (line[1500] - 152)^2 < 1'
 expect basin '(sea[1500] - 11.3)^2 < 0.01'
 expect slope '(sea[1500] - 2.9)^2 < 0.01'
-
-# Prints a small scenario for a seed. Its bed ends level and bare, under the sea.
-draw_scenario() {
-  awk -v seed="$1" '
-    function draw(low, high) {
-      seed = seed * 48271 % 2147483647
-      return low + seed % (high - low + 1)
-    }
-    BEGIN {
-      print "cell_length 1000\nwidth", draw(5000, 60000), "\ncalving_thickness", draw(20, 300)
-      for (i = 0; i < 4; i++) print "point", 3000 * i, draw(-700, 200), draw(0, 700)
-      bed = draw(-700, -1)
-      print "point 10000", bed, 0, "\npoint", 1000 * draw(11, 13), bed, 0
-      if (draw(0, 1)) print "spin_up", draw(1, 20), draw(0, 3), draw(0, 20)
-      for (i = 0; i < 2; i++) print "period", draw(1, 30), draw(0, 3), draw(0, 20)
-    }'
-}
 
 # Unless the caller warns, the place where the bed ends makes no difference. If it does, it names
 # the first time that ice left that way, which shows in a table once the spin-up is made a period.
@@ -165,17 +124,6 @@ expect_meters 'cell_length 0.1\npoint 0 0 0\npoint 0.299 0 0\n' 2
 # Points may be closer together than cells, and a file may have tabs and Windows line ends.
 expect_meters 'cell_length 1000\npoint 0 0 9\npoint 1 0 5\npoint 2 0 0\npoint 2000 0 0\n' 2
 expect_meters 'cell_length\t1000\r\npoint 0 0 0\r\n\r\npoint 2000 0 0\r\n' 2
-
-# Expects a command, which follows the first two arguments, to end with this status and message.
-fails() {
-  expected=$1 message=$2 status=0
-  shift 2
-  "$@" 2> "$work/error" || status=$?
-  if [ $status != "$expected" ] || ! grep -q "$message" "$work/error"; then
-    echo "expected \"$message\", but got status $status and: $(cat "$work/error")" >&2
-    exit 1
-  fi
-}
 
 fails 2 'usage' "$glacier"
 fails 1 'missing.txt' "$glacier" "$work/missing.txt"
@@ -246,12 +194,6 @@ refused 's/1300/1.5/' 'the years must be a whole number'
 refused 's/1300/2147483648/' 'the years must be a whole number'
 refused 's/^period/spin_up/' 'bad.txt:18: there can be only one spin_up'
 refused 's/^cell_length.*/cell_length 500000/' 'too few or too many cells'
-
-# Expects a file to be refused at this line, with this message and no table.
-refused_at() {
-  fails 1 "$1:$2: $3" "$glacier" "$1" > "$work/refused.csv"
-  cmp /dev/null "$work/refused.csv"
-}
 
 printf 'cell_length 1000\nwidth 20000\npoint 0 -300 600\npoint 4000 -600 0\nperiod 3 0.5 1\n' \
   > "$work/plain.txt"

@@ -16,6 +16,10 @@ static const double sketch[cells] = {687.5, 662.5, 637.5, 612.5, 562.5,
 // What the library returned for each year, starting at 1.
 static glacier_Year expected[years + 1];
 
+// With the line `usual 0.6 3`, these are each year's four parts of the blame, in millimeters.
+enum { drift, ocean, snowfall, both, parts };
+static double expected_blame[years + 1][parts];
+
 static glacier_Glacier make(const double *ice) {
   glacier_Settings settings = {.cell_length = 1000, .width = 15000, .softness = 2e-17,
                                .friction = 30000, .calving_thickness = 330};
@@ -34,6 +38,31 @@ static glacier_Year advance(glacier_Glacier *glacier, double snowfall, double oc
   return year.ok;
 }
 
+static double real_snowfall(int year) { return year <= 3 ? 0.5 : year <= 7 ? 0.25 : 1.5; }
+static double real_melt(int year) { return 4 <= year && year <= 7 ? 40 : 2; }
+
+static double rise_after(glacier_Glacier *glacier, double snowfall, double ocean_melt) {
+  glacier_Year year = advance(glacier, snowfall, ocean_melt);
+  double rise = year.sea_level_so_far;
+  glacier_drop_Year(&year);
+  return rise;
+}
+
+// This uses plain glaciers, and not the library's study.
+static void study_by_hand(const double *settled) {
+  glacier_Glacier usual = make(settled), melted = make(settled), snowed = make(settled);
+  for (int year = 1; year <= years; year++) {
+    double *blame = expected_blame[year];
+    blame[drift] = rise_after(&usual, 0.6, 3);
+    blame[ocean] = rise_after(&melted, 0.6, real_melt(year)) - blame[drift];
+    blame[snowfall] = rise_after(&snowed, real_snowfall(year), 3) - blame[drift];
+    blame[both] = expected[year].sea_level_so_far - blame[drift] - blame[ocean] - blame[snowfall];
+  }
+  glacier_drop_Glacier(&usual);
+  glacier_drop_Glacier(&melted);
+  glacier_drop_Glacier(&snowed);
+}
+
 static void run_by_hand(void) {
   glacier_Glacier glacier = make(sketch);
   double settled[cells];
@@ -45,10 +74,10 @@ static void run_by_hand(void) {
   glacier_drop_Glacier(&glacier);
 
   glacier = make(settled);
-  for (int year = 1; year <= 3; year++) expected[year] = advance(&glacier, 0.5, 2);
-  for (int year = 4; year <= 7; year++) expected[year] = advance(&glacier, 0.25, 40);
-  for (int year = 8; year <= 9; year++) expected[year] = advance(&glacier, 1.5, 2);
+  for (int year = 1; year <= years; year++)
+    expected[year] = advance(&glacier, real_snowfall(year), real_melt(year));
   glacier_drop_Glacier(&glacier);
+  study_by_hand(settled);
 }
 
 // Returns a file's text, which lasts until the next call.
@@ -109,6 +138,13 @@ static void test_each_number_is_under_its_own_heading(const char *table) {
 
   for (int line = 0; line <= years; line++) table = after(table, "\n");
   CHECK(*table == '\0');
+}
+
+static void test_each_part_of_the_blame_is_under_its_own_heading(const char *table) {
+  const char *headings[] = {"blame_drift_mm", "blame_ocean_mm", "blame_snowfall_mm", "blame_both_mm"};
+  for (int year = 1; year <= years; year++)
+    for (int part = 0; part < parts; part++)
+      check_millimeters(table, year, headings[part], expected_blame[year][part]);
 }
 
 // Two labeled ticks, which give the place on the page of any value.
@@ -233,15 +269,19 @@ static void test_the_plot_shows_the_bed_and_the_sea(const char *svg) {
   CHECK(shows(chart, water[1], 0, 0) && shows(chart, water[2], cells, 0));
 }
 
+// The arguments are the table, the plot, and the word "study" if the scenario was given one.
 int main(int argc, char **argv) {
-  CHECK(argc == 3);
+  CHECK(argc == 3 || argc == 4);
+  bool has_study = argc == 4;
   run_by_hand();
 
   // Otherwise two of the causes could change places unnoticed.
   glacier_SeaLevel sea = expected[4].sea_level;
   CHECK(sea.snow < 0 && sea.melt == 0 && 0 < sea.icebergs && sea.icebergs < sea.flow);
 
-  test_each_number_is_under_its_own_heading(read_file(argv[1]));
+  const char *table = read_file(argv[1]);
+  test_each_number_is_under_its_own_heading(table);
+  if (has_study) test_each_part_of_the_blame_is_under_its_own_heading(table);
 
   const char *svg = read_file(argv[2]);
   test_the_plot_separates_the_ice_that_raises_the_sea(svg);
