@@ -141,6 +141,7 @@ static glacier_Profile run_study_year(glacier_Study *study, const Scenario *scen
                                       Climate climate, History *history) {
   glacier_StudyYear year = advance_study(study, scenario->cells, climate);
   size_t number = add_sample(history, &year.real);
+  history->blames[number - 1] = year.blame;
   print_year(number, &year.real);
   print_blame(year.blame);
   putchar('\n');
@@ -158,7 +159,9 @@ static History run(const Scenario *scenario) {
   printf("%s%s\n", heading, scenario->has_study ? blame_heading : "");
   for (size_t index = 0; index < scenario->period_count; index++) {
     Period period = scenario->periods[index];
-    history.samples = resize(history.samples, history.years + period.years, sizeof(Sample));
+    size_t end = history.years + period.years;
+    history.samples = resize(history.samples, end, sizeof(Sample));
+    if (scenario->has_study) history.blames = resize(history.blames, end, sizeof(glacier_Blame));
     for (int i = 0; i < period.years; i++) {
       if (i > 0) glacier_drop_Profile(&history.profiles[index]);  // Only the last one is kept.
       history.profiles[index] = scenario->has_study
@@ -197,6 +200,7 @@ int main(int argc, char **argv) {
 
   for (size_t i = 0; i < scenario.period_count; i++) glacier_drop_Profile(&history.profiles[i]);
   free(history.profiles);
+  free(history.blames);
   free(history.samples);
   free_scenario(&scenario);
   return status;

@@ -183,8 +183,52 @@ static void draw_sea_level(FILE *file, const Scenario *scenario, const History *
   end_line(&chart);
 }
 
-static const char opening[] =
-    "<svg xmlns='http://www.w3.org/2000/svg' width='900' height='790' font-family='sans-serif'";
+enum { parts = 4 };
+
+static double blamed_on(glacier_Blame blame, int part) {
+  glacier_Effect effects[parts] = {blame.drift, blame.ocean, blame.snowfall, blame.both};
+  return effects[part].millimeters;
+}
+
+static void draw_blame(FILE *file, const Scenario *scenario, const History *history) {
+  Chart chart = {file, 815, 150, {0, history->years}, {0, 0}};
+  for (size_t i = 0; i < history->years; i++)
+    for (int part = 0; part < parts; part++) widen(&chart.y, blamed_on(history->blames[i], part));
+  draw_frame(&chart, "What's to blame for the rise in mm, by year");
+  shade_warm_periods(&chart, scenario);
+
+  static const char *const names[parts] = {"drift", "ocean", "snowfall", "both"};
+  static const char *const colors[parts] = {"#777777", "#d55e00", "#00875f", "#a8508a"};
+  for (int part = 0; part < parts; part++) {
+    label(&chart, left + width - 260 + 80 * part, chart.top - 12, "middle", colors[part],
+          names[part]);
+    begin_line(&chart, colors[part], "none");
+    for (size_t i = 0; i < history->years; i++)
+      vertex(&chart, i + 1, blamed_on(history->blames[i], part));
+    end_line(&chart);
+  }
+}
+
+// A study's page is taller, to make room for its chart.
+enum { plain_height = 790, study_height = 1005 };
+
+// How a plot begins, which also tells it from any other file.
+typedef struct {
+  char text[100];
+} Opening;
+
+static Opening opening_for(int height) {
+  Opening opening;
+  snprintf(opening.text, sizeof opening.text,
+           "<svg xmlns='http://www.w3.org/2000/svg' width='900' height='%d' font-family='sans-serif'",
+           height);
+  return opening;
+}
+
+static bool opens_plot(const char *start, int height) {
+  Opening opening = opening_for(height);
+  return !strncmp(start, opening.text, strlen(opening.text));
+}
 
 bool holds_other_work(const char *path) {
   struct stat info;
@@ -192,8 +236,9 @@ bool holds_other_work(const char *path) {
 
   FILE *file = fopen(path, "r");
   if (!file) return true;
-  char start[sizeof opening];
-  bool is_plot = fgets(start, sizeof start, file) && !strcmp(start, opening);
+  char start[sizeof(Opening)];
+  bool is_plot = fgets(start, sizeof start, file) &&
+                 (opens_plot(start, plain_height) || opens_plot(start, study_height));
   fclose(file);
   return !is_plot;
 }
@@ -202,11 +247,13 @@ bool write_plot(const char *path, const Scenario *scenario, const History *histo
   FILE *file = fopen(path, "w");
   if (!file) return false;
 
-  fputs(opening, file);
-  fputs(" font-size='14'>\n<rect width='900' height='790' fill='white'/>\n", file);
+  int height = scenario->has_study ? study_height : plain_height;
+  fprintf(file, "%s font-size='14'>\n", opening_for(height).text);
+  fprintf(file, "<rect width='900' height='%d' fill='white'/>\n", height);
   draw_profiles(file, scenario, history);
   draw_grounding_line(file, scenario, history);
   draw_sea_level(file, scenario, history);
+  if (scenario->has_study) draw_blame(file, scenario, history);
   fputs("</svg>\n", file);
 
   bool is_written = !ferror(file);

@@ -1,4 +1,5 @@
-// Draws a run as an SVG file: the glacier from the side, and two charts over time.
+// Draws a run as an SVG file: the glacier from the side, and two charts over time. A study adds a
+// third.
 #ifndef PLOT_H
 #define PLOT_H
 
@@ -14,6 +15,7 @@ typedef struct {
 typedef struct {
   size_t years;
   Sample *samples;            // One for each year.
+  glacier_Blame *blames;      // One for each year, if the scenario has a study.
   glacier_Profile *profiles;  // One for the end of each of the scenario's periods.
 } History;
 

@@ -237,6 +237,23 @@ static void test_the_plot_separates_the_ice_that_raises_the_sea(const char *svg)
   check_warm_years(chart);
 }
 
+static void test_the_plot_shows_each_part_of_the_blame(const char *svg) {
+  Chart chart = find_chart(svg, "What's to blame for the rise in mm, by year");
+  const char *labels[] = {"drift", "ocean", "snowfall", "both"};
+  for (int part = 0; part < parts; part++) {
+    Vertex line[years];
+    CHECK(read_line(line_labeled(chart, labels[part]), line, years) == years);
+    for (int year = 1; year <= years; year++)
+      CHECK(shows(chart, line[year - 1], year, expected_blame[year][part]));
+  }
+  check_warm_years(chart);
+
+  // It has a place of its own on the page, with room for its title and its years.
+  Chart above = find_chart(svg, "Ice lost in mm of sea level, by year");
+  CHECK(above.top + above.height + 50 < chart.top);
+  CHECK(chart.top + chart.height + 25 < atof(after(svg, "height='")));
+}
+
 static void test_the_plot_follows_the_grounding_line(const char *svg) {
   Chart chart = find_chart(svg, "Where the ice lifts off the bed in km, by year");
   Vertex line[years];
@@ -290,5 +307,7 @@ int main(int argc, char **argv) {
   test_the_plot_outlines_the_ice(svg, "year 7", 7);
   test_the_plot_outlines_the_ice(svg, "year 9", 9);
   test_the_plot_shows_the_bed_and_the_sea(svg);
+  if (has_study) test_the_plot_shows_each_part_of_the_blame(svg);
+  else CHECK(!strstr(svg, "blame"));
   return 0;
 }

@@ -35,6 +35,14 @@ run output "$work/output.txt" "$work/output.svg"
 printf 'cell_length 1000\nwidth 20000\npoint 0 -300 600\npoint 4000 -600 0\nperiod 3 0.5 1\n' \
   > "$work/plain.txt"
 
+# A plot with a study may replace one without, or one with, and either may replace it.
+run plain "$work/plain.txt" "$work/plain.svg"
+cp "$work/plain.svg" "$work/replaced.svg"
+for name in output output plain; do
+  run replaced "$work/$name.txt" "$work/replaced.svg"
+  cmp "$work/$name.svg" "$work/replaced.svg"
+done
+
 # Writes bad.txt, which is plain.txt's five lines and then these.
 plain_with() {
   { cat "$work/plain.txt"; printf '%s\n' "$@"; } > "$work/bad.txt"
