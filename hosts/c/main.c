@@ -61,6 +61,29 @@ static glacier_StudyYear advance_study(glacier_Study *study, size_t cells, Clima
   return year.ok;
 }
 
+// What's kept of an outlook. It's all zeros in a year that has none.
+typedef struct {
+  glacier_F64OrNone rise, grounding_line;
+  bool has_ice_off_end;
+} LockedIn;
+
+// Looks from the end of this year to the scenario's last, if the scenario asks for that.
+static LockedIn take_outlook(const glacier_Study *study, const Scenario *scenario, size_t year) {
+  if (!has_outlook_in(scenario, year)) return (LockedIn){0};
+
+  glacier_OutlookOrProblem outlook = glacier_Study_outlook(study, scenario->years - year);
+  if (outlook.kind == glacier_OutlookOrProblem_failed) {
+    fprintf(stderr, "in the outlook from year %zu, ", year);
+    refuse(glacier_Problem_message(&outlook.failed));
+  }
+
+  LockedIn locked_in = {.rise = {true, outlook.ok.change.millimeters},
+                        .grounding_line = outlook.ok.profile.grounding_line,
+                        .has_ice_off_end = outlook.ok.has_ice_off_end};
+  glacier_drop_Outlook(&outlook.ok);
+  return locked_in;
+}
+
 // Warns the first time that ice leaves by the bed's end. The spin-up's years are all numbered 0.
 static void warn_of_bed_end(size_t number, bool has_ice_off_end) {
   static bool has_warned;
@@ -95,6 +118,7 @@ static const char heading[] =
     "above_flotation_units,sea_snow_mm,sea_flow_mm,sea_melt_mm,sea_icebergs_mm,sea_so_far_mm,"
     "off_end_units";
 static const char blame_heading[] = ",blame_drift_mm,blame_ocean_mm,blame_snowfall_mm,blame_both_mm";
+static const char locked_in_heading[] = ",locked_in_mm,locked_in_line_m";
 
 static void print_distance(glacier_F64OrNone distance) {
   putchar(',');
@@ -116,6 +140,12 @@ static void print_year(size_t number, const glacier_Year *year) {
 static void print_blame(glacier_Blame blame) {
   printf(",%g,%g,%g,%g", blame.drift.millimeters, blame.ocean.millimeters,
          blame.snowfall.millimeters, blame.both.millimeters);
+}
+
+static void print_locked_in(LockedIn locked_in) {
+  putchar(',');
+  if (locked_in.rise.is_some) printf("%g", locked_in.rise.value);
+  print_distance(locked_in.grounding_line);
 }
 
 // Returns the year's number.
@@ -141,11 +171,13 @@ static glacier_Profile run_study_year(glacier_Study *study, const Scenario *scen
                                       Climate climate, History *history) {
   glacier_StudyYear year = advance_study(study, scenario->cells, climate);
   size_t number = add_sample(history, &year.real);
-  history->blames[number - 1] = year.blame;
+  LockedIn locked_in = take_outlook(study, scenario, number);
+  history->findings[number - 1] = (Finding){year.blame, locked_in.rise};
   print_year(number, &year.real);
   print_blame(year.blame);
+  if (scenario->has_outlooks) print_locked_in(locked_in);
   putchar('\n');
-  warn_of_bed_end(number, year.has_ice_off_end);
+  warn_of_bed_end(number, year.has_ice_off_end || locked_in.has_ice_off_end);
   return year.real.profile;
 }
 
@@ -156,12 +188,13 @@ static History run(const Scenario *scenario) {
   if (scenario->has_study) study = make_study(&glacier, scenario);
 
   History history = {.profiles = resize(NULL, scenario->period_count, sizeof(glacier_Profile))};
-  printf("%s%s\n", heading, scenario->has_study ? blame_heading : "");
+  printf("%s%s%s\n", heading, scenario->has_study ? blame_heading : "",
+         scenario->has_outlooks ? locked_in_heading : "");
   for (size_t index = 0; index < scenario->period_count; index++) {
     Period period = scenario->periods[index];
     size_t end = history.years + period.years;
     history.samples = resize(history.samples, end, sizeof(Sample));
-    if (scenario->has_study) history.blames = resize(history.blames, end, sizeof(glacier_Blame));
+    if (scenario->has_study) history.findings = resize(history.findings, end, sizeof(Finding));
     for (int i = 0; i < period.years; i++) {
       if (i > 0) glacier_drop_Profile(&history.profiles[index]);  // Only the last one is kept.
       history.profiles[index] = scenario->has_study
@@ -200,7 +233,7 @@ int main(int argc, char **argv) {
 
   for (size_t i = 0; i < scenario.period_count; i++) glacier_drop_Profile(&history.profiles[i]);
   free(history.profiles);
-  free(history.blames);
+  free(history.findings);
   free(history.samples);
   free_scenario(&scenario);
   return status;

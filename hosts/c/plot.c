@@ -163,11 +163,24 @@ static void draw_grounding_line(FILE *file, const Scenario *scenario, const Hist
   }
 }
 
+static void mark_locked_in(const Chart *chart, const History *history) {
+  const char *color = "#d55e00";
+  label(chart, left + width - 310, chart->top - 12, "end", color, "locked in");
+  for (size_t i = 0; i < history->years; i++) {
+    glacier_F64OrNone rise = history->findings[i].locked_in;
+    if (rise.is_some)
+      fprintf(chart->file, "<circle fill='%s' r='2.5' cx='%.1f' cy='%.1f'/>\n", color,
+              page_x(chart, i + 1), page_y(chart, rise.value));
+  }
+}
+
 static void draw_sea_level(FILE *file, const Scenario *scenario, const History *history) {
   Chart chart = {file, 600, 150, {0, history->years}, {0, 0}};
   for (size_t i = 0; i < history->years; i++) {
     widen(&chart.y, history->samples[i].ice_lost);
     widen(&chart.y, history->samples[i].sea_level);
+    if (scenario->has_outlooks && history->findings[i].locked_in.is_some)
+      widen(&chart.y, history->findings[i].locked_in.value);
   }
   draw_frame(&chart, "Ice lost in mm of sea level, by year");
   shade_warm_periods(&chart, scenario);
@@ -181,6 +194,8 @@ static void draw_sea_level(FILE *file, const Scenario *scenario, const History *
   begin_line(&chart, "#0060a0", "none");
   for (size_t i = 0; i < history->years; i++) vertex(&chart, i + 1, history->samples[i].sea_level);
   end_line(&chart);
+
+  if (scenario->has_outlooks) mark_locked_in(&chart, history);
 }
 
 enum { parts = 4 };
@@ -193,7 +208,8 @@ static double blamed_on(glacier_Blame blame, int part) {
 static void draw_blame(FILE *file, const Scenario *scenario, const History *history) {
   Chart chart = {file, 815, 150, {0, history->years}, {0, 0}};
   for (size_t i = 0; i < history->years; i++)
-    for (int part = 0; part < parts; part++) widen(&chart.y, blamed_on(history->blames[i], part));
+    for (int part = 0; part < parts; part++)
+      widen(&chart.y, blamed_on(history->findings[i].blame, part));
   draw_frame(&chart, "What's to blame for the rise in mm, by year");
   shade_warm_periods(&chart, scenario);
 
@@ -204,7 +220,7 @@ static void draw_blame(FILE *file, const Scenario *scenario, const History *hist
           names[part]);
     begin_line(&chart, colors[part], "none");
     for (size_t i = 0; i < history->years; i++)
-      vertex(&chart, i + 1, blamed_on(history->blames[i], part));
+      vertex(&chart, i + 1, blamed_on(history->findings[i].blame, part));
     end_line(&chart);
   }
 }

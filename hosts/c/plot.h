@@ -12,10 +12,16 @@ typedef struct {
   double ice_lost, sea_level;
 } Sample;
 
+// What's kept of a study's year besides that. Only a year with an outlook has a rise locked in.
+typedef struct {
+  glacier_Blame blame;
+  glacier_F64OrNone locked_in;
+} Finding;
+
 typedef struct {
   size_t years;
   Sample *samples;            // One for each year.
-  glacier_Blame *blames;      // One for each year, if the scenario has a study.
+  Finding *findings;          // One for each year, if the scenario has a study.
   glacier_Profile *profiles;  // One for the end of each of the scenario's periods.
 } History;
 

@@ -25,6 +25,7 @@ typedef struct {
   Setting *settings;  // The last has no name.
   size_t station_count;
   Station *stations;
+  long line_number, stops_line_number;
 } Draft;
 
 void *resize(void *items, size_t count, size_t item_size) {
@@ -37,7 +38,9 @@ void *resize(void *items, size_t count, size_t item_size) {
 // The library has the same limits, but it sees only cells' centers, and only one year at a time.
 static bool is_amount_of_ice(double meters) { return 0 <= meters && meters <= 100000; }
 
-// This and the functions up to read_scenario return what's wrong, or NULL.
+static bool is_whole(double number) { return number == floor(number); }
+
+// This and the functions up to lay_out_cells return what's wrong, or NULL.
 static const char *set_once(Setting *setting, double value) {
   if (setting->is_given) return "this setting was already given";
   setting->is_given = true;
@@ -68,8 +71,29 @@ static const char *set_usual(Scenario *scenario, Climate usual) {
   return check_climate(usual);
 }
 
+static const char *set_stops(Draft *draft, Stops stops) {
+  if (draft->scenario.has_outlooks) return "there can be only one stop_in";
+  if (!is_whole(stops.first) || !is_whole(stops.last) || !is_whole(stops.step))
+    return "the years and the step must be whole numbers";
+  if (stops.first < 1 || stops.first > stops.last)
+    return "the first year must be at least 1, and no later than the last";
+  if (stops.step < 1) return "the step must be at least 1";
+  draft->scenario.has_outlooks = true;
+  draft->scenario.stops = stops;
+  draft->stops_line_number = draft->line_number;
+  return NULL;
+}
+
+// These depend on lines that may come later in the file.
+static const char *check_stops(const Scenario *scenario) {
+  if (!scenario->has_outlooks) return NULL;
+  if (!scenario->has_study) return "stop_in needs a usual line";
+  if (scenario->stops.last > scenario->years) return "the last year is after the scenario's end";
+  return NULL;
+}
+
 static const char *add_period(Scenario *scenario, const double numbers[3], bool is_spin_up) {
-  if (numbers[0] < 1 || numbers[0] > INT_MAX || numbers[0] != floor(numbers[0]))
+  if (numbers[0] < 1 || numbers[0] > INT_MAX || !is_whole(numbers[0]))
     return "the years must be a whole number from 1 to 2147483647";
 
   Period period = {(int)numbers[0], {numbers[1], numbers[2]}};
@@ -81,6 +105,7 @@ static const char *add_period(Scenario *scenario, const double numbers[3], bool 
   } else {
     scenario->periods = resize(scenario->periods, scenario->period_count + 1, sizeof period);
     scenario->periods[scenario->period_count++] = period;
+    scenario->years += period.years;
   }
   return NULL;
 }
@@ -102,6 +127,8 @@ static const char *read_line(Draft *draft, char *line) {
     return add_station(draft, (Station){numbers[0], numbers[1], numbers[2]});
   if (count == 3 && !strcmp(name, "spin_up")) return add_period(&draft->scenario, numbers, true);
   if (count == 3 && !strcmp(name, "period")) return add_period(&draft->scenario, numbers, false);
+  if (count == 3 && !strcmp(name, "stop_in"))
+    return set_stops(draft, (Stops){numbers[0], numbers[1], numbers[2]});
   if (count == 2 && !strcmp(name, "usual"))
     return set_usual(&draft->scenario, (Climate){numbers[0], numbers[1]});
   for (Setting *setting = draft->settings; setting->name; setting++)
@@ -133,6 +160,11 @@ static const char *lay_out_cells(Draft *draft) {
   return NULL;
 }
 
+static void refuse_line(const char *path, long number, const char *problem) {
+  fprintf(stderr, "%s:%ld: %s\n", path, number, problem);
+  exit(1);
+}
+
 Scenario read_scenario(const char *path) {
   Draft draft = {.scenario.settings = glacier_default_settings(0, 0)};
   glacier_Settings *settings = &draft.scenario.settings;
@@ -147,13 +179,12 @@ Scenario read_scenario(const char *path) {
   char *line = NULL;
   size_t capacity = 0;
   const char *problem;
-  for (long number = 1; file && getline(&line, &capacity, file) >= 0; number++) {
+  while (file && getline(&line, &capacity, file) >= 0) {
+    draft.line_number++;
     size_t mark_size = strlen(byte_order_mark);
-    bool has_mark = number == 1 && !strncmp(line, byte_order_mark, mark_size);
-    if ((problem = read_line(&draft, has_mark ? line + mark_size : line))) {
-      fprintf(stderr, "%s:%ld: %s\n", path, number, problem);
-      exit(1);
-    }
+    bool has_mark = draft.line_number == 1 && !strncmp(line, byte_order_mark, mark_size);
+    if ((problem = read_line(&draft, has_mark ? line + mark_size : line)))
+      refuse_line(path, draft.line_number, problem);
   }
   if (!file || !feof(file)) {
     perror(path);
@@ -163,6 +194,7 @@ Scenario read_scenario(const char *path) {
     fprintf(stderr, "%s: %s\n", path, problem);
     exit(1);
   }
+  if ((problem = check_stops(&draft.scenario))) refuse_line(path, draft.stops_line_number, problem);
 
   fclose(file);
   free(line);
@@ -174,4 +206,10 @@ void free_scenario(Scenario *scenario) {
   free(scenario->bed);
   free(scenario->thickness);
   free(scenario->periods);
+}
+
+bool has_outlook_in(const Scenario *scenario, size_t year) {
+  Stops stops = scenario->stops;
+  return scenario->has_outlooks && stops.first <= year && year <= stops.last &&
+         fmod(year - stops.first, stops.step) == 0;
 }

@@ -20,6 +20,10 @@ static glacier_Year expected[years + 1];
 enum { drift, ocean, snowfall, both, parts };
 static double expected_blame[years + 1][parts];
 
+// With `stop_in 2 9 3` too, these are the ends of the runs whose usual climate returns after a year.
+enum { first_stop = 2, stop_step = 3 };
+static glacier_Year expected_outlook[years + 1];
+
 static glacier_Glacier make(const double *ice) {
   glacier_Settings settings = {.cell_length = 1000, .width = 15000, .softness = 2e-17,
                                .friction = 30000, .calving_thickness = 330};
@@ -63,6 +67,14 @@ static void study_by_hand(const double *settled) {
   glacier_drop_Glacier(&snowed);
 }
 
+static void look_out_by_hand(const double *settled, int stop) {
+  glacier_Glacier glacier = make(settled);
+  for (int year = 1; year <= stop; year++) rise_after(&glacier, real_snowfall(year), real_melt(year));
+  for (int year = stop + 1; year < years; year++) rise_after(&glacier, 0.6, 3);
+  expected_outlook[stop] = advance(&glacier, 0.6, 3);
+  glacier_drop_Glacier(&glacier);
+}
+
 static void run_by_hand(void) {
   glacier_Glacier glacier = make(sketch);
   double settled[cells];
@@ -78,6 +90,7 @@ static void run_by_hand(void) {
     expected[year] = advance(&glacier, real_snowfall(year), real_melt(year));
   glacier_drop_Glacier(&glacier);
   study_by_hand(settled);
+  for (int stop = first_stop; stop < years; stop += stop_step) look_out_by_hand(settled, stop);
 }
 
 // Returns a file's text, which lasts until the next call.
@@ -147,6 +160,14 @@ static void test_each_part_of_the_blame_is_under_its_own_heading(const char *tab
       check_millimeters(table, year, headings[part], expected_blame[year][part]);
 }
 
+static void test_each_outlook_is_in_its_own_row(const char *table) {
+  for (int stop = first_stop; stop < years; stop += stop_step) {
+    const glacier_Year *end = &expected_outlook[stop];
+    check_millimeters(table, stop, "locked_in_mm", end->sea_level_so_far);
+    check_cell(table, stop, "locked_in_line_m", end->profile.grounding_line.value, 0.5);
+  }
+}
+
 // Two labeled ticks, which give the place on the page of any value.
 typedef struct {
   double values[2], places[2];
@@ -189,11 +210,15 @@ static Chart find_chart(const char *svg, const char *title) {
   return chart;
 }
 
+// Returns where a label's color begins, with its #.
+static const char *color_of(Chart chart, const char *label) {
+  return after(chart.svg, label) - strlen(label) - strlen("#123456'>");
+}
+
 // Returns the first line in the chart that has the same color as this label.
 static const char *line_labeled(Chart chart, const char *label) {
-  const char *color = after(chart.svg, label) - strlen(label) - strlen("#123456'>");
   char line[32];
-  snprintf(line, sizeof line, "<polyline stroke='%.7s'", color);
+  snprintf(line, sizeof line, "<polyline stroke='%.7s'", color_of(chart, label));
   return after(chart.svg, line);
 }
 
@@ -235,6 +260,20 @@ static void test_the_plot_separates_the_ice_that_raises_the_sea(const char *svg)
     CHECK(shows(chart, part[year - 1], year, expected[year].sea_level_so_far));
   }
   check_warm_years(chart);
+}
+
+static void test_the_plot_marks_each_locked_in_rise(const char *svg) {
+  Chart chart = find_chart(svg, "Ice lost in mm of sea level, by year");
+  char mark[32];
+  snprintf(mark, sizeof mark, "<circle fill='%.7s'", color_of(chart, "locked in"));
+
+  const char *at = chart.svg;
+  for (int stop = first_stop; stop < years; stop += stop_step) {
+    at = after(at, mark);
+    Vertex center = {atof(after(at, "cx='")), atof(after(at, "cy='"))};
+    CHECK(shows(chart, center, stop, expected_outlook[stop].sea_level_so_far));
+  }
+  CHECK(!strstr(at, "<circle"));
 }
 
 static void test_the_plot_shows_each_part_of_the_blame(const char *svg) {
@@ -286,7 +325,7 @@ static void test_the_plot_shows_the_bed_and_the_sea(const char *svg) {
   CHECK(shows(chart, water[1], 0, 0) && shows(chart, water[2], cells, 0));
 }
 
-// The arguments are the table, the plot, and the word "study" if the scenario was given one.
+// The arguments are the table, the plot, and the word "study" if the scenario had both such lines.
 int main(int argc, char **argv) {
   CHECK(argc == 3 || argc == 4);
   bool has_study = argc == 4;
@@ -298,7 +337,10 @@ int main(int argc, char **argv) {
 
   const char *table = read_file(argv[1]);
   test_each_number_is_under_its_own_heading(table);
-  if (has_study) test_each_part_of_the_blame_is_under_its_own_heading(table);
+  if (has_study) {
+    test_each_part_of_the_blame_is_under_its_own_heading(table);
+    test_each_outlook_is_in_its_own_row(table);
+  }
 
   const char *svg = read_file(argv[2]);
   test_the_plot_separates_the_ice_that_raises_the_sea(svg);
@@ -307,7 +349,11 @@ int main(int argc, char **argv) {
   test_the_plot_outlines_the_ice(svg, "year 7", 7);
   test_the_plot_outlines_the_ice(svg, "year 9", 9);
   test_the_plot_shows_the_bed_and_the_sea(svg);
-  if (has_study) test_the_plot_shows_each_part_of_the_blame(svg);
-  else CHECK(!strstr(svg, "blame"));
+  if (has_study) {
+    test_the_plot_shows_each_part_of_the_blame(svg);
+    test_the_plot_marks_each_locked_in_rise(svg);
+  } else {
+    CHECK(!strstr(svg, "blame") && !strstr(svg, "locked in"));
+  }
   return 0;
 }

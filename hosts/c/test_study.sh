@@ -27,8 +27,13 @@ run cold "$work/cold.txt"
 expect_warning cold 'year 995'
 awk -F, 'NR > 1 && $14 != 0 { exit 1 }' "$work/cold.csv"
 
+# An outlook counts in the year when it's taken.
+echo 'stop_in 50 50 1' >> "$work/cold.txt"
+run cold "$work/cold.txt"
+expect_warning cold 'year 50'
+
 # Each of a study's answers is put in the right place.
-{ echo 'usual 0.6 3'; cat hosts/c/test_output.txt; } > "$work/output.txt"
+{ echo 'usual 0.6 3'; cat hosts/c/test_output.txt; echo 'stop_in 2 9 3'; } > "$work/output.txt"
 run output "$work/output.txt" "$work/output.svg"
 "$test_output" "$work/output.csv" "$work/output.svg" study
 
@@ -74,3 +79,85 @@ printf 'point %s\n' '0 100 50' '500 100 50' '1500 5000 0' '2000 5000 0' >> "$wor
 fails 1 'in run 2, with the usual climate, the ice in cell 0 would be over 100 km thick' \
   "$glacier" "$work/bad.txt" > "$work/refused.csv"
 [ "$(grep -c '' "$work/refused.csv")" = 1 ]
+
+# So does an outlook that's refused, though all four runs have been fine so far. Here 60 km of snow
+# overtops the wall.
+{ cat "$work/walled.txt"; printf 'usual 60000 0\nperiod 3 2 0\nstop_in 1 1 1\n'; } > "$work/bad.txt"
+fails 1 'in the outlook from year 1, the ice moves too fast for cells this short' \
+  "$glacier" "$work/bad.txt" > "$work/refused.csv"
+[ "$(grep -c '' "$work/refused.csv")" = 1 ]
+
+# Writes stops.txt, which has this stop_in on line 5, its period on line 6, and then any other lines.
+with_stops() {
+  { sed "5i stop_in $1" "$work/plain.txt"; shift; printf '%s\n' "$@"; } > "$work/stops.txt"
+}
+
+# Expects stops.txt to have a rise locked in for just these years, and 20 cells in every row.
+expect_stops() {
+  run stops "$work/stops.txt"
+  years=$(awk -F, 'NF != 20 || NR > 1 && $19 $20 != "" { printf " %s", $1 }' "$work/stops.csv")
+  [ "$years" = " $1" ] || { echo "expected outlooks in $1, but got$years" >&2; exit 1; }
+}
+
+with_stops '1 3 2'
+refused_at "$work/stops.txt" 5 'stop_in needs a usual line'
+with_stops '1 3 2' 'usual 0.5 1'
+expect_stops '1 3'
+for year in 1 3; do expect_cells stops $year locked_in_mm 0.00714757,568; done
+
+# The last year may be in any period, and a step may pass it by any amount.
+for case in '1 5 1:1 2 3 4 5' '2 5 2:2 4' '2 3 1:2 3' '5 5 1:5' '3 5 1e300:3' '1e0 4.0 +3:1 4'; do
+  with_stops "${case%:*}" 'usual 0.5 1' 'period 2 0.5 1'
+  expect_stops "${case#*:}"
+done
+
+for case in '1 4 2:the last year is after' '1 1e300 1:the last year is after' \
+  '2 1 1:the first year must' '0 3 1:the first year must' '-1e300 3 1:the first year must' \
+  '1 3 0:the step must' '1 3 -1:the step must' '1 3:unknown name' '1 3 inf:expected a number' \
+  '1.5 3 1:.* whole numbers' '1 2.5 1:.* whole numbers' '1 3 1.5:.* whole numbers'; do
+  with_stops "${case%:*}" 'usual 0.5 1' 'spin_up 9 0.5 1'
+  refused_at "$work/stops.txt" 5 "${case#*:}"
+done
+
+with_stops '1 3 2' 'usual 0.5 1' 'usual 0.5 1'
+refused_at "$work/stops.txt" 8 'there can be only one usual'
+with_stops '1 3 2' 'usual 0.5 1' 'stop_in 1 3 2'
+refused_at "$work/stops.txt" 8 'there can be only one stop_in'
+
+# Ice on land has a rise locked in and no line. Its mark is in the frame, far from the rise so far.
+{ cat "$work/walled.txt"; printf 'usual 9 0\nperiod 3 0 0\nstop_in 1 1 1\n'; } > "$work/stops.txt"
+run stops "$work/stops.txt" "$work/stops.svg"
+grep -qx '1,.*,-0.00182135,' "$work/stops.csv"
+awk -F"'" '/^<circle/ { marks += 600 < $8 && $8 < 750 } END { exit marks != 1 }' "$work/stops.svg"
+
+# On drawn scenarios, a study leaves the old columns alone. It warns at the first time that any of
+# its runs would if it were made by itself, where an outlook's run counts in its own year.
+for seed in $(seq 100); do
+  draw_scenario $seed > "$work/real.txt"
+  snow=$((seed % 4)) melt=$((seed % 21))
+  stop=$(awk '$1 == "period" { print $2; exit }' "$work/real.txt")
+  { cat "$work/real.txt"; echo "usual $snow $melt"; echo "stop_in $stop $stop 1"; } > "$work/all.txt"
+  run all "$work/all.txt"
+  run real "$work/real.txt"
+  cut -d, -f1-14 "$work/all.csv" | cmp - "$work/real.csv"
+
+  for change in "\$3 = $snow; \$4 = $melt" "\$3 = $snow" "\$4 = $melt"; do
+    awk '$1 == "period" { '"$change"' } { print }' "$work/real.txt" > "$work/other.txt"
+    run other "$work/other.txt"
+    cat "$work/other.log" >> "$work/real.log"
+  done
+
+  awk -v snow=$snow -v melt=$melt '$1 == "period" && seen++ { $3 = snow; $4 = melt } { print }' \
+    "$work/real.txt" > "$work/stopped.txt"
+  run stopped "$work/stopped.txt"
+  expect_cells all $stop locked_in_mm "$(awk -F, 'END { print $13 "," $2 }' "$work/stopped.csv")"
+  if [ -s "$work/stopped.log" ]; then echo "in year $stop," >> "$work/real.log"; fi
+
+  when=$(sed 's/the spin-up/year 0/; s/.*in year \([0-9]*\),.*/\1/' "$work/real.log" |
+    sort -n | head -1)
+  case $when in
+    '') cmp /dev/null "$work/all.log" ;;
+    0) expect_warning all 'the spin-up' ;;
+    *) expect_warning all "year $when" ;;
+  esac
+done
