@@ -1,6 +1,6 @@
 # A Glacier Meets the Sea
 
-A teaching model of why some glaciers keep retreating after warming stops, as a library for C. You supply a bed, snowfall and ocean melt. Each year it returns the glacier's profile, the point where it lifts off the bed (the grounding line), an exact ledger of the ice, and the rise in sea level by cause.
+A teaching model of why some glaciers keep retreating after warming stops, as a library for C. You supply a bed, snowfall and ocean melt. Each year it returns the glacier's profile, the point where it lifts off the bed (the grounding line), an exact ledger of the ice, and the rise in sea level by cause. A study also shows what a warming is to blame for, and how much rise is locked in.
 
 Ice flows along one line by the shallow shelf approximation, held back by its bed and the valley's sides. Floating ice melts from below, and breaks off where it's thin.
 
@@ -10,7 +10,7 @@ Ice flows along one line by the shallow shelf approximation, held back by its be
     dist/glacier scenarios/basin.txt dist/basin.svg > dist/basin.csv
     dist/glacier scenarios/slope.txt dist/slope.svg > dist/slope.csv
 
-Each run takes about two seconds, and writes a plot and a table of years. In both, the ocean is warm from year 101 to 200.
+Each run takes about six seconds, and writes a plot and a table of years. In both, the ocean is warm from year 101 to 200.
 
 | Bed | Grounding line in year 100 | In 200 | In 1500 | Sea level in 1500 |
 |-|-|-|-|-|
@@ -19,13 +19,46 @@ Each run takes about two seconds, and writes a plot and a table of years. In bot
 
 Melting thins the shelf, which then holds back less ice. In the basin, each step back puts the grounding line in deeper water, where thicker ice flows out faster, so the retreat carries on by itself. Without the warming, neither line moves. Both shelves end by themselves, well short of the bed's end at 400 km.
 
-If any ice leaves by the bed's end, the result depends on where you cut the bed off, so carry it on further. The table's last column, `off_end_units`, is the part of each year's icebergs that left that way. The caller warns of it once on standard error, naming the spin-up or else the first such year. It still writes its table and plot, and exits with 0.
+If any ice leaves by the bed's end, the result depends on where you cut the bed off, so carry it on further. The table's column `off_end_units` is the part of each year's icebergs that left that way. The caller warns of it once on standard error, naming the spin-up or else the first such year. That covers all of a study's runs, and an outlook counts in the year when it's taken, so there can be a warning though the column is all zeros. The caller still writes its table and plot, and exits with 0.
 
 A *stretch* is an unbroken run of grounded cells, as long as it can be. The *main* one holds the most ice, and a tie goes to the one nearest the head. The grounding line is at its seaward end, and there's none if it ends on land. The front is where the unbroken ice that includes it ends, toward the sea. So the line can jump, when stretches join or part, or when another becomes the main one.
 
 Only ice above the thickness at which it would float can raise the sea. So melt and icebergs are how ice is lost, but the sea rises earlier, when that ice flows off the bed.
 
 A scenario file has `cell_length` and `width`, `point` lines for the bed and a sketch of the ice, an optional `spin_up` that lets the sketch settle, and `period` lines for the climate. It may also set `softness`, `friction` and `calving_thickness`. Lengths are in meters, and snowfall and melt are in meters of ice a year. A repeated setting, or a thickness, snowfall or melt outside 0 to 100 km, is refused with the file's name and line, no table and an exit status of 1. A UTF-8 byte-order mark at the file's start is ignored. The caller won't write its plot over anything but an empty file or an earlier plot. Its source is in hosts/c/.
+
+## What's to blame, and what's locked in
+
+Melt scores zero among a year's causes of sea level, since the ice that it takes already floats. To find what the ocean is really to blame for, you need to know what would have happened without it. The line `usual SNOWFALL MELT` starts a *study* after the spin-up, which makes four runs from the same ice:
+
+1. The real climate, from the `period` lines.
+2. The usual climate.
+3. The real melt with the usual snowfall.
+4. The real snowfall with the usual melt.
+
+Each year it splits the real rise since the study began into four parts, which get a column each and the plot's last chart.
+
+| Column | What it is | The basin in 1500 |
+|-|-|-|
+| `blame_drift_mm` | Run 2's rise, which would have come anyway | 0.001 mm |
+| `blame_ocean_mm` | Run 3's rise, less the drift | 11.253 mm |
+| `blame_snowfall_mm` | Run 4's rise, less the drift | 0 |
+| `blame_both_mm` | The rest, which it takes the two together to cause | 0 |
+
+So the ocean is to blame for nearly all of it. Now give the basin's warm period a snowfall of 0.8. In year 200 the ocean's part is 3.93 mm as before, but the snow takes back 0.57 mm, and the two together take back 0.17 mm more.
+
+The line `stop_in FIRST LAST STEP` asks what would follow if the warming stopped. At the end of year FIRST, and every STEP years up to LAST, the caller takes an *outlook*: it runs a copy of the real glacier in the usual climate to the scenario's last year. `locked_in_mm` is the whole rise by then, including the rise so far, and `locked_in_line_m` is the grounding line, if there is one. Both are empty in other years. The plot marks each locked-in rise with a dot, on the same axes as the rise so far.
+
+| The warming stops after year | Basin, so far | Basin, locked in | Slope, so far | Slope, locked in |
+|-|-|-|-|-|
+| 120 | 0.3 mm | 1.7 mm | 0.3 mm | 1.6 mm |
+| 130 | 0.6 mm | 4.4 mm | 0.6 mm | 1.8 mm |
+| 140 | 0.8 mm | 9.9 mm | 0.8 mm | 2.0 mm |
+| 200 | 3.9 mm | 11.3 mm | 2.1 mm | 2.9 mm |
+
+Until year 140, the rise so far hardly tells the two glaciers apart. But between years 120 and 140 the basin's line slips behind its ridge at 160 km, and from then on most of its final rise comes even if the ocean cools. On the slope, each warm decade just adds a little more. "Locked in" means by the scenario's last year, and a glacier may still be moving then.
+
+Each of the two lines may be given once, anywhere in the file. The usual amounts have a period's limits. `stop_in` needs `usual` and three whole numbers, with STEP at least 1 and 1 ≤ FIRST ≤ LAST ≤ the last year. A study's year takes as long as four plain ones, and an outlook as long as its own years.
 
 ## Call it from C
 
@@ -56,6 +89,8 @@ int main(void) {
 
     stet build --lib c glacier.stet -o dist/c
     cc -iquote dist/c example.c dist/c/libglacier.a -pthread -lm -o dist/example
+
+To study a glacier, pass it and a usual climate to `glacier_Study_new`, which works on copies. Then call `glacier_Study_advance` with each year's real climate, for the glacier's own year and the blame, and `glacier_Study_outlook` whenever you like. hosts/c/main.c uses all three.
 
 dist/c/glacier.h describes every field. To save a run, keep the profile's thicknesses. A glacier made from them flows exactly as the first would have, though its running totals start again from zero.
 
@@ -91,7 +126,7 @@ Speeds are used only after a check that they balance the forces, at every step. 
 - The two scenarios above, which are the only evidence for a retreat that outlasts the warming. Each is also run without the warming, and on a longer bed.
 - The C caller. One scenario's table and plot are compared with the same run made straight through the library, and bad files are refused. On 200 drawn scenarios, a warning names the right time, and a run without one prints the same table on a longer bed.
 
-The timing of a retreat depends on the grid more than its outcome does. In the basin, year 300 has the grounding line at 101 km with 500 m cells and 107 km with 125 m ones, while the final sea levels differ by under 2%. Halve the cell length before you trust a date. That takes two to four times as long: the first year of the basin's spin-up takes a twentieth of a second with 10,000 cells, and five seconds with 100,000.
+The timing of a retreat depends on the grid more than its outcome does. In the basin, year 300 has the grounding line at 101 km with 500 m cells and 107 km with 125 m ones, while the final sea levels differ by under 2%. The jump in its locked-in rise comes up to a decade later with the shorter cells. Halve the cell length before you trust a date. That takes two to four times as long: the first year of the basin's spin-up takes a twentieth of a second with 10,000 cells, and five seconds with 100,000.
 
 Use short cells, too, where a shelf meets steep rock. If the bed rises by hundreds of meters from one cell to the next there, the shelf can push ice tens of meters above its own surface.
 

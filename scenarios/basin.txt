@@ -18,3 +18,11 @@ spin_up  5000      0.55         1.2
 period    100      0.55         1.2
 period    100      0.55          30
 period   1300      0.55         1.2
+
+# The study compares those periods with a climate that stays cool.
+#     snowfall  ocean melt
+usual     0.55         1.2
+
+# It also asks how things would end if the warming stopped after each of these years.
+#       first  last  step
+stop_in   110   200    10

@@ -26,19 +26,21 @@ expect_warning short_bed 'the spin-up'
 expect short_bed 'line[100] == 174.306 && line[1500] == 89.921 && (sea[1500] - 11.4)^2 < 0.01'
 grep -q '</svg>' "$work/short_bed.svg"
 
-run basin scenarios/basin.txt "$work/basin.svg"
-run slope scenarios/slope.txt
+# test_study.sh runs the scenarios whole, and checks that their studies change none of these columns.
+for name in basin slope; do without_study scenarios/$name.txt > "$work/$name.txt"; done
+run basin "$work/basin.txt" "$work/basin.svg"
+run slope "$work/slope.txt"
 
 # The scenarios differ only in their points, and their shelves end by themselves.
 [ "$(grep -Ev '^(#|point)' scenarios/basin.txt)" = "$(grep -Ev '^(#|point)' scenarios/slope.txt)" ]
 for name in basin slope; do
   cmp /dev/null "$work/$name.log"
-  expect_same_on_longer_bed $name scenarios/$name.txt
+  expect_same_on_longer_bed $name "$work/$name.txt"
 done
 
 # With the warm period made cool, neither grounding line moves far.
 for name in basin slope; do
-  sed 's/ 30$/ 1.2/' scenarios/$name.txt > "$work/cool.txt"
+  sed 's/ 30$/ 1.2/' "$work/$name.txt" > "$work/cool.txt"
   run cool_$name "$work/cool.txt"
   expect cool_$name 'furthest - nearest < 5'
 done

@@ -25,6 +25,8 @@ expect_same_on_longer_bed() {
   cmp "$work/$1.csv" "$work/longer.csv" || { cat "$2" >&2; exit 1; }
 }
 
+without_study() { grep -Ev '^(usual|stop_in) ' "$1"; }
+
 # Prints a small scenario for a seed. Its bed ends level and bare, under the sea.
 draw_scenario() {
   awk -v seed="$1" '
