@@ -24,7 +24,7 @@ pub data SeaLevel {
 pub const max_cell_area = 2e15
 
 // Says that this is at most ten times all the ice that a glacier can hold.
-spec fn is_countable(units: Int) -> Bool {
+pub spec fn is_countable(units: Int) -> Bool {
   -10 * max_cells * max_height <= units <= 10 * max_cells * max_height
 }
 

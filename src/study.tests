@@ -62,6 +62,8 @@ test "a usual climate that buries the glacier is refused in its first year, in r
   }
 }
 
+fn Study.runs(self) -> List<Glacier> { [@real, @usual, @real_melt, @real_snowfall] }
+
 fn Study.refusal(edit self, snowfall: [F64], ocean_melt: [F64]) -> RunProblem? {
   _ = @advance(snowfall, ocean_melt) catch refusal { return refusal }
   none
@@ -74,9 +76,9 @@ test "a mixed run can be refused alone, and the study is then as it was" {
   var study = Study.new(start, [usual, 0.0], [usual, 0.0])
   _ = study.advance([real, 0.0], [real, 0.0])
 
-  before = study
+  before = study.runs()
   expect study.refusal([real, 0.0], [real, 0.0]) == RunProblem { run, problem: :too_thick(0) }
-  expect study == before
+  expect study.runs() == before
 }
 
 // An amount is in tenths of a meter a year. There are few, so that climates often share one.
