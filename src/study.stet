@@ -233,12 +233,50 @@ export fn Study.advance(edit self, snowfall: [F64], ocean_melt: [F64]) -> StudyY
   StudyYear { real: real.year, blame: @blame(), has_ice_off_end }
 }
 
+// A glacier after some years, and whether ice left by the bed's end in any of them.
+spec data Future { glacier: Glacier, has_ice_off_end: Bool }
+
+// Says what the real glacier would do in this many years of the usual climate, one after another.
+spec fn Study.future(self, years: Int) -> Future fails Problem {
+  decreases max(years, 0)
+
+  if years <= 0 { return Future { glacier: @real, has_ice_off_end: false } }
+  before = @future(years - 1)
+  next = advanced(before.glacier, @usual_snowfall, @usual_melt)
+  Future {
+    glacier: next.glacier,
+    has_ice_off_end: before.has_ice_off_end or next.year.off_end_units < 0,
+  }
+}
+
 // Runs a copy of the real glacier for this many years of the usual climate.
 export fn Study.outlook(self, years: Int) -> Outlook fails Problem {
+  // An outlook is exactly what would happen. It only reads the study, so it can't change it.
+  claim if succeeds { identical(result.profile, @future(years).glacier.profile()) }
+  claim if succeeds { @is_effect(result.change, @change(@future(years).glacier)) }
+  claim if succeeds { result.has_ice_off_end == @future(years).has_ice_off_end }
+
+  // It's refused just if the number is negative, or one of its years would be.
+  claim if years < 0 { fails :negative_years }
+  claim if years >= 0 and fails problem {
+    any n in 1..=years { @future(n) fails refusal and refusal == problem }
+  }
+
+  claim terminates
+
   if years < 0 { fail :negative_years }
 
   var future = @real, has_ice_off_end = false
-  for _ in 0..years {
+  for done in 0..years {
+    invariant @future(done) succeeds
+    invariant identical(future, @future(done).glacier)
+    invariant has_ice_off_end == @future(done).has_ice_off_end
+
+    // This names the year for the claim about a refusal.
+    prove if advanced(future, @usual_snowfall, @usual_melt) fails problem {
+      @future(done + 1) fails refusal and refusal == problem
+    }
+
     year = future.advance(@usual_snowfall, @usual_melt)
     if year.off_end_units != 0 { has_ice_off_end = true }
   }
