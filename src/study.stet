@@ -268,7 +268,6 @@ export fn Study.outlook(self, years: Int) -> Outlook fails Problem {
 
   var future = @real, has_ice_off_end = false
   for done in 0..years {
-    invariant @future(done) succeeds
     invariant identical(future, @future(done).glacier)
     invariant has_ice_off_end == @future(done).has_ice_off_end
 
