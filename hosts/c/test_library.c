@@ -95,6 +95,33 @@ static void test_the_largest_glacier_is_counted_exactly(void) {
   glacier_drop_Glacier(&glacier);
 }
 
+static void test_the_largest_study_is_counted_exactly(void) {
+  enum { cells = 1000000 };
+  static double most[cells], zeros[cells];
+  for (int i = 0; i < cells; i++) most[i] = 100000;
+
+  // The study outlives the glacier that it's made from.
+  glacier_Glacier glacier = make(glacier_default_settings(1000, 20000), most, zeros, cells);
+  glacier_StudyOrProblem study = glacier_Study_new(&glacier, slice(most, cells), slice(zeros, cells));
+  glacier_drop_Glacier(&glacier);
+  CHECK(study.kind == glacier_StudyOrProblem_ok);
+
+  const int64_t full = INT64_C(100000000000000000);
+  glacier_StudyYearOrRunProblem year =
+      glacier_Study_advance(&study.ok, slice(zeros, cells), slice(most, cells));
+  CHECK(year.kind == glacier_StudyYearOrRunProblem_ok);
+  glacier_Blame blame = year.ok.blame;
+  CHECK(blame.drift.units == full && blame.snowfall.units == -full);
+  CHECK(blame.ocean.units == 0 && blame.both.units == 0 && blame.total.units == 0);
+  glacier_drop_StudyYear(&year.ok);
+
+  glacier_OutlookOrProblem outlook = glacier_Study_outlook(&study.ok, 1);
+  CHECK(outlook.kind == glacier_OutlookOrProblem_ok);
+  CHECK(outlook.ok.change.units == full && audit(&outlook.ok.profile) == full);
+  glacier_drop_Outlook(&outlook.ok);
+  glacier_drop_Study(&study.ok);
+}
+
 // The bed and the ice at a distance from the head. Between two, they follow straight lines.
 typedef struct {
   double distance, bed, ice;
@@ -209,6 +236,7 @@ int main(void) {
   test_a_glacier_grows_from_snow_until_it_sheds_icebergs();
   test_a_refusal_names_its_cell_and_leaves_the_glacier_usable();
   test_the_largest_glacier_is_counted_exactly();
+  test_the_largest_study_is_counted_exactly();
   test_a_pinned_shelf_and_the_basin_flow_alike_in_very_short_cells();
   test_the_grounding_line_settles_where_theory_puts_it(30000);
   test_the_grounding_line_settles_where_theory_puts_it(90000);
