@@ -107,7 +107,10 @@ These hold for every input, at the calls that C makes.
 - **Calving.** It takes exactly the ice that nothing holds, going by your calving thickness, so never any from a grounded cell. A year ends with all of its floating ice held. The only other icebergs are ice that flows off the end of the bed, which may be held or grounded.
 - **The bed's end.** A year's `off_end_units` is exactly the ice that its steps moved past the last cell's seaward edge. It's never positive, and never more ice than the year's icebergs.
 - **Sea level.** The causes add up exactly to the change in the ice above flotation, and neither melt nor calving has any part in it. The year's figures and both running totals are a millimeter for each 362.5 gigatonnes, apart from rounding in the 13th digit.
-- **Failure.** A year that's refused leaves the glacier as it was. No call panics, and each year ends. Running out of memory still aborts the program, unless you use `glacier_TRY`.
+- **Studies.** A usual climate is refused just when its amounts would be in a year. Each of the four runs goes exactly as a glacier would by itself, and a study returns run 1's year. It reports ice leaving by the bed's end just when some run has any.
+- **Blame.** The four parts are the differences given above, and add up exactly to the real change in whole units. Their millimeters are as exact as a year's. While every year's melt has been the very numbers given as usual, ocean and both are exactly zero, and likewise for snowfall and both.
+- **Outlooks.** The profile, the change and the report of the bed's end are just what the real glacier would come to in that many years of the usual climate. An outlook is refused only for a negative number, or for the problem that one of those years would have. It can't change the study.
+- **Failure.** A year that's refused leaves the glacier or the study as it was. A study's is refused just when a run's is, and names the first such run and its problem. No call panics, and each year and outlook ends. Running out of memory still aborts the program, unless you use `glacier_TRY`.
 
 The proofs know that flow loses no ice, and that no speed carries ice onto rock that stands above that ice's surface. They don't know how much it moves, or that it otherwise goes downhill.
 
@@ -120,11 +123,11 @@ Speeds are used only after a check that they balance the forces, at every step. 
 - The flow. Speeds match exact solutions for a shelf, a slab and a channel to 0.1%, and so does a shelf's thinning over a year. The slab is tried with several values of friction, softness, width and cell length. With 500 m cells, a settled grounding line is within 2% of Schoof's (2007) theory, whether it advances or retreats to get there.
 - That level ice on the bed stays still, and that a trace of snow on a cliff changes no other ice's speed.
 - That reasonable years aren't refused, on a thousand rough beds, and the limit of 100,000 steps. That the forces balance in short cells, on 70 smooth beds and one with a million cells.
-- Which problem and which cell a refusal names.
+- Which problem and which cell a glacier's refusal names, or that of a usual climate.
 - Each point's distance and speed, and the grounding line's place within that half a cell.
 - That a glacier rebuilt from its profile carries on exactly.
 - The two scenarios above, which are the only evidence for a retreat that outlasts the warming. Each is also run without the warming, and on a longer bed.
-- The C caller. One scenario's table and plot are compared with the same run made straight through the library, and bad files are refused. On 200 drawn scenarios, a warning names the right time, and a run without one prints the same table on a longer bed.
+- The C caller. One scenario's table and plot are compared with the same run made straight through the library, and bad files are refused. On 200 drawn scenarios, a warning names the right time, and a run without one prints the same table on a longer bed. The caller's blame and outlooks are compared with plain glaciers run by hand. On 100 drawn scenarios, a study changes none of the other columns, locks in what a rerun gives, and warns when the first of its runs or outlooks would.
 
 The timing of a retreat depends on the grid more than its outcome does. In the basin, year 300 has the grounding line at 101 km with 500 m cells and 107 km with 125 m ones, while the final sea levels differ by under 2%. The jump in its locked-in rise comes up to a decade later with the shorter cells. Halve the cell length before you trust a date. That takes two to four times as long: the first year of the basin's spin-up takes a twentieth of a second with 10,000 cells, and five seconds with 100,000.
 
