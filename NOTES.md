@@ -1,7 +1,7 @@
 # Notes
 
 ## Open questions
-None.
+1. Should surface melt raise the sea when the ice that it takes already floats? The ticket for negative snowfall counts its meltwater as a rise, with no exception, but rule 4 and SPEC.md say that such ice adds nothing. Rule 4 is kept. So all of the ice that's taken is booked under snow, and only the part above flotation raises the sea.
 
 ## Rules that must always hold
 1. Ice counts as floating only when it's too thin to rest on the bed at that depth.
@@ -16,6 +16,7 @@ None.
 10. The grounding line and the front always belong to the main stretch, as README.md defines it.
 11. A study's four parts add up exactly to the real change, in whole units. While the real melt has always been the usual one, ocean and both are exactly zero, and likewise for snowfall and both.
 12. An outlook is exactly what would really happen, and taking one changes nothing that follows.
+13. Cutting a year into more steps loses none of a snowfall to rounding, whether it's positive or negative.
 
 ## Other rules
 - A year's causes of sea level are the processes that changed the ice above flotation: snow, flow, melt and icebergs. So melt scores zero, and the rise that it sets off by thinning the shelf appears under flow. A study finds all that a warming is to blame for.
@@ -29,7 +30,9 @@ None.
 - The sea reaches every bed below sea level, as if by going around whatever is in the way. So an inland basin isn't a lake: thin ice there floats, melts and breaks off.
 - The head is an ice divide, and no ice crosses it.
 - Ice that passes the end of the bed counts as icebergs, and the year isn't refused. That's so even if the bed ends on land, and such ice raises the sea.
-- Snowfall and melt can't be negative, so there's no melting at the surface and no freezing on from below.
+- A snowfall is the year's snow less what melts at the surface, from -100 km to 100 km. A negative one is booked under snow, and in a study it's part of the snowfall. Ocean melt can't be negative, so there's no freezing on from below.
+- In each step, a negative snowfall takes no more than the ice that's there, and the rest is neither booked nor owed later. It comes before the ocean's melt, so it has the first share of a shelf that's too thin for both.
+- The plot shades a period as warm if its snowfall is negative, even by too little to take a unit, or if its ocean melt is above the lowest of any period.
 - Snow on the open sea isn't in the ledger, and nor is melt that finds no floating ice.
 - With no grounded ice, there's no grounding line, and the front is where the ice nearest the head ends.
 - A cell is wholly grounded or wholly floating for melt and for the ledgers. Only the bed's forces and the reported grounding line look between cells.
@@ -38,6 +41,6 @@ None.
 - Besides the cube law, ice has a trace of linear flow. It adds 1% to a speed of a millimeter a year, and 0.01% to one of a meter a year.
 - Lengths are rounded to the nearest micrometer. To keep the ledger within 64 bits, heights and yearly amounts are at most 100 km, and there are at most a million cells. A cell's length and width are at most 40,000 km.
 - A scenario's bed has as many whole cells as fit before its last point, and any length left over is dropped.
-- A setting that's given twice is refused even if both values agree. The limits of 0 to 100 km in a scenario apply before any rounding. Its bed is checked only at the cells' centers.
+- A setting that's given twice is refused even if both values agree. The limits on a scenario's thicknesses, snowfall and melt apply before any rounding. Its bed is checked only at the cells' centers.
 - A year is refused if it needs over 100,000 steps or a step of under a second, if ice would pass 100 km, or if the forces can't be balanced.
 - Ice weighs 917 kg and seawater 1,028 kg per cubic meter, and 362.5 gigatonnes raise the sea a millimeter. The bed and the local sea level never move.
