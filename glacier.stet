@@ -109,14 +109,24 @@ export fn Glacier.profile(self) -> Profile {
 }
 
 // Runs one year, given each cell's snowfall and ocean melt in meters of ice. Snow that falls on the
-// open sea is ignored, and so is melt wherever no ice floats.
+// open sea is ignored, and so is melt wherever no ice floats. A negative snowfall melts the top of
+// the ice, up to what's there.
 export fn Glacier.advance(edit self, snowfall: [F64], ocean_melt: [F64]) -> Year fails Problem {
   // The year's snow, melt and icebergs are exactly the change in the ice.
   claim if succeeds { result.ice.opening == total_ice(old @columns) }
   claim if succeeds { result.ice.closing == total_ice(@columns) }
   claim if succeeds { result.ice.balances() and result.ice.flow == 0 }
-  claim if succeeds {
-    result.ice.snow >= 0 and result.ice.melt <= 0 and result.ice.icebergs <= 0
+  claim if succeeds { result.ice.melt <= 0 and result.ice.icebergs <= 0 }
+
+  // Snow takes no ice unless some cell's is negative, and adds none unless some cell's is positive.
+  claim if succeeds
+      and every amount in snowfall { input.in_units(amount) is some(units) and units >= 0 } {
+    0 <= result.above_flotation.snow <= result.ice.snow
+  }
+
+  claim if succeeds
+      and every amount in snowfall { input.in_units(amount) is some(units) and units <= 0 } {
+    result.ice.snow <= result.above_flotation.snow <= 0
   }
 
   // The causes add up to the whole change above flotation, and melt has no part in it.
@@ -185,7 +195,7 @@ export fn Glacier.advance(edit self, snowfall: [F64], ocean_melt: [F64]) -> Year
   claim before transport.move_ice(given, _) { given.size == cells }
 
   // Bad input is refused, and good input is never called bad.
-  claim (input.are_valid_amounts(snowfall, cells) and input.are_valid_amounts(ocean_melt, cells))
+  claim (input.is_valid_snowfall(snowfall, cells) and input.are_valid_amounts(ocean_melt, cells))
     == (succeeds or fails :too_thick(_) or fails :too_fast or fails :no_balance)
 
   // The bed and the settings last from year to year.
@@ -199,8 +209,8 @@ export fn Glacier.advance(edit self, snowfall: [F64], ocean_melt: [F64]) -> Year
   conditions = Conditions {
     valley: @valley,
     calving_thickness: @calving_thickness,
-    snowfall: input.read_yearly(snowfall, @columns.size, cell => :bad_snowfall(cell)),
-    ocean_melt: input.read_yearly(ocean_melt, @columns.size, cell => :bad_ocean_melt(cell)),
+    snowfall: input.read_snowfall(snowfall, @columns.size),
+    ocean_melt: input.read_ocean_melt(ocean_melt, @columns.size),
   }
 
   var columns = copy @columns

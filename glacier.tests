@@ -92,7 +92,7 @@ test "a glacier that's rebuilt from its profile carries on exactly" {
 test "a year with bad input is refused" {
   var glacier = sample()
   expect glacier.advance([0.0], [0.0; cells]) fails :sizes_differ
-  expect glacier.advance([-1.0; cells], [0.0; cells]) fails :bad_snowfall(0)
+  expect glacier.advance([-100_001.0; cells], [0.0; cells]) fails :bad_snowfall(0)
   expect glacier.advance([0.0; cells], [-1.0; cells]) fails :bad_ocean_melt(0)
 }
 
@@ -215,4 +215,88 @@ test "a shelf doesn't climb a cliff that has snow on it" {
 test "a little snow on a sea cliff stays there" {
   top = lightly_snowed_on([500.0, -600.0], [0.0, 0.0])[0]
   expect top.thickness.is_near(0.1, 0.001) and top.speed < 0.01
+}
+
+fn glacier_of(bed: [F64], thickness: [F64]) -> Glacier {
+  Glacier.new(default_settings(1000.0, 20_000.0), bed, thickness)
+}
+
+// One cell of ice that a wall of rock keeps still.
+fn walled(bed: F64, thickness: F64) -> Glacier { glacier_of([bed, 5000.0], [thickness, 0.0]) }
+
+test "a negative snowfall thins ice on land, and raises the sea under snow" {
+  var glacier = walled(100.0, 50.0)
+  first = glacier.advance([-2.0, 0.0], [0.0; 2])
+  expect first.profile.points[0].thickness == 48.0
+  expect first.ice.snow == -2_000_000 and first.above_flotation.snow == -2_000_000
+
+  sea = first.sea_level
+  expect sea.snow.is_near(0.000101186, 5e-10) and sea.total == sea.snow
+  expect sea.flow == 0.0 and sea.melt == 0.0 and sea.icebergs == 0.0
+
+  _ = glacier.advance([-2.0, 0.0], [0.0; 2])
+  third = glacier.advance([-2.0, 0.0], [0.0; 2])
+  expect third.profile.points[0].thickness == 44.0
+  expect third.sea_level_so_far.is_near(0.000303559, 5e-10)
+}
+
+test "a negative snowfall thins grounded ice that the ocean can't reach" {
+  var glacier = walled(-300.0, 600.0)
+  year = glacier.advance([-2.0, 0.0], [10.0; 2])
+  expect year.profile.points[0].thickness == 598.0 and year.profile.points[0].cover == :grounded
+  expect year.ice.snow == -2_000_000 and year.above_flotation.snow == -2_000_000
+  expect year.ice.melt == 0 and year.above_flotation.closing == 261_685_932
+}
+
+test "a year of several steps takes every unit of a negative snowfall" {
+  var glacier = glacier_of([600.0, 500.0, 400.0, 5000.0], [900.0, 800.0, 700.0, 0.0])
+  expect glacier.motion.stable_years < 0.5
+  for _ in 0..3 {
+    year = glacier.advance([1.0, -0.333333, -2.0, 0.0], [0.0; 4])
+    expect year.ice.snow == -1_333_333 and year.sea_level.snow.is_near(0.0000674575, 5e-11)
+  }
+
+  expect units_in(glacier.profile()) == 2_396_000_001
+}
+
+test "a negative snowfall is rounded to the nearest micrometer" {
+  (snowfall, units) = each((-0.0000016, -2), (-0.0000004, 0))
+  var glacier = walled(100.0, 50.0)
+  expect glacier.advance([snowfall, 0.0], [0.0; 2]).ice.snow == units
+}
+
+test "a snowfall below -100 km or a negative ocean melt is refused, and changes nothing" {
+  var glacier = walled(100.0, 50.0)
+  expect glacier.advance([-100_001.0, 0.0], [0.0; 2]) fails :bad_snowfall(0)
+  expect glacier.advance([-2.0, 0.0], [-1.0, 0.0]) fails :bad_ocean_melt(0)
+  expect glacier == walled(100.0, 50.0)
+}
+
+test "a negative snowfall takes only the ice that's there, and the rest isn't owed later" {
+  var glacier = walled(100.0, 50.0)
+  year = glacier.advance([each(-50.0, -50.000001, -100_000.0); 2], [0.0; 2])
+  expect year.ice.snow == -50_000_000 and year.above_flotation.snow == -50_000_000
+  expect year.profile.points.all(point => point.cover == :land)
+
+  expect glacier.advance([-2.0; 2], [0.0; 2]).ice.snow == 0
+  expect glacier.advance([1.0, 0.0], [0.0; 2]).ice.closing == 1_000_000
+}
+
+test "melting the top of a shelf doesn't raise the sea, and comes before the ocean's melt" {
+  // The ice on the wall holds the shelf.
+  (snowfall, snow, melt) = each((-2.0, -2_000_000, -10_000_000), (-15.0, -15_000_000, -5_000_000))
+  var glacier = glacier_of([-300.0, 5000.0], [20.0, 0.000001])
+  year = glacier.advance([snowfall, 0.0], [10.0; 2])
+  expect year.ice.snow == snow and year.ice.melt == melt and year.ice.icebergs == 0
+  expect year.sea_level.snow == 0.0 and year.sea_level.total == 0.0
+}
+
+test "ice that's thinned until it floats raises the sea only by what was above flotation" {
+  var glacier = walled(-917.0, 1030.0)
+  year = glacier.advance([-5.0, 0.0], [0.0; 2])
+  expect year.ice.snow == -5_000_000 and year.above_flotation.snow == -2_000_000
+  expect year.sea_level.total.is_near(0.000101186, 5e-10)
+
+  // Nothing holds it then.
+  expect year.ice.icebergs == -1_025_000_000
 }

@@ -27,6 +27,35 @@ test "snow can't overfill a column" {
   expect add_snow(edit columns, [1, 1], whole_year) fails TooThick { cell: 1 }
 }
 
+test "a negative snowfall takes grounded and floating ice, and counts only what was there" {
+  var columns = one_of_each()
+  expect add_snow(edit columns, [-70 * meter; 4], whole_year)
+    == Change { ice: -140 * meter, above_flotation: -70 * meter }
+  expect add_snow(edit columns, [-70 * meter; 4], whole_year)
+    == Change { ice: -100 * meter, above_flotation: -70 * meter }
+  expect columns.map(each => each.thickness / meter) == [0, 360, 0, 0]
+}
+
+test "a negative snowfall that floats grounded ice counts only until the moment that it lifts" {
+  var columns = [column_of(-917, 1030)]
+  change = add_snow(edit columns, [-5 * meter], whole_year)
+  expect change == Change { ice: -5 * meter, above_flotation: -2 * meter }
+}
+
+test "a year cut anywhere takes all of a negative snowfall" (
+  amount: Thickness,
+  cuts: List<Second>,
+) {
+  var columns = [column_of(0, 100_000)], start: Second = 0
+  for end in cuts.sorted() + [seconds_per_year] {
+    span = Span { start, end }
+    expect add_snow(edit columns, [-amount], span).ice == -span.part_of(amount)
+    start = end
+  }
+
+  expect columns[0].thickness == max_height - amount
+}
+
 test "the ocean melts only floating ice, and counts only what was there" {
   var columns = one_of_each()
   expect melt(edit columns, [70 * meter; 4], whole_year) == Change { ice: -70 * meter }

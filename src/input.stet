@@ -1,6 +1,7 @@
 // What the caller supplies, and why it may be refused.
 
 import ./calving { CalvingThickness }
+import ./climate { Snowfall }
 import ./column { Column, Elevation, Thickness, max_cells, max_height, micrometers_per_meter }
 import ./forces { Valley }
 
@@ -47,7 +48,7 @@ export fn Problem.message(self) -> Text {
     :bad_calving_thickness => "the calving thickness must be from a micrometer to 100 km"
     :bad_bed(cell) => "the bed in cell {cell} must be within 100 km of sea level"
     :bad_thickness(cell) => "the thickness in cell {cell} must be from 0 to 100 km"
-    :bad_snowfall(cell) => "the snowfall in cell {cell} must be from 0 to 100 km a year"
+    :bad_snowfall(cell) => "the snowfall in cell {cell} must be from -100 km to 100 km a year"
     :bad_ocean_melt(cell) => "the ocean melt in cell {cell} must be from 0 to 100 km a year"
     :too_thick(cell) => "the ice in cell {cell} would be over 100 km thick"
     :too_fast => "the ice moves too fast for cells this short"
@@ -83,6 +84,10 @@ pub spec fn are_valid_amounts(amounts: [F64], cells: Int) -> Bool {
   amounts.size == cells and every amount in amounts { is_thickness(amount) }
 }
 
+pub spec fn is_valid_snowfall(amounts: [F64], cells: Int) -> Bool {
+  amounts.size == cells and every amount in amounts { is_valid_length(amount, -100_000_000_000) }
+}
+
 pub spec fn are_valid_columns(bed: [F64], thickness: [F64]) -> Bool {
   1 <= bed.size <= 1_000_000
     and are_valid_amounts(thickness, bed.size)
@@ -90,7 +95,7 @@ pub spec fn are_valid_columns(bed: [F64], thickness: [F64]) -> Bool {
 }
 
 // These say that what was read is what the caller supplied.
-pub spec fn amounts_match(units: [Thickness], amounts: [F64]) -> Bool {
+pub spec fn amounts_match(units: [Int], amounts: [F64]) -> Bool {
   units.size == amounts.size and every i, amount in amounts { in_units(amount) == units[i] }
 }
 
@@ -131,15 +136,24 @@ pub fn read_columns(bed: [F64], thickness: [F64]) -> List<Column> fails Problem 
   })
 }
 
-// Reads a year's amount of ice for each cell. `problem` names the failure for a bad one.
-pub fn read_yearly(amounts: [F64], cells: Int, problem: fn(Int) -> Problem) -> List<Thickness>
-    fails Problem {
+pub fn read_snowfall(amounts: [F64], cells: Int) -> List<Snowfall> fails Problem {
+  claim if succeeds { result.size == cells }
+  claim succeeds == is_valid_snowfall(amounts, cells)
+  claim if succeeds { amounts_match(result, amounts) }
+
+  if amounts.size != cells { fail :sizes_differ }
+
+  // A snowfall has the same range as an elevation.
+  List.filled_by(cells, i => to_elevation(amounts[i]) else fail Problem.bad_snowfall(i))
+}
+
+pub fn read_ocean_melt(amounts: [F64], cells: Int) -> List<Thickness> fails Problem {
   claim if succeeds { result.size == cells }
   claim succeeds == are_valid_amounts(amounts, cells)
   claim if succeeds { amounts_match(result, amounts) }
 
   if amounts.size != cells { fail :sizes_differ }
-  List.filled_by(cells, i => to_thickness(amounts[i]) else fail problem(i))
+  List.filled_by(cells, i => to_thickness(amounts[i]) else fail Problem.bad_ocean_melt(i))
 }
 
 fn to_elevation(meters: F64) -> Elevation? {

@@ -16,7 +16,8 @@ test "a bad number is reported with its cell" {
   bad = each(100_000.1, -100_000.1, F64.nan(), F64.infinity())
   expect read_columns([0.0, bad], [0.0, 0.0]) fails :bad_bed(1)
   expect read_columns([0.0, 0.0], [bad, 0.0]) fails :bad_thickness(0)
-  expect read_yearly([0.0, bad], 2, cell => :bad_snowfall(cell)) fails :bad_snowfall(1)
+  expect read_snowfall([0.0, bad], 2) fails :bad_snowfall(1)
+  expect read_ocean_melt([0.0, bad], 2) fails :bad_ocean_melt(1)
   expect read_columns([-1.0], [-0.000001]) fails :bad_thickness(0)
 }
 
@@ -25,7 +26,8 @@ test "the arrays must fit the bed" {
   expect read_columns([], []) fails :bad_cell_count
   expect read_columns(too_many, too_many) fails :bad_cell_count
   expect read_columns([0.0], [0.0, 0.0]) fails :sizes_differ
-  expect read_yearly([0.0], 2, cell => :bad_snowfall(cell)) fails :sizes_differ
+  expect read_snowfall([0.0], 2) fails :sizes_differ
+  expect read_ocean_melt([0.0], 2) fails :sizes_differ
 }
 
 test "a column that's given back in meters is the same column" (cell: Column) {
@@ -39,7 +41,13 @@ test "a length is rounded to the nearest micrometer, and may be as much as 100 k
 
 test "the first of several bad cells is the one that's reported" {
   expect read_columns([0.0; 3], [0.0, -1.0, -1.0]) fails :bad_thickness(1)
-  expect read_yearly([0.0, -1.0, -1.0], 3, cell => :bad_snowfall(cell)) fails :bad_snowfall(1)
+  expect read_snowfall([-1.0, -100_001.0, -100_001.0], 3) fails :bad_snowfall(1)
+  expect read_ocean_melt([0.0, -1.0, -1.0], 3) fails :bad_ocean_melt(1)
+}
+
+test "a snowfall may be 100 km either way, and not a micrometer more" {
+  expect read_snowfall([-100_000.0, 100_000.0], 2) == [-max_height, max_height]
+  expect read_snowfall([each(-100_000.000001, 100_000.000001)], 1) fails :bad_snowfall(0)
 }
 
 test "a message names what's at fault" {
@@ -53,7 +61,7 @@ test "a message names what's at fault" {
     (Problem.bad_calving_thickness, "the calving thickness"),
     (Problem.bad_bed(7), "the bed in cell 7 "),
     (Problem.bad_thickness(7), "the thickness in cell 7 "),
-    (Problem.bad_snowfall(7), "the snowfall in cell 7 "),
+    (Problem.bad_snowfall(7), "the snowfall in cell 7 must be from -100 km to 100 km a year"),
     (Problem.bad_ocean_melt(7), "the ocean melt in cell 7 "),
     (Problem.too_thick(7), "cell 7 would be over 100 km thick"),
     (Problem.too_fast, "too fast"),

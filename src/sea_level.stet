@@ -9,7 +9,7 @@ const ocean_area = 3.625e14
 // The rise in global mean sea level, in millimeters, by the process that took ice from above
 // flotation. A fall is negative.
 pub data SeaLevel {
-  // Snow that stays on grounded ice lowers the sea.
+  // Snow that stays on grounded ice lowers the sea, and a negative snowfall there raises it.
   snow: F64,
   // Ice raises the sea when it flows off the bed and starts to float.
   flow: F64,

@@ -1,7 +1,7 @@
 // Runs a year in steps that are short enough for the flow to be stable.
 
 import ./calving { CalvingThickness }
-import ./climate { Second, Span, max_per_second, seconds_per_year }
+import ./climate { Second, Snowfall, Span, seconds_per_year }
 import ./column { Column, Thickness, has_same_bed, max_cells }
 import ./forces { Valley }
 import ./ledger { Changes }
@@ -19,14 +19,15 @@ pub data TooFast {}
 pub data Conditions {
   valley: Valley,
   calving_thickness: CalvingThickness,
-  snowfall: List<Thickness>,
+  snowfall: List<Snowfall>,
   ocean_melt: List<Thickness>,
 }
 
-// Only snow adds ice, flow neither adds nor removes any, and melt doesn't raise the sea. These
-// are the changes in the year's first `seconds`.
-spec fn is_physical(changes: Changes, seconds: Int) -> Bool {
-  0 <= changes.snow.above_flotation <= changes.snow.ice <= max_cells * seconds * max_per_second
+// Only snow adds ice, flow neither adds nor removes any, and ocean melt doesn't raise the sea.
+// These are the changes in the year's first `seconds`.
+spec fn is_physical(changes: Changes, snowfall: [Snowfall], seconds: Int) -> Bool {
+  climate.follows_signs(changes.snow, snowfall)
+    and climate.is_within_reach(changes.snow, max_cells, seconds)
     and changes.flow.ice == 0
     and changes.melt.ice <= changes.melt.above_flotation == 0
     and changes.icebergs.ice <= changes.icebergs.above_flotation <= 0
@@ -85,7 +86,8 @@ pub fn run_year(edit columns: [Column], first: Motion, conditions: Conditions) -
   proved require motion.never_climbs(columns, first.speeds) and conditions.valley.cell_length > 0.0
 
   claim if succeeds {
-    result.explains(old columns, columns) and is_physical(result, seconds_per_year)
+    result.explains(old columns, columns)
+      and is_physical(result, conditions.snowfall, seconds_per_year)
   }
 
   claim if succeeds { calving.is_all_held(columns, conditions.calving_thickness) }
@@ -95,7 +97,8 @@ pub fn run_year(edit columns: [Column], first: Motion, conditions: Conditions) -
 
   var changes = Changes {}, moving = copy first, now: Second = 0
   for _ in 0..max_steps {
-    invariant changes.explains(old columns, columns) and is_physical(changes, now)
+    invariant changes.explains(old columns, columns)
+      and is_physical(changes, conditions.snowfall, now)
     invariant is_booked(changes) and has_run_until(now)
     invariant has_same_bed(columns, old columns)
 
@@ -125,7 +128,10 @@ fn run_step(edit columns: [Column], speeds: [F64], conditions: Conditions, span:
   proved require motion.never_climbs(columns, speeds) and conditions.valley.cell_length > 0.0
 
   claim if succeeds { result.explains(old columns, columns) }
-  claim if succeeds { is_physical(result, span.end - span.start) }
+  claim if succeeds {
+    is_physical(result, conditions.snowfall, span.end - span.start)
+  }
+
   claim if succeeds { is_booked(result) and has_run_until(span.end) }
   claim if succeeds { has_same_bed(columns, old columns) }
   claim if succeeds { calving.is_all_held(columns, conditions.calving_thickness) }

@@ -1,7 +1,7 @@
 import ./column { micrometers_per_meter }
 import ./helpers { column_of }
 
-fn year_of(edit columns: [Column], snowfall: Thickness, ocean_melt: Thickness) -> Changes {
+fn year_of(edit columns: [Column], snowfall: Snowfall, ocean_melt: Thickness) -> Changes {
   conditions = Conditions {
     valley: Valley.new(200.0, 20_000.0, 1e-17, 20_000.0),
     calving_thickness: 100 * micrometers_per_meter,
@@ -35,8 +35,12 @@ test "a shelf loses ice to both melt and icebergs, and neither raises the sea" {
 }
 
 fn without_climate(valley: Valley, cells: Int) -> Conditions {
-  nothing = List.filled(cells, Thickness(0))
-  Conditions { valley, calving_thickness: 1, snowfall: nothing, ocean_melt: nothing }
+  Conditions {
+    valley,
+    calving_thickness: 1,
+    snowfall: List.filled(cells, 0),
+    ocean_melt: List.filled(cells, 0),
+  }
 }
 
 test "slow ice travels as far in a year as its speed says" {

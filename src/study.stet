@@ -113,7 +113,7 @@ export fn Study.new(start: Glacier, usual_snowfall: [F64], usual_melt: [F64]) ->
     fails Problem {
   // The usual climate is refused just when a year with it would be called bad.
   claim succeeds
-    == (input.are_valid_amounts(usual_snowfall, start.columns.size)
+    == (input.is_valid_snowfall(usual_snowfall, start.columns.size)
       and input.are_valid_amounts(usual_melt, start.columns.size))
 
   claim if succeeds {
@@ -131,8 +131,8 @@ export fn Study.new(start: Glacier, usual_snowfall: [F64], usual_melt: [F64]) ->
   claim if succeeds { result.change(start) == 0 }
   claim if succeeds { result.had_usual_snowfall and result.had_usual_melt }
 
-  _ = input.read_yearly(usual_snowfall, start.columns.size, cell => :bad_snowfall(cell))
-  _ = input.read_yearly(usual_melt, start.columns.size, cell => :bad_ocean_melt(cell))
+  _ = input.read_snowfall(usual_snowfall, start.columns.size)
+  _ = input.read_ocean_melt(usual_melt, start.columns.size)
   Study {
     usual_snowfall,
     usual_melt,

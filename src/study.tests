@@ -42,8 +42,9 @@ test "more snow and more melt each have a part, and so do the two together" {
 test "a usual climate is checked like a year's" {
   expect Study.new(walled(), [0.0], [0.0; 2]) fails :sizes_differ
   expect Study.new(walled(), [0.0; 2], [0.0; 3]) fails :sizes_differ
+  expect Study.new(walled(), [0.0, -1.0], [0.0, -1.0]) fails :bad_ocean_melt(1)
 
-  bad = each(-1.0, 100_001.0, F64.infinity(), 0.0 / 0.0)
+  bad = each(-100_001.0, 100_001.0, F64.infinity(), 0.0 / 0.0)
   expect Study.new(walled(), [0.0, bad], [bad, 0.0]) fails :bad_snowfall(1)
   expect Study.new(walled(), [0.0; 2], [0.0, bad]) fails :bad_ocean_melt(1)
 }
