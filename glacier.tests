@@ -10,7 +10,10 @@ fn sample() -> Glacier {
 
 fn units_in(shown: Profile) -> Int { shown.points.sum(point => point.ice_units) }
 
-test "the ledger matches the profiles, year after year" (years: [(u8, u8); 4]) {
+// A snowfall in sevenths of a meter a year.
+type Sevenths = Int where -255 <= it <= 255
+
+test "the ledger matches the profiles, year after year" (years: [(Sevenths, u8); 4]) {
   var glacier = sample(), rise = 0.0
   first = units_in(glacier.profile())
   for (snow, melt) in years {

@@ -28,6 +28,21 @@ test "extra snow on still ice is blamed on snowfall alone" {
   expect blame.drift.millimeters.is_near(-0.0000758897, 1e-10)
 }
 
+test "a negative snowfall is blamed on snowfall, or on drift as far as it's usual" {
+  (usual, drift, snowfall, millimeters, thickness, change) = each(
+    (0.5, 1_500_000, -7_500_000, 0.000379448, 46.0, -4_000_000),
+    (-1.0, -3_000_000, -3_000_000, 0.000151779, 40.0, -10_000_000),
+  )
+
+  var study = Study.new(walled(), [usual, 0.0], [0.0; 2])
+  blame = study.run(3, [-2.0, 0.0], [0.0; 2]).blame
+  expect blame.units() == [drift, 0, snowfall, 0]
+  expect blame.snowfall.millimeters.is_near(millimeters, 5e-10)
+
+  outlook = study.outlook(4)
+  expect outlook.profile.points[0].thickness == thickness and outlook.change.units == change
+}
+
 test "more snow and more melt each have a part, and so do the two together" {
   var study = Study.new(marine(), [0.5; cells], [10.0; cells])
   for _ in 0..4 {
@@ -84,7 +99,8 @@ test "a mixed run can be refused alone, and the study is then as it was" {
 
 // An amount is in tenths of a meter a year. There are few, so that climates often share one.
 type Tenths = Int where 0 <= it <= 3
-data Climate { snowfall: Tenths, melt: Tenths }
+type SignedTenths = Int where -3 <= it <= 3
+data Climate { snowfall: SignedTenths, melt: Tenths }
 
 // Both vary along the bed.
 fn Climate.snow(self) -> List<F64> { List.filled_by(cells, i => F64(@snowfall * (20 - i)) / 10.0) }

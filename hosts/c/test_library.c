@@ -95,6 +95,24 @@ static void test_the_largest_glacier_is_counted_exactly(void) {
   glacier_drop_Glacier(&glacier);
 }
 
+static void test_the_largest_negative_snowfall_is_counted_exactly(void) {
+  enum { cells = 1000000 };
+  static double bed[cells], ice[cells], snow[cells], zeros[cells];
+  for (int i = 0; i < cells; i++) {
+    ice[i] = 100000;
+    snow[i] = -100000;
+  }
+
+  // A wall of rock keeps the rest of the ice still.
+  bed[cells - 1] = 100000;
+  ice[cells - 1] = 0;
+
+  glacier_Glacier glacier = make(glacier_default_settings(1000, 20000), bed, ice, cells);
+  glacier_Ledger ledger = run(&glacier, snow, zeros, cells, 1);
+  CHECK(ledger.snow == -INT64_C(99999900000000000) && ledger.closing == 0);
+  glacier_drop_Glacier(&glacier);
+}
+
 static void test_the_largest_study_is_counted_exactly(void) {
   enum { cells = 1000000 };
   static double most[cells], zeros[cells];
@@ -218,6 +236,11 @@ static void test_ragged_ice_on_a_rough_bed_keeps_the_rules(int seed) {
 
   glacier_Glacier glacier = make(settings, bed, ice, cells);
   run(&glacier, snow, melt, cells, 100);
+
+  // Then the air warms, and melts the top of about half of the cells.
+  for (int i = 0; i < cells; i++)
+    if (drand48() < 0.5) snow[i] = -draw(1e-5, 200);
+  run(&glacier, snow, melt, cells, 50);
   glacier_drop_Glacier(&glacier);
 }
 
@@ -236,6 +259,7 @@ int main(void) {
   test_a_glacier_grows_from_snow_until_it_sheds_icebergs();
   test_a_refusal_names_its_cell_and_leaves_the_glacier_usable();
   test_the_largest_glacier_is_counted_exactly();
+  test_the_largest_negative_snowfall_is_counted_exactly();
   test_the_largest_study_is_counted_exactly();
   test_a_pinned_shelf_and_the_basin_flow_alike_in_very_short_cells();
   test_the_grounding_line_settles_where_theory_puts_it(30000);
