@@ -59,7 +59,8 @@ static const char *add_station(Draft *draft, Station station) {
 }
 
 static const char *check_climate(Climate climate) {
-  if (!is_amount_of_ice(climate.snowfall)) return "the snowfall must be from 0 to 100 km a year";
+  if (!is_amount_of_ice(fabs(climate.snowfall)))
+    return "the snowfall must be from -100 km to 100 km a year";
   if (!is_amount_of_ice(climate.ocean_melt)) return "the ocean melt must be from 0 to 100 km a year";
   return NULL;
 }

@@ -184,7 +184,7 @@ refused 's/1300/0.5/' 'the years must be a whole number'
 refused '/^period/d' 'a scenario needs'
 refused 's/^cell_length.*/cell_length 0.01/' 'too few or too many cells'
 refused '/^width/d' 'the width must be above 0'
-refused 's/0\.55/-1/' 'bad.txt:17: the snowfall must be'
+refused 's/0\.55/-100001/' 'bad.txt:17: the snowfall must be'
 refused 's/^width.*/width/' 'bad.txt:5: unknown name, or the wrong count'
 refused 's/^width.*/width 1 2/' 'bad.txt:5: unknown name, or the wrong count'
 refused 's/^width.*/width nan/' 'bad.txt:5: expected a number'
@@ -208,6 +208,29 @@ refused_at "$work/bad.txt" 6 'the ocean melt must be from 0 to 100 km a year'
 sed 's/-600 0/-600 -50/' "$work/plain.txt" > "$work/bad.txt"
 refused_at "$work/bad.txt" 4 'the thickness must be from 0 to 100 km'
 
+# Writes thaw.txt, which has four cells of ice on land, two years of snow, and then these lines.
+thaw_with() {
+  printf '%s\n' 'cell_length 1000' 'width 20000' 'point 0 100 60' 'point 4000 100 60' \
+    'period 2 0.5 1' "$@" > "$work/thaw.txt"
+}
+
+# A negative snowfall takes ice, and raises the sea under snow.
+thaw_with 'period 3 -1 1'
+run thaw "$work/thaw.txt"
+expect_warning thaw 'year 1'
+awk -F, '$5 == "-4000000" && $9 == "0.000202372" { years = years $1 } END { exit years != 345 }' \
+  "$work/thaw.csv" || { echo "thaw: expected years 3 to 5 to lose a meter each" >&2; exit 1; }
+
+thaw_with 'period 3 -100001 1'
+refused_at "$work/thaw.txt" 6 'the snowfall must be from -100 km to 100 km a year'
+thaw_with 'period 3 -1 -1'
+refused_at "$work/thaw.txt" 6 'the ocean melt must be from 0 to 100 km a year'
+
+# A spin-up can melt all of the ice, and the first year then starts from bare land.
+thaw_with 'spin_up 2 -40 0'
+run thaw "$work/thaw.txt"
+grep -q '^1,,4000,2000000,2000000,' "$work/thaw.csv"
+
 mark=$(printf '\357\273\277')  # A UTF-8 byte-order mark.
 { printf %s "$mark"; cat "$work/plain.txt"; } > "$work/marked.txt"
 run marked "$work/marked.txt"
@@ -227,18 +250,20 @@ for at in $(awk '{ sub(/#.*/, "") } NF == 2 { print NR }' $full); do
   done
 done
 
-# Any amount of ice is refused on its own line, just if it's outside 0 to 100 km. With a good one,
-# reading goes on to a bad line at the file's end.
+# Any amount of ice is refused on its own line, just if it's outside 0 to 100 km, or for a snowfall,
+# -100 km to 100 km. With a good one, reading goes on to a bad line at the file's end.
 awk '
   $1 == "point" { print NR, 4, "thickness" }
   $1 == "spin_up" || $1 == "period" { print NR, 3, "snowfall"; print NR, 4, "ocean melt" }
 ' $full | while read -r at field name; do
-  for amount in -1e300 -50 -1e-9 -0 0 1e-9 100000 100000.0000001 1e300; do
+  for amount in -1e300 -100000.0000001 -100000 -50 -1e-9 -0 0 1e-9 100000 100000.0000001 1e300; do
     awk -v at=$at -v field=$field -v amount=$amount '
       NR == at { $field = amount "" } { print } END { print "nonsense" }
     ' $full > "$work/bad.txt"
-    case $amount in
-      -0 | 0 | 1e-9 | 100000) refused_at "$work/bad.txt" $((last + 1)) 'unknown name' ;;
+    case $name:$amount in
+      *:-0 | *:0 | *:1e-9 | *:100000 | snowfall:-100000 | snowfall:-50 | snowfall:-1e-9)
+        refused_at "$work/bad.txt" $((last + 1)) 'unknown name' ;;
+      snowfall:*) refused_at "$work/bad.txt" $at 'the snowfall must be from -100 km to 100 km' ;;
       *) refused_at "$work/bad.txt" $at "the $name must be from 0 to 100 km" ;;
     esac
   done

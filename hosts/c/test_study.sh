@@ -85,14 +85,16 @@ for line in 'usual' 'usual 1' 'usual 1 1 1'; do
 done
 
 # The usual amounts have a period's limits. With good ones, reading goes on to the next line.
-for amount in -1e300 -1e-9 100000.0000001; do
+for amount in -1e300 -100000.0000001 100000.0000001; do
   plain_with "usual $amount 1"
-  refused_at "$work/bad.txt" 6 'the snowfall must be from 0 to 100 km'
+  refused_at "$work/bad.txt" 6 'the snowfall must be from -100 km to 100 km'
+done
+for amount in -1e300 -1e-9 100000.0000001; do
   plain_with "usual 1 $amount"
   refused_at "$work/bad.txt" 6 'the ocean melt must be from 0 to 100 km'
 done
-for amount in 0 100000; do
-  plain_with "usual $amount $amount" nonsense
+for amounts in '0 0' '100000 100000' '-1e-9 1' '-100000 1'; do
+  plain_with "usual $amounts" nonsense
   refused_at "$work/bad.txt" 7 'unknown name'
 done
 
@@ -110,6 +112,12 @@ fails 1 'in run 2, with the usual climate, the ice in cell 0 would be over 100 k
 fails 1 'in the outlook from year 1, the ice moves too fast for cells this short' \
   "$glacier" "$work/bad.txt" > "$work/refused.csv"
 [ "$(grep -c '' "$work/refused.csv")" = 1 ]
+
+# The usual snowfall may be negative. The first cell loses a meter a year to it, and really two.
+{ cat "$work/walled.txt"; printf 'usual -1 0\nperiod 3 -2 0\nstop_in 1 1 1\n'; } > "$work/thaw.txt"
+run thaw "$work/thaw.txt"
+expect_cells thaw 3 blame_drift_mm 0.000151779,0,0.000151779,0
+expect_cells thaw 1 locked_in_mm 0.000202372
 
 # Writes stops.txt, which has this stop_in on line 5, its period on line 6, and then any other lines.
 with_stops() {
