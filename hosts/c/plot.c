@@ -84,14 +84,15 @@ static void shade(const Chart *chart, Range x, double y, const char *color) {
   end_line(chart);
 }
 
-// Shades the periods in which the ocean melts more than it does in the coolest one.
+// Shades the periods with a negative snowfall, or with more ocean melt than the coolest one has.
 static void shade_warm_periods(const Chart *chart, const Scenario *scenario) {
   double coolest = INFINITY, start = 0;
   for (size_t i = 0; i < scenario->period_count; i++)
     coolest = fmin(coolest, scenario->periods[i].climate.ocean_melt);
   for (size_t i = 0; i < scenario->period_count; i++) {
     Range years = {start, start + scenario->periods[i].years};
-    if (scenario->periods[i].climate.ocean_melt > coolest)
+    Climate climate = scenario->periods[i].climate;
+    if (climate.snowfall < 0 || climate.ocean_melt > coolest)
       shade(chart, years, chart->y.high, "#fde3d0");
     start = years.high;
   }

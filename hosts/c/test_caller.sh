@@ -214,12 +214,30 @@ thaw_with() {
     'period 2 0.5 1' "$@" > "$work/thaw.txt"
 }
 
-# A negative snowfall takes ice, and raises the sea under snow.
+# Expects each chart over time in thaw.txt's plot to shade just these spans of its five years.
+expect_shaded() {
+  run thaw "$work/thaw.txt" "$work/thaw.svg"
+  shaded=$(awk -F"[', ]" '
+    /, by year/ { printf "|" }
+    /#fde3d0/ { printf " %g-%g", ($(NF - 9) - 70) / 160, ($(NF - 3) - 70) / 160 }
+  ' "$work/thaw.svg")
+  [ "$shaded" = "$1" ] || { echo "thaw: expected $1 shaded, but got $shaded" >&2; exit 1; }
+}
+
+# A negative snowfall takes ice, raises the sea under snow, and is shaded as warm.
 thaw_with 'period 3 -1 1'
-run thaw "$work/thaw.txt"
+expect_shaded '| 2-5| 2-5'
 expect_warning thaw 'year 1'
 awk -F, '$5 == "-4000000" && $9 == "0.000202372" { years = years $1 } END { exit years != 345 }' \
   "$work/thaw.csv" || { echo "thaw: expected years 3 to 5 to lose a meter each" >&2; exit 1; }
+
+# A warm ocean is still shaded, and just once if the air is warm too. No snow at all isn't warm.
+thaw_with 'period 1 -1 2' 'period 1 -0 1' 'period 1 0.5 2'
+expect_shaded '| 2-3 4-5| 2-3 4-5'
+
+# Only the periods count, and a study's chart is shaded like the others.
+thaw_with 'period 2 0 1' 'period 1 -1e-9 1' 'spin_up 1 -1 1' 'usual -1 1'
+expect_shaded '| 4-5| 4-5| 4-5'
 
 thaw_with 'period 3 -100001 1'
 refused_at "$work/thaw.txt" 6 'the snowfall must be from -100 km to 100 km a year'
