@@ -23,13 +23,15 @@ If any ice leaves by the bed's end, the result depends on where you cut the bed 
 
 A *stretch* is an unbroken run of grounded cells, as long as it can be. The *main* one holds the most ice, and a tie goes to the one nearest the head. The grounding line is at its seaward end, and there's none if it ends on land. The front is where the unbroken ice that includes it ends, toward the sea. So the line can jump, when stretches join or part, or when another becomes the main one.
 
-Only ice above the thickness at which it would float can raise the sea. So melt and icebergs are how ice is lost, but the sea rises earlier, when that ice flows off the bed.
+Only ice above the thickness at which it would float can raise the sea. So ocean melt and icebergs are how the sea takes ice, but the sea rises earlier, when that ice flows off the bed.
 
-A scenario file has `cell_length` and `width`, `point` lines for the bed and a sketch of the ice, an optional `spin_up` that lets the sketch settle, and `period` lines for the climate. It may also set `softness`, `friction` and `calving_thickness`. Lengths are in meters, and snowfall and melt are in meters of ice a year. A repeated setting, or a thickness, snowfall or melt outside 0 to 100 km, is refused with the file's name and line, no table and an exit status of 1. A UTF-8 byte-order mark at the file's start is ignored. The caller won't write its plot over anything but an empty file or an earlier plot. Its source is in hosts/c/.
+Warm air melts a glacier from above, and a *negative snowfall* stands for that: it's the year's snow less what melts at the surface. A snowfall of -2 takes 2 m off the top of a cell's ice, spread through the year, and never more than is there. The ledger books it under snow as a negative amount, and in a study it's part of the snowfall. What it takes from above flotation raises the sea at once, under the cause snow, but thinning ice that already floats doesn't. The plot shades a period with a negative snowfall as warm, like one with a warm ocean. Ocean melt can't be negative.
+
+A scenario file has `cell_length` and `width`, `point` lines for the bed and a sketch of the ice, an optional `spin_up` that lets the sketch settle, and `period` lines for the climate. It may also set `softness`, `friction` and `calving_thickness`. Lengths are in meters, and snowfall and melt are in meters of ice a year. A repeated setting, a thickness or melt outside 0 to 100 km, or a snowfall outside -100 km to 100 km is refused with the file's name and line, no table and an exit status of 1. A UTF-8 byte-order mark at the file's start is ignored. The caller won't write its plot over anything but an empty file or an earlier plot. Its source is in hosts/c/.
 
 ## What's to blame, and what's locked in
 
-Melt scores zero among a year's causes of sea level, since the ice that it takes already floats. To find what the ocean is really to blame for, you need to know what would have happened without it. The line `usual SNOWFALL MELT` starts a *study* after the spin-up, which makes four runs from the same ice:
+Ocean melt scores zero among a year's causes of sea level, since the ice that it takes already floats. To find what the ocean is really to blame for, you need to know what would have happened without it. The line `usual SNOWFALL MELT` starts a *study* after the spin-up, which makes four runs from the same ice:
 
 1. The real climate, from the `period` lines.
 2. The usual climate.
@@ -103,10 +105,10 @@ These hold for every input, at the calls that C makes.
 - **The profile.** No thickness is ever negative. Each point's bed, base, surface and thickness in meters round back to the model's own micrometers.
 - **The line and the front.** There's a grounding line exactly when the main stretch has floating ice or open sea on its seaward side, and it's within half a cell of that edge. The front is just where the unbroken ice that includes that stretch ends. With no grounded ice, there's no line, and the front is that of the ice nearest the head.
 - **The ledger.** Each year's snow, melt and icebergs add up exactly to the change in the profile's ice, in whole units of a micrometer over one cell. Each entry is just what that cause changed.
-- **Snow and melt.** A year's steps share out exactly the amounts that you gave. In each step, snow lands everywhere but on the open sea, and the ocean melts only floating ice, up to what's there.
+- **Snow and melt.** A year's steps share out exactly the amounts that you gave, negative ones too. In each step, snow lands everywhere but on the open sea, a negative snowfall takes its share of any ice, and the ocean melts only floating ice. Both stop at what's there. A year's snow is never negative unless some cell's snowfall is.
 - **Calving.** It takes exactly the ice that nothing holds, going by your calving thickness, so never any from a grounded cell. A year ends with all of its floating ice held. The only other icebergs are ice that flows off the end of the bed, which may be held or grounded.
 - **The bed's end.** A year's `off_end_units` is exactly the ice that its steps moved past the last cell's seaward edge. It's never positive, and never more ice than the year's icebergs.
-- **Sea level.** The causes add up exactly to the change in the ice above flotation, and neither melt nor calving has any part in it. The year's figures and both running totals are a millimeter for each 362.5 gigatonnes, apart from rounding in the 13th digit.
+- **Sea level.** The causes add up exactly to the change in the ice above flotation, and neither ocean melt nor calving has any part in it. A negative snowfall raises the sea only by the ice that it takes from above flotation, so never by ice that already floats. The year's figures and both running totals are a millimeter for each 362.5 gigatonnes, apart from rounding in the 13th digit.
 - **Studies.** A usual climate is refused just when its amounts would be in a year. Each of the four runs goes exactly as a glacier would by itself, and a study returns run 1's year. It reports ice leaving by the bed's end just when some run has any.
 - **Blame.** The four parts are the differences given above, and add up exactly to the real change in whole units. Their millimeters are as exact as a year's. While every year's melt has been the very numbers given as usual, ocean and both are exactly zero, and likewise for snowfall and both.
 - **Outlooks.** The profile, the change and the report of the bed's end are just what the real glacier would come to in that many years of the usual climate. An outlook is refused only for a negative number, or for the problem that one of those years would have. It can't change the study.
@@ -122,7 +124,7 @@ Speeds are used only after a check that they balance the forces, at every step. 
 
 - The flow. Speeds match exact solutions for a shelf, a slab and a channel to 0.1%, and so does a shelf's thinning over a year. The slab is tried with several values of friction, softness, width and cell length. With 500 m cells, a settled grounding line is within 2% of Schoof's (2007) theory, whether it advances or retreats to get there.
 - That level ice on the bed stays still, and that a trace of snow on a cliff changes no other ice's speed.
-- That reasonable years aren't refused, on a thousand rough beds, and the limit of 100,000 steps. That the forces balance in short cells, on 70 smooth beds and one with a million cells.
+- That reasonable years aren't refused, on a thousand rough beds, with snow and then with surface melt, and the limit of 100,000 steps. That the forces balance in short cells, on 70 smooth beds and one with a million cells.
 - Which problem and which cell a glacier's refusal names, or that of a usual climate.
 - Each point's distance and speed, and the grounding line's place within that half a cell.
 - That a glacier rebuilt from its profile carries on exactly.
