@@ -105,7 +105,7 @@ These hold for every input, at the calls that C makes.
 - **The profile.** No thickness is ever negative. Each point's bed, base, surface and thickness in meters round back to the model's own micrometers.
 - **The line and the front.** There's a grounding line exactly when the main stretch has floating ice or open sea on its seaward side, and it's within half a cell of that edge. The front is just where the unbroken ice that includes that stretch ends. With no grounded ice, there's no line, and the front is that of the ice nearest the head.
 - **The ledger.** Each year's snow, melt and icebergs add up exactly to the change in the profile's ice, in whole units of a micrometer over one cell. Each entry is just what that cause changed.
-- **Snow and melt.** A year's steps share out exactly the amounts that you gave, negative ones too. In each step, snow lands everywhere but on the open sea, a negative snowfall takes its share of any ice, and the ocean melts only floating ice. Both stop at what's there. A year's snow is never negative unless some cell's snowfall is.
+- **Snow and melt.** A year's steps share out exactly the amounts that you gave, negative ones too. In each step, snow lands everywhere but on the open sea, a negative snowfall takes its share of any ice, and the ocean melts only floating ice. The last two stop at what's there. A year's snow is never negative unless some cell's snowfall is.
 - **Calving.** It takes exactly the ice that nothing holds, going by your calving thickness, so never any from a grounded cell. A year ends with all of its floating ice held. The only other icebergs are ice that flows off the end of the bed, which may be held or grounded.
 - **The bed's end.** A year's `off_end_units` is exactly the ice that its steps moved past the last cell's seaward edge. It's never positive, and never more ice than the year's icebergs.
 - **Sea level.** The causes add up exactly to the change in the ice above flotation, and neither ocean melt nor calving has any part in it. A negative snowfall raises the sea only by the ice that it takes from above flotation, so never by ice that already floats. The year's figures and both running totals are a millimeter for each 362.5 gigatonnes, apart from rounding in the 13th digit.
