@@ -98,21 +98,21 @@ dist/c/glacier.h describes every field. To save a run, keep the profile's thickn
 
 ## What's proved
 
-These hold for every input, at the calls that C makes.
+These hold for every input, at the calls that C makes. `stet prove` checks them. `make` doesn't, which is why its glacier.h calls them "not proved".
 
 - **Input.** Bad input is refused, and good input is never called bad. A glacier has the cell length that you gave it, and your bed, ice and calving thickness to the nearest micrometer, and its bed and settings never change. Good input may still be refused as too thick, too fast or impossible to balance, and how seldom that happens is only tested.
 - **Floating.** Ice is reported as floating exactly when it weighs less than the seawater that would reach down to the bed. It then displaces its own weight, to within a micrometer.
 - **The profile.** No thickness is ever negative. Each point's bed, base, surface and thickness in meters round back to the model's own micrometers.
 - **The line and the front.** There's a grounding line exactly when the main stretch has floating ice or open sea on its seaward side, and it's within half a cell of that edge. The front is just where the unbroken ice that includes that stretch ends. With no grounded ice, there's no line, and the front is that of the ice nearest the head.
 - **The ledger.** Each year's snow, melt and icebergs add up exactly to the change in the profile's ice, in whole units of a micrometer over one cell. Each entry is just what that cause changed.
-- **Snow and melt.** A year's steps share out exactly the amounts that you gave, negative ones too. In each step, snow lands everywhere but on the open sea, a negative snowfall takes its share of any ice, and the ocean melts only floating ice. The last two stop at what's there. A year's snow is never negative unless some cell's snowfall is.
-- **Calving.** It takes exactly the ice that nothing holds, going by your calving thickness, so never any from a grounded cell. A year ends with all of its floating ice held. The only other icebergs are ice that flows off the end of the bed, which may be held or grounded.
+- **Snow and melt.** A year is run in steps, whose shares add up to exactly the amounts that you gave, negative ones too. That they're spread evenly through the year is only tested. Snow lands everywhere but on the open sea. A negative snowfall thins any ice, the ocean melts only floating ice, and neither takes more than is there. The ledger's snow is never negative unless some cell's snowfall is.
+- **Calving.** Floating ice is *held* if it touches grounded ice, or is joined to some by ice of at least your calving thickness. Calving takes exactly the floating ice that isn't held, and no year ends with any left. The only other icebergs are ice that flows off the end of the bed, which may be held or grounded.
 - **The bed's end.** A year's `off_end_units` is exactly the ice that its steps moved past the last cell's seaward edge. It's never positive, and never more ice than the year's icebergs.
-- **Sea level.** The causes add up exactly to the change in the ice above flotation, and neither ocean melt nor calving has any part in it. A negative snowfall raises the sea only by the ice that it takes from above flotation, so never by ice that already floats. The year's figures and both running totals are a millimeter for each 362.5 gigatonnes, apart from rounding in the 13th digit.
-- **Studies.** A usual climate is refused just when its amounts would be in a year. Each of the four runs goes exactly as a glacier would by itself, and a study returns run 1's year. It reports ice leaving by the bed's end just when some run has any.
-- **Blame.** The four parts are the differences given above, and add up exactly to the real change in whole units. Their millimeters are as exact as a year's. While every year's melt has been the very numbers given as usual, ocean and both are exactly zero, and likewise for snowfall and both.
-- **Outlooks.** The profile, the change and the report of the bed's end are just what the real glacier would come to in that many years of the usual climate. An outlook is refused only for a negative number, or for the problem that one of those years would have. It can't change the study.
-- **Failure.** A year that's refused leaves the glacier or the study as it was. A study's is refused just when a run's is, and names the first such run and its problem. No call panics, and each year and outlook ends. Running out of memory still aborts the program, unless you use `glacier_TRY`.
+- **Sea level.** The causes add up exactly to the change in the ice above flotation. Ocean melt never raises the sea, and icebergs do only when grounded ice flows off the bed's end. A negative snowfall raises it only by what it takes from above flotation, so never by ice that already floats. The year's figures, `sea_level_so_far` and `ice_lost_so_far` are a millimeter for each 362.5 gigatonnes, apart from rounding in the 13th digit.
+- **Studies.** A usual climate is refused just when a year would call its amounts bad. In each of the four runs, the ice goes exactly as a glacier's would by itself. A study reports ice leaving by the bed's end just when some run has any. It returns run 1's year, but that every figure in it is passed on unchanged is only tested.
+- **Blame.** The four parts are the differences given above, and add up exactly to the real change in whole units. Their millimeters are as exact as a year's. As long as every year's melt has been exactly the usual numbers, the parts *ocean* and *both* are exactly zero. If every year's snowfall has, so are *snowfall* and *both*.
+- **Outlooks.** The profile, the change and the report of the bed's end are just what the real glacier would come to in that many years of the usual climate. An outlook is refused only for a negative number of years, or for the problem that one of those years would have. It can't change the study.
+- **Failure.** A year that's refused leaves the glacier or the study as it was. A study's year is refused just when one of its runs' is, and the refusal names the first such run and its problem. No call panics, and each year and outlook ends. Running out of memory still aborts the program, unless you use `glacier_TRY`.
 
 The proofs know that flow loses no ice, and that no speed carries ice onto rock that stands above that ice's surface. They don't know how much it moves, or that it otherwise goes downhill.
 
@@ -133,6 +133,6 @@ Speeds are used only after a check that they balance the forces, at every step. 
 
 The timing of a retreat depends on the grid more than its outcome does. In the basin, year 300 has the grounding line at 101 km with 500 m cells and 107 km with 125 m ones, while the final sea levels differ by under 2%. The jump in its locked-in rise comes up to a decade later with the shorter cells. Halve the cell length before you trust a date. That takes two to four times as long: the first year of the basin's spin-up takes a twentieth of a second with 10,000 cells, and five seconds with 100,000.
 
-Use short cells, too, where a shelf meets steep rock. If the bed rises by hundreds of meters from one cell to the next there, the shelf can push ice tens of meters above its own surface.
+Use short cells, too, where a shelf meets steep rock. If the bed rises by hundreds of meters from one cell to the next there, the shelf can push ice tens of meters above its own surface, and over 200 m at a step of a kilometer. Short cells help only if they spread that rise over several cells, so give such rock a slope.
 
 Any grounded ice, however thin, holds a shelf. So 300 m of floating ice that would drift away from a bare cliff stays if a micrometer of snow lies on the top.
