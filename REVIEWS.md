@@ -42,3 +42,36 @@ I planted five slips in a copy. The prover caught a panic in a study's message, 
 
 - `Span.part_of` gives a year's whole snow and melt at its start. The claims fix the total, and not that it's spread evenly.
 - `advanced`, in src/study.stet, returns a year whose `sea_level_so_far` is its `ice_lost_so_far`. The claim that a study returns run 1's year goes through that same helper.
+
+## 2027-01-09, at 7b51586
+
+I looked where the review above didn't, and found one bug in the model and two small ones in the plot. The code hasn't changed since that review, so its two bugs still stand.
+
+### Bugs, worst first
+
+1. **Floating ice that's near grounding can escape the ocean's melt and run aground, however warm the sea is.** A study then gives the ocean too little of the blame, with no warning.
+   - Input: `cell_length 2000`, `width 2000`, `point 0 600 0`, `point 10000 -50 0`, `point 100000 -250 0`, `spin_up 3000 0.3 1`, `period 200 0.3 10` and `usual 0.3 1`. The spin-up leaves the last cell of ice afloat, 102.1 m thick, where it would ground at 103.4 m.
+   - Right answer: flow and snow bring that cell 1.4 m a year and the ocean takes 10, so it ends year 1 afloat at 93.6 m. In year 200 the line is at 28,000 m, and `blame_ocean_mm` is 0.00455. The library gives just that if each year is cut into 12, 50 or 365 parts, by scaling the climate, softness and friction. So does the caller with `spin_up 2999`.
+   - What it did: none of that cell melts. It ends year 1 grounded at 103.5 m, and the line *advances* from 28,980 to 30,000 m and stays. `blame_ocean_mm` in year 200 is 0.00079, a sixth of the right answer. It's the same with a melt of 1000.
+   - A smaller input: in the library, with the default settings and cells of 1,000 by 20,000 m, bed -200, -300, 5000 has ice 236.28, 336, 0. The snowfall is 0.5, 0.5, 0 and the melt is 30. The floating cell should thin to 306.5 m in a year, and does if an unrelated fast glacier lies beyond the wall. Alone, it grows to 336.5 m, and a century passes with no melt at all.
+   - How often: on 325 drawn glaciers in shallow seas, cutting each year into 50 changed the ocean's blame by 0.7% in the median, and by over 8% in one in twenty. It changes the supplied scenarios' final rise by under 2%.
+2. **The plot draws a cliff and open sea at the glacier's head.**
+   - Input: `cell_length 1000`, `width 20000`, `point 0 500 100`, `point 3000 200 0`, `point 4000 -100 0`, `point 9000 -600 0` and `period 20 0.5 1`.
+   - Right answer: rock about 500 m high at the left edge, since the file says so and the head is an ice divide.
+   - What it did: the rock plunges from 450 m to the chart's floor, below -600 m, with sea behind it, so the glacier looks like an island. This is half a cell wide, so it's too narrow to see in the supplied scenarios.
+3. **A run of one year has no lines in its charts over time.** Use the same file with `period 1 0.5 1`. The year's figures are in the table and should show in the plot, but each line is a single point, which SVG doesn't draw.
+
+### Known gaps, for the owner to decide
+
+- **The slope never fully recovers, and the grid decides how far it gets.** NOTES.md's rule 8 says that it recovers. Run on to year 80,000, its line stops for good at 162.2 km, from 169.3, and the sea stays 1.17 mm up. That's 0.73 mm with 250 m cells, and 0.52 mm with 125 m ones. Even in year 1500, the 125 m cells give 12% less rise. README.md's "under 2%" is true only of the basin.
+- **A thick shelf sheds icebergs as it advances, and a low calving thickness lets the front outrun the ice.** In 1,000 m cells, a shelf nearly 400 m thick moved 0.9 km in 40 years. It lost a fifth of that advance as icebergs, and nearly as much in 25 m cells. With a calving thickness of 1 m, its front moved 5 km.
+- **A refused run leaves an earlier plot in place,** where it can be taken for the new one. The caller does exit with 1.
+- **Running out of memory under `glacier_TRY` loses the glacier,** with all else on that heap. README.md says only that the program doesn't abort.
+
+### What I tried
+
+- 4,000 drawn glaciers for 350 years each, with the width, softness, friction, calving thickness and cell length all varied widely, and a snowfall that changes along the bed. None took half a second. Three were refused as too fast, all on slippery beds steeper than 45 degrees.
+- Known answers. A land ice cap with snow above and melt below settles within 1% of the exact height, and within a cell of the exact margin. A thin slab on steep land slides within 1% of the exact speed. In a valley too wide for a shelf to hold anything back, ocean melt moves the line by at most about a cell.
+- Both scenarios for 30,000 years in cells from 125 to 1,000 m, and for 1,500 years with each year cut into 40.
+- From C: a glacier and three studies of it advancing on four threads, under helgrind and memcheck, with the usual climate's arrays freed and the glacier's profiles overwritten. Also a caller built with `-ffast-math`, the header as C99 and C++, and 899 memory limits under `glacier_TRY`. Nothing crashed, and the threads' answers agreed.
+- Five plots by eye, in a rough viewer that shows text only as boxes. The supplied scenarios' plots look right.
