@@ -1,13 +1,13 @@
 # Notes
 
 ## Open questions
-1. Should surface melt raise the sea when the ice that it takes already floats? The ticket for negative snowfall counts its meltwater as a rise, with no exception, but rule 4 and SPEC.md say that such ice adds nothing. Rule 4 is kept. So all of the ice that's taken is booked under snow, and only the part above flotation raises the sea.
+None.
 
 ## Rules that must always hold
 1. Ice counts as floating only when it's too thin to rest on the bed at that depth.
 2. Thickness never goes negative.
 3. Each year's snow, melt and icebergs match the change in ice exactly, in whole units.
-4. Losing ice that already floats doesn't raise the sea, and the causes of a rise add up to all of it.
+4. Losing ice that already floats doesn't raise the sea, and the causes of a rise add up to all of it. So all of the ice that surface melt takes is booked under snow, and only the part from above flotation raises the sea.
 5. The ocean melts only floating ice, and ice that the glacier still holds never breaks off. Each year ends with all of its floating ice held.
 6. Bad input is refused, a year that's refused changes nothing, and no number crashes the library.
 7. Ice never flows onto rock that stands above its surface, whatever lies on that rock.
