@@ -303,3 +303,22 @@ test "ice that's thinned until it floats raises the sea only by what was above f
   // Nothing holds it then.
   expect year.ice.icebergs == -1_025_000_000
 }
+
+// Its second cell floats, and would run aground with 0.32 m more ice.
+fn nearly_aground() -> Glacier { glacier_of([-200.0, -300.0, 5000.0], [236.28, 336.0, 0.0]) }
+
+test "ice that's nearly aground thins and stays afloat in a warm ocean" {
+  var glacier = nearly_aground()
+  for thickness in [306.5, 277.0] {
+    year = glacier.advance([0.5, 0.5, 0.0], [30.0; 3])
+    shelf = year.profile.points[1]
+    expect shelf.cover == :floating and shelf.thickness.is_near(thickness, 0.1)
+    expect year.ice.melt == -30_000_000
+  }
+}
+
+test "ice that's fed faster than it melts still runs aground" {
+  var glacier = nearly_aground()
+  shelf = glacier.advance([0.5, 0.5, 0.0], [0.1; 3]).profile.points[1]
+  expect shelf.cover == :grounded and 336.35 < shelf.thickness < 336.55
+}

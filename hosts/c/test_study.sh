@@ -45,6 +45,18 @@ sed 's/0.55  *30$/0.8 30/; /^stop_in/d' scenarios/basin.txt > "$work/snowy.txt"
 run snowy "$work/snowy.txt"
 expect_cells snowy 200 sea_so_far_mm 3.19145,0,0.000431806,3.93319,-0.573955,-0.168212
 
+# A warm ocean pushes back a shallow glacier and gets the blame, however near its shelf is to the bed.
+for years in 3000 2999; do
+  printf '%s\n' 'cell_length 2000' 'width 2000' 'point 0 600 0' 'point 10000 -50 0' \
+    'point 100000 -250 0' "spin_up $years 0.3 1" 'period 200 0.3 10' 'usual 0.3 1' \
+    > "$work/shallow.txt"
+  run shallow "$work/shallow.txt"
+  awk -F, '
+    $1 == 1 { first = $2 }
+    END { exit !(0 < first && first < 29000 && $2 == 28000 && ($16 / 0.0045 - 1)^2 < 0.01) }
+  ' "$work/shallow.csv" || { echo "shallow: the ocean's melt was escaped" >&2; exit 1; }
+done
+
 # With no melt, the usual run's shelf reaches the bed's end, though the real one never does.
 { cat "$work/basin.txt"; echo 'usual 0.55 0'; } > "$work/cold.txt"
 run cold "$work/cold.txt"
