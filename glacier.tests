@@ -322,3 +322,27 @@ test "ice that's fed faster than it melts still runs aground" {
   shelf = glacier.advance([0.5, 0.5, 0.0], [0.1; 3]).profile.points[1]
   expect shelf.cover == :grounded and 336.35 < shelf.thickness < 336.55
 }
+
+// A depth of water or a height of ice, in centimeters.
+type Centimeters = Int where 1 <= it <= 50_000
+
+test "ice that melts faster than it's fed never runs aground, or counts in sea level" (
+  depth: Centimeters,
+  gap: Centimeters,
+  height: Centimeters,
+  snow: Sevenths,
+) {
+  // Grounded ice feeds a cell that's this far from running aground, or else is open sea.
+  bed = -F64(depth) / 100.0
+  flotation = -bed * 1028.0 / 917.0
+  thickness = [flotation + F64(height) / 100.0, max(flotation - F64(gap) / 1000.0, 0.0), 0.0]
+  var glacier = glacier_of([bed, bed, 5000.0], thickness)
+
+  // The flow may speed up during the year, but not by this much.
+  inflow = glacier.motion.speeds[0] / 1000.0 * thickness[0]
+  snowfall = F64(snow) / 7.0
+  melt = 2.0 * inflow + max(snowfall, 0.0) + 0.001
+  year = glacier.advance([0.0, snowfall, 0.0], [0.0, melt, 0.0])
+  expect year.profile.points[1].cover != :grounded
+  expect year.sea_level.snow == 0.0 and year.sea_level.melt == 0.0
+}

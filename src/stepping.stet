@@ -2,7 +2,7 @@
 
 import ./calving { CalvingThickness }
 import ./climate { Second, Snowfall, Span, seconds_per_year }
-import ./column { Column, Thickness, has_same_bed, max_cells }
+import ./column { Column, Thickness, TooThick, has_same_bed, max_cells }
 import ./forces { Valley }
 import ./ledger { Changes }
 import ./motion { Motion }
@@ -122,6 +122,14 @@ fn next_span(now: Second, stable_years: F64) -> Span {
   Span { start: now, end: now + remaining / remaining.ceil_div(longest) }
 }
 
+// Says what flow alone would make of the columns in one step.
+spec fn after_flow(columns: [Column], speeds: [F64], cell_length: F64, span: Span) -> List<Column>
+    fails TooThick | TooFast {
+  var flowed = copy columns
+  _ = transport.move_ice(edit flowed, to_shares(speeds, span, cell_length))
+  flowed
+}
+
 fn run_step(edit columns: [Column], speeds: [F64], conditions: Conditions, span: Span) -> Changes {
   require 1 <= columns.size <= max_cells, speeds.size == columns.size
   require conditions.snowfall.size == columns.size, conditions.ocean_melt.size == columns.size
@@ -135,6 +143,19 @@ fn run_step(edit columns: [Column], speeds: [F64], conditions: Conditions, span:
   claim if succeeds { is_booked(result) and has_run_until(span.end) }
   claim if succeeds { has_same_bed(columns, old columns) }
   claim if succeeds { calving.is_all_held(columns, conditions.calving_thickness) }
+
+  // Ice that's afloat, or comes into open water, runs aground just if flow and snow bring enough to
+  // cover the whole step's melt and still reach the bed.
+  claim if succeeds {
+    flowed = after_flow(old columns, speeds, conditions.valley.cell_length, span)
+    every i, was in old columns {
+      if was.cover() is :floating | :sea {
+        snow = if flowed[i].cover() is :sea { 0 } else { span.part_of(conditions.snowfall[i]) }
+        left = flowed[i].thickness + snow - span.part_of(conditions.ocean_melt[i])
+        (columns[i].cover() is :grounded) == (left * 917 >= -was.bed * 1028)
+      }
+    }
+  }
 
   moved = transport.move_ice(edit columns, to_shares(speeds, span, conditions.valley.cell_length))
   snow = climate.add_snow(edit columns, conditions.snowfall, span)
