@@ -17,6 +17,7 @@ None.
 11. A study's four parts add up exactly to the real change, in whole units. While the real melt has always been the usual one, ocean and both are exactly zero, and likewise for snowfall and both.
 12. An outlook is exactly what would really happen, and taking one changes nothing that follows.
 13. Cutting a year into more steps loses none of a snowfall to rounding, whether it's positive or negative.
+14. Floating ice never runs aground while the ocean melts it faster than flow and snow feed it.
 
 ## Other rules
 - A year's causes of sea level are the processes that changed the ice above flotation: snow, flow, melt and icebergs. So melt scores zero, and the rise that it sets off by thinning the shelf appears under flow. A study finds all that a warming is to blame for.
@@ -35,6 +36,7 @@ None.
 - The plot shades a period as warm if its snowfall is negative, even by too little to take a unit, or if its ocean melt is above the lowest of any period.
 - Snow on the open sea isn't in the ledger, and nor is melt that finds no floating ice.
 - With no grounded ice, there's no grounding line, and the front is where the ice nearest the head ends.
+- Ice that's fed faster than it melts may run aground, and melts only for the part of the step before it does. Ice that flows into open water counts as floating too, however shallow that is. Ice that begins and ends a step afloat adds nothing to any cause of sea level.
 - A cell is wholly grounded or wholly floating for melt and for the ledgers. Only the bed's forces and the reported grounding line look between cells.
 - A shelf may end in one cell that's thinner than the calving thickness. Grounded ice on either side can hold a shelf, and one that nothing holds breaks off whole.
 - A new glacier may have floating ice that nothing holds, and that breaks off in its first year.

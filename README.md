@@ -54,8 +54,8 @@ The line `stop_in FIRST LAST STEP` asks what would follow if the warming stopped
 | The warming stops after year | Basin, so far | Basin, locked in | Slope, so far | Slope, locked in |
 |-|-|-|-|-|
 | 120 | 0.3 mm | 1.7 mm | 0.3 mm | 1.6 mm |
-| 130 | 0.6 mm | 4.4 mm | 0.6 mm | 1.8 mm |
-| 140 | 0.8 mm | 9.9 mm | 0.8 mm | 2.0 mm |
+| 130 | 0.6 mm | 4.4 mm | 0.6 mm | 1.9 mm |
+| 140 | 0.8 mm | 9.9 mm | 0.8 mm | 2.1 mm |
 | 200 | 3.9 mm | 11.3 mm | 2.1 mm | 2.9 mm |
 
 Until year 140, the rise so far hardly tells the two glaciers apart. But between years 120 and 140 the basin's line slips behind its ridge at 160 km, and from then on most of its final rise comes even if the ocean cools. On the slope, each warm decade just adds a little more. "Locked in" means by the scenario's last year, and a glacier may still be moving then.
@@ -106,6 +106,7 @@ These hold for every input, at the calls that C makes. `stet prove` checks them.
 - **The line and the front.** There's a grounding line exactly when the main stretch has floating ice or open sea on its seaward side, and it's within half a cell of that edge. The front is just where the unbroken ice that includes that stretch ends. With no grounded ice, there's no line, and the front is that of the ice nearest the head.
 - **The ledger.** Each year's snow, melt and icebergs add up exactly to the change in the profile's ice, in whole units of a micrometer over one cell. Each entry is just what that cause changed.
 - **Snow and melt.** A year is run in steps, whose shares add up to exactly the amounts that you gave, negative ones too. That they're spread evenly through the year is only tested. Snow lands everywhere but on the open sea. A negative snowfall thins any ice, the ocean melts only floating ice, and neither takes more than is there. The ledger's snow is never negative unless some cell's snowfall is.
+- **Running aground.** In each step, ice that's afloat runs aground just if flow and snow bring enough to cover all of that step's melt and still reach the bed. So does ice that comes into open water. If it stays afloat, it gets all of the melt. That it otherwise melts only until it touches is only tested.
 - **Calving.** Floating ice is *held* if it touches grounded ice, or is joined to some by ice of at least your calving thickness. Calving takes exactly the floating ice that isn't held, and no year ends with any left. The only other icebergs are ice that flows off the end of the bed, which may be held or grounded.
 - **The bed's end.** A year's `off_end_units` is exactly the ice that its steps moved past the last cell's seaward edge. It's never positive, and never more ice than the year's icebergs.
 - **Sea level.** The causes add up exactly to the change in the ice above flotation. Ocean melt never raises the sea, and icebergs do only when grounded ice flows off the bed's end. A negative snowfall raises it only by what it takes from above flotation, so never by ice that already floats. The year's figures, `sea_level_so_far` and `ice_lost_so_far` are a millimeter for each 362.5 gigatonnes, apart from rounding in the 13th digit.

@@ -179,10 +179,12 @@ export fn Glacier.advance(edit self, snowfall: [F64], ocean_melt: [F64]) -> Year
   claim if succeeds { result.ice.icebergs <= result.off_end_units <= 0 }
 
   // Snow and melt go by the caller's amounts, in spans that cover the year with no gap or overlap.
-  claim before climate.add_snow(_, yearly, _) { input.amounts_match(yearly, snowfall) }
-  claim before climate.melt(_, yearly, _) { input.amounts_match(yearly, ocean_melt) }
-  claim before climate.add_snow(_, _, span) { stepping.has_snowed_until(span.start) }
-  claim before climate.melt(_, _, span) { stepping.has_melted_until(span.start) }
+  claim before climate.snow_and_melt(_, _, snow, melt, span) {
+    input.amounts_match(snow, snowfall)
+      and input.amounts_match(melt, ocean_melt)
+      and stepping.has_run_until(span.start)
+  }
+
   claim if succeeds { stepping.has_run_until(climate.seconds_per_year) }
 
   // Calving goes by the glacier's own limit, and the year ends with no ice adrift.

@@ -1,7 +1,7 @@
 // Snow falls on the glacier, warm air melts it from above, and the ocean melts it from below.
 
-import ./column { Column, Thickness, checked_thickness, max_cells, max_height }
-import ./ledger { Change }
+import ./column { Column, Thickness, checked_thickness, has_same_bed, max_cells, max_height }
+import ./ledger { Change, Changes }
 
 pub const seconds_per_year = 31_557_600
 
@@ -47,60 +47,126 @@ pub spec fn is_within_reach(change: Change, cells: Int, seconds: Int) -> Bool {
   max(change.ice.abs(), change.above_flotation.abs()) <= cells * seconds * max_per_second
 }
 
-// Snow stays on ice and on land. What falls on the open sea is never part of the glacier. A
-// negative snowfall can't take more than there is.
-pub fn add_snow(edit columns: [Column], yearly: [Snowfall], span: Span) -> Change {
-  require yearly.size == columns.size <= max_cells
+// Says how much of an amount of snow a cell gains. Snow stays on ice and on land, and what falls on
+// the open sea is never part of the glacier. A negative snowfall can't take more than there is.
+spec fn snow_on(cell: Column, amount: Int) -> Int {
+  if cell.cover() is :sea { 0 } else { max(amount, -cell.thickness) }
+}
+
+// Says that the ocean took the right part of an amount of melt from a cell, which began a step as
+// `start`, would have been `fed` thick with no melt, and is now `end`.
+spec fn is_right_melt(start: Column, fed: Int, end: Column, amount: Int) -> Bool {
+  taken = fed - end.thickness
+  if end.is_afloat() {
+    taken == min(amount, fed) and (start.is_afloat() or fed * 917 < -end.bed * 1028)
+  } else if start.is_afloat() {
+    // It ran aground partway, which it would have done even with all of the melt.
+    0 <= taken <= amount and (fed - amount) * 917 >= -end.bed * 1028
+  } else {
+    taken == 0
+  }
+}
+
+// Gives each cell a step's snow, and then its ocean melt. `start` has the columns as they were
+// before that step's flow.
+pub fn snow_and_melt(
+  edit columns: [Column],
+  start: [Column],
+  snowfall: [Snowfall],
+  ocean_melt: [Thickness],
+  span: Span,
+) -> Changes {
+  require start.size == columns.size <= max_cells
+  require snowfall.size == columns.size, ocean_melt.size == columns.size
+  proved require has_same_bed(columns, start)
 
   claim if succeeds { result.explains(old columns, columns) }
-  claim if succeeds { follows_signs(result, yearly) }
-  claim if succeeds { is_within_reach(result, max_cells, span.end - span.start) }
+  claim if succeeds { follows_signs(result.snow, snowfall) }
+  claim if succeeds {
+    is_within_reach(result.snow, max_cells, span.end - span.start)
+  }
+
+  claim if succeeds { result.melt.ice <= 0 and result.melt.above_flotation == 0 }
+  claim if succeeds {
+    result.flow.ice == 0 and result.icebergs == Change {} and result.off_end == Change {}
+  }
 
   claim if succeeds {
     every i, was in old columns {
+      fed = was.thickness + snow_on(was, span.part_of(snowfall[i]))
       columns[i].bed == was.bed
-        and columns[i].thickness - was.thickness
-          == if was.cover() is :sea { 0 } else { max(span.part_of(yearly[i]), -was.thickness) }
+        and is_right_melt(start[i], fed, columns[i], span.part_of(ocean_melt[i]))
     }
   }
 
+  // Snow is booked with just its own ice, and so the rest of the change is melt.
+  claim if succeeds {
+    result.snow.ice
+      == range_list(0, columns.size).sum(i => snow_on((old columns)[i], span.part_of(snowfall[i])))
+  }
+
   // Melting the top of ice that already floats never raises the sea.
-  claim if succeeds and result.above_flotation < 0 {
-    any i, was in old columns { yearly[i] < 0 and was.cover() is :grounded }
+  claim if succeeds and result.snow.above_flotation < 0 {
+    any i, was in old columns {
+      snowfall[i] < 0
+        and was.cover() is :grounded
+        and not (start[i].is_afloat() and columns[i].is_afloat())
+    }
   }
 
-  var change = Change {}
+  var snow = Change {}, melt = Change {}, flow = Change {}
   for i in 0..columns.size {
-    invariant change.explains(old columns, columns)
-    invariant is_within_reach(change, i, span.end - span.start)
+    invariant Changes { snow, melt, flow }.explains(old columns, columns)
+    invariant is_within_reach(snow, i, span.end - span.start)
 
-    if columns[i].cover() is :sea { continue }
-    thickness = checked_thickness(max(columns[i].thickness + span.part_of(yearly[i]), 0), i)
-    change.resize(edit columns[i], thickness)
+    flowed = columns[i]
+    if flowed.cover() is :sea { continue }
+
+    thickness = checked_thickness(max(flowed.thickness + span.part_of(snowfall[i]), 0), i)
+    fed = Column { ..flowed, thickness }
+    melted = melt_under(start[i], fed, span.part_of(ocean_melt[i]))
+    end = Column { ..fed, thickness: fed.thickness - melted }
+    columns[i] = end
+
+    landed = fed.thickness - flowed.thickness
+    snow.ice += landed
+    melt.ice -= melted
+    if start[i].is_afloat() {
+      // Only what the ocean leaves on the bed was ever above flotation, and snow is the top of
+      // that.
+      from_snow = if end.is_afloat() { 0 } else { min(landed, end.above_flotation()) }
+      snow.above_flotation += from_snow
+      flow.above_flotation += end.above_flotation() - from_snow - flowed.above_flotation()
+    } else {
+      snow.above_flotation += fed.above_flotation() - flowed.above_flotation()
+    }
   }
 
-  change
+  Changes { snow, melt, flow }
 }
 
-// The ocean reaches only floating ice, and can't melt more than there is.
-pub fn melt(edit columns: [Column], yearly: [Thickness], span: Span) -> Change {
-  require yearly.size == columns.size <= max_cells
+// The ocean reaches only floating ice, and can't melt more than there is. `start` is the cell as a
+// step began, and `fed` has all of that step's flow and snow. Those really come bit by bit as the
+// ocean melts, so `fed` may rest on the bed though the ice never does.
+fn melt_under(start: Column, fed: Column, amount: Thickness) -> Thickness {
+  proved require start.bed == fed.bed
 
-  claim result.explains(old columns, columns)
-  claim result.ice <= 0 and result.above_flotation == 0
-  claim every i, was in old columns {
-    columns[i].bed == was.bed
-      and was.thickness - columns[i].thickness
-        == if was.cover() is :floating { min(span.part_of(yearly[i]), was.thickness) } else { 0 }
+  claim result <= fed.thickness
+  claim is_right_melt(
+    start,
+    fed.thickness,
+    Column { ..fed, thickness: fed.thickness - result },
+    amount,
+  )
+
+  if not start.is_afloat() and not fed.is_afloat() { return 0 }
+
+  gap = -start.flotation_margin()
+  gain = fed.thickness - amount - start.thickness
+  if 0 < gap <= gain {
+    // It runs aground this far through the step, and melts only until then.
+    return amount.mul_div(gap, gain, :floor) else never
   }
 
-  var change = Change {}
-  for i in 0..columns.size {
-    invariant change.explains(old columns, columns)
-
-    if columns[i].cover() is not :floating { continue }
-    change.resize(edit columns[i], max(columns[i].thickness - span.part_of(yearly[i]), 0))
-  }
-
-  change
+  min(amount, fed.thickness)
 }

@@ -4,6 +4,15 @@ import ./helpers { column_of }
 const meter = micrometers_per_meter
 const whole_year = Span { start: 0, end: seconds_per_year }
 
+// These two apply one cause alone, to ice that hasn't flowed.
+fn add_snow(edit columns: [Column], yearly: [Snowfall], span: Span) -> Change {
+  snow_and_melt(edit columns, copy columns, yearly, List.filled(yearly.size, 0), span).snow
+}
+
+fn melt(edit columns: [Column], yearly: [Thickness], span: Span) -> Change {
+  snow_and_melt(edit columns, copy columns, List.filled(yearly.size, 0), yearly, span).melt
+}
+
 // Bare land, grounded ice, floating ice and open sea.
 fn one_of_each() -> List<Column> {
   [column_of(10, 0), column_of(-100, 500), column_of(-500, 100), column_of(-500, 0)]
@@ -61,4 +70,27 @@ test "the ocean melts only floating ice, and counts only what was there" {
   expect melt(edit columns, [70 * meter; 4], whole_year) == Change { ice: -70 * meter }
   expect melt(edit columns, [70 * meter; 4], whole_year) == Change { ice: -30 * meter }
   expect columns.map(each => each.thickness / meter) == [0, 500, 0, 0]
+}
+
+test "ice that runs aground melts only until then, and counts only what stays on the bed" {
+  // The cell is 4 m from grounding. These are the meters that come and go, and then those booked.
+  (inflow, snowfall, ocean_melt, melted, by_flow, by_snow) = each(
+    (10, 2, 9, 9, 0, 0),
+    (10, -2, 9, 9, 0, 0),
+    (10, -7, 0, 0, 0, 0),
+    (10, 2, 8, 8, 0, 0),
+    (10, 2, 4, 2, 4, 2),
+    (2, 10, 4, 2, 0, 6),
+    (14, -2, 4, 2, 8, -2),
+  )
+
+  start = column_of(-917, 1024)
+  flowed = column_of(-917, 1024 + inflow)
+  var columns = [flowed]
+  changes =
+    snow_and_melt(edit columns, [start], [snowfall * meter], [ocean_melt * meter], whole_year)
+  expect columns == [column_of(-917, 1024 + inflow + snowfall - melted)]
+  expect changes.melt == Change { ice: -melted * meter }
+  expect changes.snow == Change { ice: snowfall * meter, above_flotation: by_snow * meter }
+  expect flowed.above_flotation() + changes.flow.above_flotation == by_flow * meter
 }

@@ -43,6 +43,13 @@ fn Column.flotation_thickness(self) -> Int {
 // Returns how much the column could thin and still rest on the bed. It's negative if it's too thin.
 pub fn Column.flotation_margin(self) -> Int { @thickness - @flotation_thickness() }
 
+// Returns whether there's water here, under floating ice or as open sea.
+pub fn Column.is_afloat(self) -> Bool {
+  claim result == (@cover() is :floating | :sea)
+
+  @flotation_margin() < 0
+}
+
 pub fn Column.cover(self) -> Cover {
   // Ice floats exactly when it weighs less than the seawater that would reach down to the bed.
   spec is_buoyant = @thickness * 917 < -@bed * 1028

@@ -36,12 +36,13 @@ spec fn is_physical(changes: Changes, snowfall: [Snowfall], seconds: Int) -> Boo
 
 // These say that the amounts are the totals of one cause's calls so far.
 pub spec fn is_all_snow(ice: Int, above_flotation: Int) -> Bool {
-  ice == climate.add_snow.calls.sum(call => call.result?.ice else 0)
-    and above_flotation == climate.add_snow.calls.sum(call => call.result?.above_flotation else 0)
+  ice == climate.snow_and_melt.calls.sum(call => call.result?.snow.ice else 0)
+    and above_flotation
+      == climate.snow_and_melt.calls.sum(call => call.result?.snow.above_flotation else 0)
 }
 
 pub spec fn is_all_melt(ice: Int) -> Bool {
-  ice == climate.melt.calls.sum(call => call.result?.ice else 0)
+  ice == climate.snow_and_melt.calls.sum(call => call.result?.melt.ice else 0)
 }
 
 // Calving takes no ice from above flotation, so that all went off the end of the bed.
@@ -63,19 +64,10 @@ spec fn is_booked(changes: Changes) -> Bool {
     and is_all_off_end(changes.off_end.ice)
 }
 
-// These say where in the year the latest call ended.
-pub spec fn has_snowed_until(second: Int) -> Bool {
-  (climate.add_snow never called and second == 0)
-    or (last climate.add_snow(_, _, span) returned _ and span.end == second)
-}
-
-pub spec fn has_melted_until(second: Int) -> Bool {
-  (climate.melt never called and second == 0)
-    or (last climate.melt(_, _, span) returned _ and span.end == second)
-}
-
+// Says where in the year the latest snow and melt ended.
 pub spec fn has_run_until(second: Int) -> Bool {
-  has_snowed_until(second) and has_melted_until(second)
+  (climate.snow_and_melt never called and second == 0)
+    or (last climate.snow_and_melt(_, _, _, _, span) returned _ and span.end == second)
 }
 
 // `first` is the motion of the columns as they are now. A failure leaves them partway through.
@@ -144,6 +136,9 @@ fn run_step(edit columns: [Column], speeds: [F64], conditions: Conditions, span:
   claim if succeeds { has_same_bed(columns, old columns) }
   claim if succeeds { calving.is_all_held(columns, conditions.calving_thickness) }
 
+  // Melt goes by the ice as it really was, so it can't reach any that stays on the bed.
+  claim before climate.snow_and_melt(_, given, _, _, _) { identical(given, old columns) }
+
   // Ice that's afloat, or comes into open water, runs aground just if flow and snow bring enough to
   // cover the whole step's melt and still reach the bed.
   claim if succeeds {
@@ -157,14 +152,14 @@ fn run_step(edit columns: [Column], speeds: [F64], conditions: Conditions, span:
     }
   }
 
+  start = copy columns
   moved = transport.move_ice(edit columns, to_shares(speeds, span, conditions.valley.cell_length))
-  snow = climate.add_snow(edit columns, conditions.snowfall, span)
-  melt = climate.melt(edit columns, conditions.ocean_melt, span)
+  weathered =
+    climate.snow_and_melt(edit columns, start, conditions.snowfall, conditions.ocean_melt, span)
   calved = calving.calve(edit columns, conditions.calving_thickness)
   Changes {
-    snow,
-    flow: moved.flow,
-    melt,
+    ..weathered,
+    flow: moved.flow.plus(weathered.flow),
     icebergs: moved.spilled.plus(calved),
     off_end: moved.spilled,
   }

@@ -27,15 +27,15 @@ done
 
 added=blame_drift_mm,blame_ocean_mm,blame_snowfall_mm,blame_both_mm,locked_in_mm,locked_in_line_m
 [ "$(head -1 "$work/basin.csv" | cut -d, -f15-)" = $added ]
-expect_cells basin 1500 blame_drift_mm 0.00109748,11.2534,0,0
-expect_cells basin 120 locked_in_mm 1.68945,161154
-expect_cells basin 140 locked_in_mm 9.86247,93438
+expect_cells basin 1500 blame_drift_mm 0.00107654,11.2534,0,0
+expect_cells basin 120 locked_in_mm 1.69295,161147
+expect_cells basin 140 locked_in_mm 9.86244,93438
 expect_cells basin 141 locked_in_mm ,
 expect_cells basin 200 locked_in_mm 11.2545,79358
-expect_cells slope 140 locked_in_mm 2.04482,157217
+expect_cells slope 140 locked_in_mm 2.05338,157193
 
 # These are README.md's rises so far and locked in, for years 120, 130, 140 and 200.
-for case in 'basin: 0.3 1.7 0.6 4.4 0.8 9.9 3.9 11.3' 'slope: 0.3 1.6 0.6 1.8 0.8 2.0 2.1 2.9'; do
+for case in 'basin: 0.3 1.7 0.6 4.4 0.8 9.9 3.9 11.3' 'slope: 0.3 1.6 0.6 1.9 0.8 2.1 2.1 2.9'; do
   rises=$(awk -F, '$1 ~ /^(1[234]|20)0$/ { printf " %.1f %.1f", $13, $19 }' "$work/${case%:*}.csv")
   [ "$rises" = "${case#*:}" ] || { echo "expected $case, but got$rises" >&2; exit 1; }
 done
@@ -43,7 +43,7 @@ done
 # The basin with more snow in its warm period has all four parts.
 sed 's/0.55  *30$/0.8 30/; /^stop_in/d' scenarios/basin.txt > "$work/snowy.txt"
 run snowy "$work/snowy.txt"
-expect_cells snowy 200 sea_so_far_mm 3.19145,0,0.000431806,3.93319,-0.573955,-0.168212
+expect_cells snowy 200 sea_so_far_mm 3.19144,0,0.000423605,3.93318,-0.571485,-0.170681
 
 # A warm ocean pushes back a shallow glacier and gets the blame, however near its shelf is to the bed.
 for years in 3000 2999; do
