@@ -346,3 +346,32 @@ test "ice that melts faster than it's fed never runs aground, or counts in sea l
   expect year.profile.points[1].cover != :grounded
   expect year.sea_level.snow == 0.0 and year.sea_level.melt == 0.0
 }
+
+// Expects all of the ice to have its surface within 0.1 m of this level, and to be still.
+fn expect_level(shown: Profile, level: F64) {
+  for point in shown.points {
+    expect point.ice_units == 0 or (point.surface.is_near(level, 0.1) and point.speed.abs() < 1.0)
+  }
+}
+
+test "level ice in a hollow stays level where part of it floats" {
+  bed = [5000.0, 0.0, -1100.0, 50.0, 5000.0]
+  var glacier = Glacier.new(default_settings(100.0, 20_000.0), bed, [0.0, 100.0, 926.0, 50.0, 0.0])
+  for _ in 0..3000 {
+    year = glacier.advance([0.0; 5], [0.0; 5])
+    expect_level(year.profile, 100.0)
+    expect year.ice.icebergs == 0 and year.sea_level_so_far.abs() < 0.000002
+  }
+}
+
+test "a shelf stays level with the ice on a sheer step, however short the cells are" {
+  count = each(5, 50, 500)
+  bed = [5000.0] + List.filled(count, -1100.0) + List.filled(count, 50.0) + [5000.0]
+  thickness = [0.0] + List.filled(count, 926.0) + List.filled(count, 50.0) + [0.0]
+  var glacier = Glacier.new(default_settings(5000.0 / F64(count), 20_000.0), bed, thickness)
+  for _ in 0..10 {
+    year = glacier.advance(List.filled(bed.size, 0.0), List.filled(bed.size, 0.0))
+    expect_level(year.profile, 100.0)
+    expect year.ice.icebergs == 0
+  }
+}
