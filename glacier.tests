@@ -375,3 +375,42 @@ test "a shelf stays level with the ice on a sheer step, however short the cells 
     expect year.ice.icebergs == 0
   }
 }
+
+// A place in a list of three.
+type Choice = Int where 0 <= it <= 2
+
+// How far a cell's rock lies below the ice's surface, in meters.
+type Drop = Int where 1 <= it <= 4000
+
+// Fills a hollow up to a level. Its walls are as low as they can be, and its shoal holds any shelf.
+fn hollow(settings: Settings, level: F64, drops: [Drop], shoal_at: Int) -> Glacier {
+  var bed = drops.map(drop => level - F64(drop))
+  bed.insert(shoal_at, level / 2.0)
+  bed = [level + 0.00001] + bed + [level + 0.00001]
+
+  // Floating ice has 111 parts in 1,028 above the water.
+  thickness = bed.map(height => min(max(level - height, 0.0), level * 1028.0 / 111.0))
+  Glacier.new(settings, bed, thickness)
+}
+
+test "level ice between two walls stays level, whatever the bed beneath it" (
+  height: Centimeters,
+  drops: [Drop; 6],
+  choices: [Choice; 5],
+) {
+  settings = Settings {
+    cell_length: [10.0, 100.0, 2000.0][choices[0]],
+    width: [2000.0, 20_000.0, 40_000_000.0][choices[1]],
+    softness: [1e-19, 1e-17, 1e-16][choices[2]],
+    friction: [1000.0, 20_000.0, 100_000.0][choices[3]],
+    calving_thickness: 0.000001,
+  }
+
+  level = F64(height) / 100.0
+  var glacier = hollow(settings, level, drops, 3 * choices[4])
+  for _ in 0..30 {
+    year = glacier.advance([0.0; 9], [0.0; 9])
+    expect_level(year.profile, level)
+    expect year.ice.icebergs == 0
+  }
+}

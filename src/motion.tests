@@ -50,6 +50,31 @@ test "ice that's pushed against rock crosses it only if its surface is as high" 
 type Bed = Int where -1500 <= it <= 1500
 type Ice = Int where 0 <= it <= 1500
 
+type Surface = Int where 1 <= it <= 200
+
+// Fills a cell to this height, or leaves it bare if its rock is as high.
+fn filled_to(surface: Int, bed: Int) -> Column {
+  resting = column_of(bed, max(surface - bed, 0))
+  Column { ..resting, thickness: min(resting.thickness, surface * 1_000_000 * 1028 / 111) }
+}
+
+test "between two walls, ice moves toward the lower surface and never the higher" (
+  beds: [Bed; 2],
+  surfaces: [Surface; 2],
+) {
+  (one, other) = (filled_to(surfaces[0], beds[0]), filled_to(surfaces[1], beds[1]))
+  wall = column_of(5000, 0)
+  speed = solve(valley_of(50_000.0), [wall, one, other, wall]).speeds[1]
+  for (from, to, forward) in [(one, other, speed), (other, one, -speed)] {
+    // Surfaces are rounded to the micrometer, and that much can drive the ice a little.
+    if from.surface() <= to.surface() + 1 {
+      expect forward < 1e-6
+    } else if from.thickness > 0 and from.cliff_above(to) == 0 {
+      expect forward > 0.0
+    }
+  }
+}
+
 test "a trace of snow on bare rock changes no other ice's speed" (ground: [(Bed, Ice?); 6]) {
   bare = ground.map(((bed, ice)) => column_of(bed, ice else 0))
   dusted =
