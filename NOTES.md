@@ -18,6 +18,7 @@ None.
 12. An outlook is exactly what would really happen, and taking one changes nothing that follows.
 13. Cutting a year into more steps loses none of a snowfall to rounding, whether it's positive or negative.
 14. Floating ice never runs aground while the ocean melts it faster than flow and snow feed it.
+15. With no snow, melt or icebergs, ice that lies level from one rock wall to another stays level, whether it's grounded, floating or both.
 
 ## Other rules
 - A year's causes of sea level are the processes that changed the ice above flotation: snow, flow, melt and icebergs. So melt scores zero, and the rise that it sets off by thinning the shelf appears under flow. A study finds all that a warming is to blame for.
@@ -38,6 +39,7 @@ None.
 - With no grounded ice, there's no grounding line, and the front is where the ice nearest the head ends.
 - Ice that's fed faster than it melts may run aground, and melts only for the part of the step before it does. Ice that flows into open water counts as floating too, however shallow that is. Ice that begins and ends a step afloat adds nothing to any cause of sea level.
 - A cell is wholly grounded or wholly floating for melt and for the ledgers. Only the bed's forces and the reported grounding line look between cells.
+- Where rock stands partway up a shelf's face, the shelf moves more slowly than the ice that crosses that rock, in either direction. The rock never pushes a shelf away.
 - A shelf may end in one cell that's thinner than the calving thickness. Grounded ice on either side can hold a shelf, and one that nothing holds breaks off whole.
 - A new glacier may have floating ice that nothing holds, and that breaks off in its first year.
 - Besides the cube law, ice has a trace of linear flow. It adds 1% to a speed of a millimeter a year, and 0.01% to one of a meter a year.

@@ -124,7 +124,7 @@ Speeds are used only after a check that they balance the forces, at every step. 
 ## What's only tested
 
 - The flow. Speeds match exact solutions for a shelf, a slab and a channel to 0.1%, and so does a shelf's thinning over a year. The slab is tried with several values of friction, softness, width and cell length. With 500 m cells, a settled grounding line is within 2% of Schoof's (2007) theory, whether it advances or retreats to get there.
-- That level ice on the bed stays still, and that a trace of snow on a cliff changes no other ice's speed.
+- That level ice between two walls stays level and still on drawn beds, whether it's grounded, floating or both, and that ice in a hollow of two cells never moves toward the higher surface. That a trace of snow on a cliff changes no other ice's speed, apart from its slight drag on a shelf that's all but aground.
 - That reasonable years aren't refused, on a thousand rough beds, with snow and then with surface melt, and the limit of 100,000 steps. That the forces balance in short cells, on 70 smooth beds and one with a million cells.
 - Which problem and which cell a glacier's refusal names, or that of a usual climate.
 - Each point's distance and speed, and the grounding line's place within that half a cell.
@@ -134,6 +134,6 @@ Speeds are used only after a check that they balance the forces, at every step. 
 
 The timing of a retreat depends on the grid more than its outcome does. In the basin, year 300 has the grounding line at 101 km with 500 m cells and 107 km with 125 m ones, while the final sea levels differ by under 2%. The jump in its locked-in rise comes up to a decade later with the shorter cells. Halve the cell length before you trust a date. That takes two to four times as long: the first year of the basin's spin-up takes a twentieth of a second with 10,000 cells, and five seconds with 100,000.
 
-Use short cells, too, where a shelf meets steep rock. If the bed rises by hundreds of meters from one cell to the next there, the shelf can push ice tens of meters above its own surface, and over 200 m at a step of a kilometer. Short cells help only if they spread that rise over several cells, so give such rock a slope.
+Where a shelf meets steep rock, the rock bears the push of all the ice below its top, so level ice stays level even at a sheer step. Ice that's far from level can still overshoot, grounded or floating, where the bed jumps by hundreds of meters from one cell to the next. It may then rise tens of meters too high, or in rare cases hundreds, and be slow to settle. So give such rock a slope, and spread it over several cells.
 
 Any grounded ice, however thin, holds a shelf. So 300 m of floating ice that would drift away from a bare cliff stays if a micrometer of snow lies on the top.

@@ -38,14 +38,24 @@ pub fn Valley.spreading(self, cell: Column) -> Spreading? {
   if cell.thickness == 0 { return none }
 
   thickness = meters(cell.thickness)
-  draft = meters(max(-cell.base(), 0))
-  unsupported = if cell.cover() is :floating { thickness - draft } else { thickness }
+  unsupported = if cell.cover() is :floating { thickness - draft(cell) } else { thickness }
   Spreading {
-    force: (ice_weight * thickness * thickness - seawater_weight * draft * draft) / 2.0,
+    force: outward_push(cell),
     force_per_meter: ice_weight * unsupported,
     compliance: 1.0 / (@stiffness * thickness),
   }
 }
+
+fn draft(cell: Column) -> F64 { meters(max(-cell.base(), 0)) }
+
+fn outward_push(cell: Column) -> F64 {
+  thickness = meters(cell.thickness)
+  (ice_weight * thickness * thickness - seawater_weight * draft(cell) * draft(cell)) / 2.0
+}
+
+// How closely a cell is tied to one of its edges. The edge feels this part of the cell's back
+// force, and as with a lever, that side of the cell moves at this part of the edge's speed.
+pub type Coupling = F64 where 0.0 <= it <= 1.0
 
 // The forces on the ice between the centers of two neighboring cells.
 pub data Sliding {
@@ -53,6 +63,8 @@ pub data Sliding {
   force: F64 = 0.0,
   // For the speed of the edge between the cells. It's zero if neither has any ice.
   compliance: F64 = 0.0,
+  upstream: Coupling = 1.0,
+  downstream: Coupling = 1.0,
 }
 
 pub fn Valley.sliding(self, upstream: Column, downstream: Column) -> Sliding {
@@ -71,10 +83,27 @@ pub fn Valley.sliding(self, upstream: Column, downstream: Column) -> Sliding {
   dry_weight = ice_weight * load + seawater_weight * depth
   excess =
     excess_pull(upstream, downstream, dry_weight) - excess_pull(downstream, upstream, dry_weight)
+  force = grounded * (pull - excess)
   Sliding {
-    force: grounded * (pull - excess),
+    force,
     compliance: 1.0 / (@bed_drag * grounded + @side_drag * thickness),
+    upstream: coupling(upstream, downstream, -force),
+    downstream: coupling(downstream, upstream, force),
   }
+}
+
+// Where a neighbor's rock stands partway up a shelf's face, only the ice above it pushes on the
+// neighbor, and the rock bears the rest. `pull` is how much of that the bed's slope already bears.
+// So the forces cancel when the two surfaces are level. An added force would do that too, but it
+// would also shove away a shelf that isn't pressing on the rock.
+fn coupling(cell: Column, neighbor: Column, pull: F64) -> Coupling {
+  if cell.cover() is not :floating or not cell.base() < neighbor.bed <= cell.surface() {
+    return 1.0
+  }
+
+  // If the slope bears more than the rock's part, the neighbor feels all of the push.
+  above_rock = Column { ..neighbor, thickness: cell.surface() - neighbor.bed }
+  Coupling.of((outward_push(above_rock) + pull) / outward_push(cell)) else 1.0
 }
 
 // The face of a cliff bears only the ice that comes over its top, however much lies at its foot.

@@ -42,3 +42,12 @@ test "the push grows by its stated rate with one more meter of ice" {
 
   expect push[1].force_per_meter.is_near((push[2].force - push[0].force) / 2.0, 1.0)
 }
+
+test "rock bears the part of a shelf's push that's below its top" {
+  // The shelf's surface is at 111 m and its base at -917 m. A cliff stops it in another way.
+  (rock, part) = each((-1000, 1.0), (-917, 1.0), (0, 111.0 / 1028.0), (111, 0.0), (112, 1.0))
+  (shelf, bare) = (column_of(-2000, 1028), column_of(rock, 0))
+  (ahead, behind) = (valley().sliding(shelf, bare), valley().sliding(bare, shelf))
+  expect ahead.upstream.is_near(part, 1e-12) and ahead.downstream == 1.0
+  expect behind.downstream.is_near(part, 1e-12) and behind.upstream == 1.0
+}

@@ -24,7 +24,7 @@ const creep = 1e-4
 pub data NoBalance {}
 
 pub data Motion {
-  // Meters a year at each cell's seaward edge.
+  // Meters a year, of the ice that crosses each cell's seaward edge.
   speeds: List<F64>,
   back_forces: List<F64>,
   // How long the ice can keep these speeds before they must be found again.
@@ -57,6 +57,13 @@ type Node {
 
 fn Node.is_stopped(self, speed: F64) -> Bool {
   (speed > 0.0 and @has_cliff_ahead) or (speed < 0.0 and @has_cliff_behind)
+}
+
+// Returns the speed of the ice that crosses the edge, which comes from the cell that it leaves.
+fn Node.crossing_speed(self) -> F64 {
+  claim not @is_stopped(result)
+
+  @edge.speed * if @edge.speed > 0.0 { @sliding.upstream } else { @sliding.downstream }
 }
 
 spec fn has_same_cliffs(one: [Node], other: [Node]) -> Bool {
@@ -101,7 +108,7 @@ pub fn solve_from(valley: Valley, columns: [Column], guess: [F64]) -> Motion {
 
   balance(edit nodes)
   Motion {
-    speeds: nodes.map(node => node.edge.speed),
+    speeds: nodes.map(node => node.crossing_speed()),
     back_forces: nodes.map(node => node.back_force),
     stable_years: valley.cell_length / top_signal_speed(nodes, columns),
   }
@@ -120,6 +127,11 @@ fn balance(edit nodes: [Node]) {
   fail NoBalance {}
 }
 
+// This is faster than `max`, which looks out for NaN. A mismatch's total shows one anyway.
+fn larger(one: F64, other: F64) -> F64 {
+  if other > one { other } else { one }
+}
+
 // How far the edges' speeds are from agreeing with the cells' stretching, in meters a year.
 type Mismatch {
   total: F64 = 0.0,
@@ -134,7 +146,7 @@ fn Mismatch.add(edit self, difference: F64, blur: F64) {
   @total += difference.abs()
   @blur += blur
   @drift += difference
-  @top_drift = max(@top_drift, @drift.abs())
+  @top_drift = larger(@top_drift, @drift.abs())
 }
 
 // Over many short cells, rounding alone would pass the limit, so the total is let off that much.
@@ -149,16 +161,17 @@ fn evaluate(edit nodes: [Node]) -> Bool {
   for i in 0..nodes.size {
     force_ahead = if i + 1 < nodes.size { nodes[i + 1].back_force } else { 0.0 }
     edit node = nodes[i]
-    edge = respond(node.sliding.force + node.back_force - force_ahead, node.sliding.compliance)
+    Sliding { force, compliance, upstream, downstream } = node.sliding
+    edge = respond(force + upstream * node.back_force - downstream * force_ahead, compliance)
     node.edge = if node.is_stopped(edge.speed) { Response {} } else { edge }
     if node.spreading is some(spreading) {
       node.stretch = respond(spreading.force - node.back_force, spreading.compliance)
       blur = F64.epsilon() * node.edge.slope * (node.back_force.abs() + force_ahead.abs())
-      mismatch.add(node.edge.speed - speed_behind - node.stretch.speed, blur)
+      mismatch.add(upstream * node.edge.speed - speed_behind - node.stretch.speed, blur)
     }
 
-    speed_behind = node.edge.speed
-    top_speed = max(top_speed, speed_behind.abs())
+    speed_behind = downstream * node.edge.speed
+    top_speed = larger(top_speed, node.crossing_speed().abs())
   }
 
   mismatch.is_within(tolerance * top_speed)
@@ -170,18 +183,22 @@ fn evaluate(edit nodes: [Node]) -> Bool {
 fn correct(edit nodes: [Node]) {
   var speed_behind = 0.0, slope_behind = 0.0
   for edit node in nodes {
+    // These are the edge's speed and slope as the next cell has them.
+    Sliding { upstream, downstream, .. } = node.sliding
+    speed_ahead = downstream * node.edge.speed
+    slope_ahead = downstream * downstream * node.edge.slope
     if node.spreading is none {
-      (speed_behind, slope_behind) = (node.edge.speed, node.edge.slope)
+      (speed_behind, slope_behind) = (speed_ahead, slope_ahead)
       continue
     }
 
     slope = node.stretch.slope + slope_behind
-    pivot = slope + node.edge.slope
-    node.ratio = node.edge.slope / pivot
+    pivot = slope + upstream * upstream * node.edge.slope
+    node.ratio = upstream * downstream * node.edge.slope / pivot
     stretched = speed_behind + node.stretch.speed
-    node.offset = (stretched - node.edge.speed) / pivot
-    speed_behind = slope / pivot * node.edge.speed + node.ratio * stretched
-    slope_behind = node.ratio * slope
+    node.offset = (stretched - upstream * node.edge.speed) / pivot
+    speed_behind = slope / pivot * speed_ahead + node.ratio * stretched
+    slope_behind = slope / pivot * slope_ahead
   }
 
   var correction = 0.0

@@ -75,18 +75,39 @@ test "between two walls, ice moves toward the lower surface and never the higher
   }
 }
 
+// Returns the most that a micrometer of snow beside a shelf can slow it, as a part of its speed.
+// The snow grounds as much of the way between them as it is of the shelf's margin, and the bed
+// there drags 23,000 times as hard as this valley's sides do on a meter of ice. That shows only if
+// the shelf is thin and all but aground.
+fn slowing_by_trace(cell: Column) -> F64 {
+  if cell.cover() is not :floating { return 0.0 }
+
+  grounded = 1.0 / F64(-cell.flotation_margin())
+  3.0 * 23_000.0 * grounded / (meters(cell.thickness) / 2.0)
+}
+
 test "a trace of snow on bare rock changes no other ice's speed" (ground: [(Bed, Ice?); 6]) {
   bare = ground.map(((bed, ice)) => column_of(bed, ice else 0))
   dusted =
     bare.map(cell => if cell.cover() is :land { Column { ..cell, thickness: 1 } } else { cell })
   before = solve(valley_of(50_000.0), bare).speeds
   top_speed = before.map(speed => speed.abs()).max() else panic("there are cells")
+
+  // The top of a shelf comes onto rock faster than the whole shelf moves.
+  var top_shove = 0.0
+  for i, speed in before {
+    sliding = valley_of(50_000.0).sliding(bare[i], column.after(bare, i))
+    if speed > 0.0 { top_shove = max(top_shove, speed / sliding.upstream) }
+    if speed < 0.0 { top_shove = max(top_shove, -speed / sliding.downstream) }
+  }
+
+  slowing = bare.map(slowing_by_trace).max() else panic("there are cells")
   for i, speed in solve(valley_of(50_000.0), dusted).speeds {
     if bare[i].thickness > 0 or column.after(bare, i).thickness > 0 {
-      expect speed.is_near(before[i], 1e-3 * top_speed + 1e-3)
+      expect speed.is_near(before[i], (1e-3 + slowing) * top_speed + 1e-3)
     } else {
       // Only the snow is here, and it moves only as the ice nearby shoves it.
-      expect speed.abs() <= 1.001 * top_speed + 1e-3
+      expect speed.abs() <= 1.001 * top_shove + 1e-3
     }
   }
 }
@@ -114,24 +135,31 @@ fn speed_from(force: F64, compliance: F64) -> F64 {
 test "the speeds that are found do balance the forces" (columns: List<Column>) {
   valley = valley_of(50_000.0)
   motion = solve(valley, columns)
-  var mismatch = 0.0, top_speed = 1e-3
+  var mismatch = 0.0, top_speed = 1e-3, speed_behind = 0.0
   for i, speed in motion.speeds {
     (cell, next) = (columns[i], column.after(columns, i))
     sliding = valley.sliding(cell, next)
-    push = sliding.force + motion.back_forces[i] - (motion.back_forces.get(i + 1) else 0.0)
+    push = sliding.force
+      + sliding.upstream * motion.back_forces[i]
+      - sliding.downstream * (motion.back_forces.get(i + 1) else 0.0)
     is_borne_by_rock = if push > 0.0 {
       next.bed > cell.surface()
     } else {
       cell.bed > next.surface()
     }
 
+    // The ice that crosses an edge has the speed of the side that it comes from.
     exact = if is_borne_by_rock { 0.0 } else { speed_from(push, sliding.compliance) }
-    expect speed.is_near(exact, 1e-12 * speed.abs())
+    (upstream, downstream) = (sliding.upstream * exact, sliding.downstream * exact)
+    expect speed.is_near(if exact > 0.0 { upstream } else { downstream }, 1e-12 * speed.abs())
 
     top_speed = max(top_speed, speed.abs())
-    spreading = valley.spreading(columns[i]) else continue
-    stretch = speed_from(spreading.force - motion.back_forces[i], spreading.compliance)
-    mismatch += (speed - (motion.speeds.get(i - 1) else 0.0) - stretch).abs()
+    if valley.spreading(cell) is some(spreading) {
+      stretch = speed_from(spreading.force - motion.back_forces[i], spreading.compliance)
+      mismatch += (upstream - speed_behind - stretch).abs()
+    }
+
+    speed_behind = downstream
   }
 
   expect mismatch <= 1.001e-5 * top_speed

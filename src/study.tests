@@ -50,7 +50,7 @@ test "more snow and more melt each have a part, and so do the two together" {
   }
 
   fifth = study.advance([1.0; cells], [40.0; cells])
-  expect fifth.blame.units() == [-352_578_427, -3_927_390, 1_142_643, -213_473]
+  expect fifth.blame.units() == [-352_578_508, -3_927_309, 1_142_724, -213_554]
   expect not fifth.has_ice_off_end
 }
 
