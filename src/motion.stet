@@ -106,7 +106,11 @@ pub fn solve_from(valley: Valley, columns: [Column], guess: [F64]) -> Motion {
     }
   })
 
-  balance(edit nodes)
+  // Nothing moves beyond the last ice, and a bed often runs on well past it.
+  if columns.find_last_where(cell => cell.thickness > 0) is some(last) {
+    balance(edit nodes[..last + 1])
+  }
+
   Motion {
     speeds: nodes.map(node => node.crossing_speed()),
     back_forces: nodes.map(node => node.back_force),
