@@ -414,3 +414,21 @@ test "level ice between two walls stays level, whatever the bed beneath it" (
     expect year.ice.icebergs == 0
   }
 }
+
+test "a shelf that nothing holds isn't stranded on a bare beach" {
+  var glacier = glacier_of([10.0, -600.0, -600.0, -600.0], [0.0, 300.0, 300.0, 0.0])
+  expect units_in(glacier.profile()) == 600_000_000
+
+  year = glacier.advance([0.0; 4], [each(0.0, 30.0); 4])
+  expect year.ice == Ledger {
+    opening: 600_000_000,
+    snow: 0,
+    flow: 0,
+    melt: 0,
+    icebergs: -600_000_000,
+    closing: 0,
+  }
+
+  expect year.sea_level_so_far == 0.0
+  expect year.profile.grounding_line is none and year.profile.front is none
+}

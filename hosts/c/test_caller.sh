@@ -111,6 +111,20 @@ awk '
   END { exit !(drawn == " 1 3 5 7 9" && outlines == 2 + 3 && years_with_line == 7) }
 ' "$work/hills.svg" || { echo "hills: the plot has the wrong years or outlines" >&2; exit 1; }
 
+# A shelf that nothing holds breaks off before it can climb a beach, melt or gather snow.
+for period in '1000 0 0' '1 0 30' '1 0.5 0'; do
+  printf '%s\n' 'cell_length 1000' 'width 20000' 'point 0 10 0' 'point 500 10 0' \
+    'point 1500 -600 300' 'point 2500 -600 300' 'point 3500 -600 0' 'point 9000 -600 0' \
+    "period $period" > "$work/beach.txt"
+  run beach "$work/beach.txt"
+  case $period in
+    *0.5*) expected='1,1000,1000,500000,500000,0,-600000000,500000,' ;;
+    *) expected='1,,,0,0,0,-600000000,0,0,0,0,0,0,0$' ;;
+  esac
+  grep -q "^$expected" "$work/beach.csv" ||
+    { echo "beach: expected $expected, but got $(sed -n 2p "$work/beach.csv")" >&2; exit 1; }
+done
+
 # Runs a year with a meter of snow, after these lines of a scenario, and expects this much ice.
 expect_meters() {
   printf "$1width 1000\nperiod 1 1 0\n" > "$work/small.txt"
