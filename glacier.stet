@@ -191,6 +191,9 @@ export fn Glacier.advance(edit self, snowfall: [F64], ocean_melt: [F64]) -> Year
   claim before calving.calve(_, least) { least == old @calving_thickness }
   claim if succeeds { calving.is_all_held(@columns, @calving_thickness) }
 
+  // Ice that's adrift is gone before it can flow. Snow and melt come after flow, in each step.
+  claim before transport.move_ice(given, _) { calving.is_all_held(given, old @calving_thickness) }
+
   // Calving and flow see the whole glacier. Given a part, they'd shed ice that the rest holds.
   spec cells = old @columns.size
   claim before calving.calve(given, _) { given.size == cells }

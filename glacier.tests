@@ -432,3 +432,41 @@ test "a shelf that nothing holds isn't stranded on a bare beach" {
   expect year.sea_level_so_far == 0.0
   expect year.profile.grounding_line is none and year.profile.front is none
 }
+
+type Rock = Int where -400 <= it <= 50
+type Ice = Int where 0 <= it <= 400
+
+// Says whether a cell is grounded, or reaches one that is across ice of the default 200 m.
+fn has_hold(points: [profile.Point], at: Int) -> Bool {
+  for i, point in points {
+    if point.cover != :grounded { continue }
+    if i == at { return true }
+
+    between = points[min(i, at) + 1..max(i, at)]
+    if between.all(cell => cell.thickness >= 200.0) { return true }
+  }
+
+  false
+}
+
+test "a new glacier's loose ice is all icebergs, and leaves no other trace" (
+  ground: [(Rock, Ice?); 6],
+  snow: Sevenths,
+  melt: u8,
+) {
+  bed = ground.map(((rock, _)) => F64(rock))
+  var glacier = glacier_of(bed, ground.map(((_, ice)) => F64(ice else 0)))
+  first = glacier.profile()
+  held =
+    List.filled_by(6, i => if has_hold(first.points, i) { first.points[i].thickness } else { 0.0 })
+  var without = glacier_of(bed, held)
+  loose = units_in(first) - units_in(without.profile())
+
+  (snowfall, ocean_melt) = ([F64(snow) / 7.0; 6], [F64(melt); 6])
+  other = without.advance(snowfall, ocean_melt)
+  year = glacier.advance(snowfall, ocean_melt)
+  expect year.ice
+    == Ledger { ..other.ice, opening: units_in(first), icebergs: other.ice.icebergs - loose }
+  expect year.profile == other.profile and year.off_end_units == other.off_end_units
+  expect year.sea_level == other.sea_level
+}
