@@ -19,6 +19,7 @@ None.
 13. Cutting a year into more steps loses none of a snowfall to rounding, whether it's positive or negative.
 14. Floating ice never runs aground while the ocean melts it faster than flow and snow feed it.
 15. With no snow, melt or icebergs, ice that lies level from one rock wall to another stays level, whether it's grounded, floating or both.
+16. Floating ice that nothing holds when a glacier is made all breaks off in year 1, and changes nothing in sea level.
 
 ## Other rules
 - A year's causes of sea level are the processes that changed the ice above flotation: snow, flow, melt and icebergs. So melt scores zero, and the rise that it sets off by thinning the shelf appears under flow. A study finds all that a warming is to blame for.
@@ -41,7 +42,7 @@ None.
 - A cell is wholly grounded or wholly floating for melt and for the ledgers. Only the bed's forces and the reported grounding line look between cells.
 - Where rock stands partway up a shelf's face, the shelf moves more slowly than the ice that crosses that rock, in either direction. The rock never pushes a shelf away.
 - A shelf may end in one cell that's thinner than the calving thickness. Grounded ice on either side can hold a shelf, and one that nothing holds breaks off whole.
-- A new glacier may have floating ice that nothing holds, and that breaks off in its first year.
+- A new glacier may have floating ice that nothing holds, and its profile shows that ice. It breaks off at the start of the first year, before it can flow, gather snow or melt, and is among that year's icebergs.
 - Besides the cube law, ice has a trace of linear flow. It adds 1% to a speed of a millimeter a year, and 0.01% to one of a meter a year.
 - Lengths are rounded to the nearest micrometer. To keep the ledger within 64 bits, heights and yearly amounts are at most 100 km, and there are at most a million cells. A cell's length and width are at most 40,000 km.
 - A scenario's bed has as many whole cells as fit before its last point, and any length left over is dropped.

@@ -107,7 +107,7 @@ These hold for every input, at the calls that C makes. `stet prove` checks them.
 - **The ledger.** Each year's snow, melt and icebergs add up exactly to the change in the profile's ice, in whole units of a micrometer over one cell. Each entry is just what that cause changed.
 - **Snow and melt.** A year is run in steps, whose shares add up to exactly the amounts that you gave, negative ones too. That they're spread evenly through the year is only tested. Snow lands everywhere but on the open sea. A negative snowfall thins any ice, the ocean melts only floating ice, and neither takes more than is there. The ledger's snow is never negative unless some cell's snowfall is.
 - **Running aground.** In each step, ice that's afloat runs aground just if flow and snow bring enough to cover all of that step's melt and still reach the bed. So does ice that comes into open water. If it stays afloat, it gets all of the melt. That it otherwise melts only until it touches is only tested.
-- **Calving.** Floating ice is *held* if it touches grounded ice, or is joined to some by ice of at least your calving thickness. Calving takes exactly the floating ice that isn't held, and no year ends with any left. The only other icebergs are ice that flows off the end of the bed, which may be held or grounded.
+- **Calving.** Floating ice is *held* if it touches grounded ice, or is joined to some by ice of at least your calving thickness. Calving takes exactly the floating ice that isn't held, and no year ends with any left. None ever flows, so a new glacier's loose ice breaks off before its first step. The only other icebergs are ice that flows off the end of the bed, which may be held or grounded.
 - **The bed's end.** A year's `off_end_units` is exactly the ice that its steps moved past the last cell's seaward edge. It's never positive, and never more ice than the year's icebergs.
 - **Sea level.** The causes add up exactly to the change in the ice above flotation. Ocean melt never raises the sea, and icebergs do only when grounded ice flows off the bed's end. A negative snowfall raises it only by what it takes from above flotation, so never by ice that already floats. The year's figures, `sea_level_so_far` and `ice_lost_so_far` are a millimeter for each 362.5 gigatonnes, apart from rounding in the 13th digit.
 - **Studies.** A usual climate is refused just when a year would call its amounts bad. In each of the four runs, the ice goes exactly as a glacier's would by itself. A study reports ice leaving by the bed's end just when some run has any. It returns run 1's year, but that every figure in it is passed on unchanged is only tested.

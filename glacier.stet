@@ -60,7 +60,8 @@ export fn default_settings(cell_length: F64, width: F64) -> Settings {
 }
 
 // Makes a glacier from each cell's bed height and ice thickness, in meters. A bed below sea level
-// is negative. The thickness may be all zeros, to grow a glacier from snow.
+// is negative. The thickness may be all zeros, to grow a glacier from snow. Floating ice that
+// nothing holds will break off as the first year begins.
 export fn Glacier.new(settings: Settings, bed: [F64], thickness: [F64]) -> Glacier fails Problem {
   spec is_valid = settings.has_valid_valley()
     and settings.has_valid_calving()

@@ -34,7 +34,7 @@ test "a whole shelf can go without raising the sea" {
   var glacier = Glacier.new(fjord(), [-900.0; 3], [300.0; 3])
   year = glacier.advance([0.0; 3], [10.0; 3])
   expect year.ice.opening == 900_000_000 and year.ice.closing == 0
-  expect year.ice.melt < 0 and year.ice.icebergs < 0 and year.sea_level.total == 0.0
+  expect year.ice.melt == 0 and year.ice.icebergs == -900_000_000 and year.sea_level.total == 0.0
   expect year.ice_lost_so_far.is_near(900.0 * 2000.0 * 20_000.0 * 917.0 / 362.5e12, 1e-12)
 }
 
@@ -121,7 +121,7 @@ test "a year whose new ice can't be balanced is refused" {
 }
 
 test "ice that can't be followed is refused" {
-  var runny = Glacier.new(Settings { ..fjord(), softness: 1.0 }, [-9000.0], [1000.0])
+  var runny = Glacier.new(Settings { ..fjord(), softness: 1.0 }, [-800.0], [1000.0])
   expect runny.advance([0.0], [0.0]) fails :too_fast
 
   impossible = Settings { ..fjord(), softness: 1e300, friction: 1e-300 }

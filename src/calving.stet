@@ -101,6 +101,7 @@ pub fn calve(edit columns: [Column], least: CalvingThickness) -> Change {
 
   claim result.explains(old columns, columns)
   claim result.ice <= 0 and result.above_flotation == 0
+  claim if result.ice == 0 { columns == old columns }
   claim every i, was in old columns {
     columns[i] == if is_held(old columns, i, least) { was } else { Column { ..was, thickness: 0 } }
   }

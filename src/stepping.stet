@@ -87,12 +87,16 @@ pub fn run_year(edit columns: [Column], first: Motion, conditions: Conditions) -
   claim if succeeds { is_booked(result) and has_run_until(seconds_per_year) }
   claim if succeeds { has_same_bed(columns, old columns) }
 
-  var changes = Changes {}, moving = copy first, now: Second = 0
+  // Only a new glacier can have ice adrift. What's left then has to move without its push.
+  adrift = calving.calve(edit columns, conditions.calving_thickness)
+  var moving = if adrift.ice == 0 { copy first } else { motion.solve(conditions.valley, columns) }
+  var changes = Changes { icebergs: adrift }, now: Second = 0
   for _ in 0..max_steps {
     invariant changes.explains(old columns, columns)
       and is_physical(changes, conditions.snowfall, now)
     invariant is_booked(changes) and has_run_until(now)
     invariant has_same_bed(columns, old columns)
+    invariant calving.is_all_held(columns, conditions.calving_thickness)
 
     span = next_span(now, moving.stable_years)
     changes = changes.plus(run_step(edit columns, moving.speeds, conditions, span))

@@ -27,7 +27,7 @@ done
 
 added=blame_drift_mm,blame_ocean_mm,blame_snowfall_mm,blame_both_mm,locked_in_mm,locked_in_line_m
 [ "$(head -1 "$work/basin.csv" | cut -d, -f15-)" = $added ]
-expect_cells basin 1500 blame_drift_mm 0.00107654,11.2534,0,0
+expect_cells basin 1500 blame_drift_mm 0.00107646,11.2534,0,0
 expect_cells basin 120 locked_in_mm 1.69295,161147
 expect_cells basin 140 locked_in_mm 9.86244,93438
 expect_cells basin 141 locked_in_mm ,
@@ -43,7 +43,7 @@ done
 # The basin with more snow in its warm period has all four parts.
 sed 's/0.55  *30$/0.8 30/; /^stop_in/d' scenarios/basin.txt > "$work/snowy.txt"
 run snowy "$work/snowy.txt"
-expect_cells snowy 200 sea_so_far_mm 3.19144,0,0.000423605,3.93318,-0.571485,-0.170681
+expect_cells snowy 200 sea_so_far_mm 3.19144,0,0.000423583,3.93318,-0.571485,-0.170681
 
 # A warm ocean pushes back a shallow glacier and gets the blame, however near its shelf is to the bed.
 for years in 3000 2999; do
