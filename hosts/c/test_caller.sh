@@ -228,30 +228,47 @@ thaw_with() {
     'period 2 0.5 1' "$@" > "$work/thaw.txt"
 }
 
-# Expects each chart over time in thaw.txt's plot to shade just these spans of its five years.
+# Expects each chart over time in a scenario's plot to shade just these spans of years.
 expect_shaded() {
-  run thaw "$work/thaw.txt" "$work/thaw.svg"
-  shaded=$(awk -F"[', ]" '
+  run $1 "$work/$1.txt" "$work/$1.svg"
+  shaded=$(awk -F"[', ]" -v years="$(tail -1 "$work/$1.csv" | cut -d, -f1)" '
+    function year(x) { return sprintf("%.1f", (x - 70) / 800 * years) + 0 }
     /, by year/ { printf "|" }
-    /#fde3d0/ { printf " %g-%g", ($(NF - 9) - 70) / 160, ($(NF - 3) - 70) / 160 }
-  ' "$work/thaw.svg")
-  [ "$shaded" = "$1" ] || { echo "thaw: expected $1 shaded, but got $shaded" >&2; exit 1; }
+    /#fde3d0/ { printf " %g-%g", year($(NF - 9)), year($(NF - 3)) }
+  ' "$work/$1.svg")
+  [ "$shaded" = "$2" ] || { echo "$1: expected $2 shaded, but got $shaded" >&2; exit 1; }
 }
 
 # A negative snowfall takes ice, raises the sea under snow, and is shaded as warm.
 thaw_with 'period 3 -1 1'
-expect_shaded '| 2-5| 2-5'
+expect_shaded thaw '| 2-5| 2-5'
 expect_warning thaw 'year 1'
 awk -F, '$5 == "-4000000" && $9 == "0.000202372" { years = years $1 } END { exit years != 345 }' \
   "$work/thaw.csv" || { echo "thaw: expected years 3 to 5 to lose a meter each" >&2; exit 1; }
 
 # A warm ocean is still shaded, and just once if the air is warm too. No snow at all isn't warm.
 thaw_with 'period 1 -1 2' 'period 1 -0 1' 'period 1 0.5 2'
-expect_shaded '| 2-3 4-5| 2-3 4-5'
+expect_shaded thaw '| 2-3 4-5| 2-3 4-5'
 
 # Only the periods count, and a study's chart is shaded like the others.
 thaw_with 'period 2 0 1' 'period 1 -1e-9 1' 'spin_up 1 -1 1' 'usual -1 1'
-expect_shaded '| 4-5| 4-5| 4-5'
+expect_shaded thaw '| 4-5| 4-5| 4-5'
+
+# Writes coast.txt, which has a little ice on a hill by the sea, and then these lines.
+coast_with() {
+  printf '%s\n' 'cell_length 1000' 'width 20000' 'point 0 500 100' 'point 3000 200 0' \
+    'point 4000 -100 0' 'point 9000 -600 0' "$@" > "$work/coast.txt"
+}
+
+# In a study, an ocean that's warmer than usual is shaded even if no period is cooler.
+coast_with 'period 3 0.5 30' 'usual 0.5 1'
+expect_shaded coast '| 0-3| 0-3| 0-3'
+coast_with 'period 3 0.5 30' 'usual 0.5 30'
+expect_shaded coast '|||'
+coast_with 'period 3 0.5 30'
+expect_shaded coast '||'
+coast_with 'period 2 0.5 1' 'period 3 0.5 30' 'usual 0.5 1'
+expect_shaded coast '| 2-5| 2-5| 2-5'
 
 thaw_with 'period 3 -100001 1'
 refused_at "$work/thaw.txt" 6 'the snowfall must be from -100 km to 100 km a year'
