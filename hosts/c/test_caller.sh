@@ -270,6 +270,28 @@ expect_shaded coast '||'
 coast_with 'period 2 0.5 1' 'period 3 0.5 30' 'usual 0.5 1'
 expect_shaded coast '| 2-5| 2-5| 2-5'
 
+# A period is warm just if its snowfall is negative, or some climate in the plot has less ocean melt.
+# This tries every order of two periods' melt and the usual one, and a spin-up that's cooler still.
+for usual in none 1 2 3; do
+  for first in 1 2 3; do
+    for second in '0.5 1' '0.5 2' '0.5 3' '-1 1'; do
+      coast_with 'spin_up 1 0 0' "period 1 0.5 $first" "period 1 $second"
+      [ $usual = none ] || echo "usual 0.5 $usual" >> "$work/coast.txt"
+      warm=$(awk '
+        $1 == "period" { snow[++periods] = $3; melt[periods] = $4; melts[$4] }
+        $1 == "usual" { melts[$3] }
+        END {
+          for (i = 1; i <= periods; i++) {
+            is_warm = snow[i] < 0
+            for (other in melts) if (other + 0 < melt[i]) is_warm = 1
+            if (is_warm) printf " %d-%d", i - 1, i
+          }
+        }' "$work/coast.txt")
+      expect_shaded coast "|$warm|$warm$([ $usual = none ] || echo "|$warm")"
+    done
+  done
+done
+
 thaw_with 'period 3 -100001 1'
 refused_at "$work/thaw.txt" 6 'the snowfall must be from -100 km to 100 km a year'
 thaw_with 'period 3 -1 -1'
