@@ -38,7 +38,7 @@ Ocean melt scores zero among a year's causes of sea level, since the ice that it
 3. The real melt with the usual snowfall.
 4. The real snowfall with the usual melt.
 
-Each year it splits the real rise since the study began into four parts, which get a column each and the plot's last chart.
+Each year it splits the real rise since the study began into four parts, which get a column each and the plot's last chart. The plot also shades as warm any period with more ocean melt than usual.
 
 | Column | What it is | The basin in 1500 |
 |-|-|-|

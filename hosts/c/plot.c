@@ -84,9 +84,10 @@ static void shade(const Chart *chart, Range x, double y, const char *color) {
   end_line(chart);
 }
 
-// Shades the periods with a negative snowfall, or with more ocean melt than the coolest one has.
+// Shades the periods with a negative snowfall, or with more ocean melt than the coolest climate
+// has. A study's usual climate is one of those.
 static void shade_warm_periods(const Chart *chart, const Scenario *scenario) {
-  double coolest = INFINITY, start = 0;
+  double coolest = scenario->has_study ? scenario->usual.ocean_melt : INFINITY, start = 0;
   for (size_t i = 0; i < scenario->period_count; i++)
     coolest = fmin(coolest, scenario->periods[i].climate.ocean_melt);
   for (size_t i = 0; i < scenario->period_count; i++) {
