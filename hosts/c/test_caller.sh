@@ -292,6 +292,28 @@ for usual in none 1 2 3; do
   done
 done
 
+# The rock is level from each end cell's center to the chart's edge, and so is the ice at the head.
+# This prints the first chart's shapes in km and m, to the nearest 10 m.
+coast_with 'period 20 0.5 1'
+run coast "$work/coast.txt" "$work/coast.svg"
+awk -F"'" '
+  /, by year/ { exit }
+  $6 == "end" && $8 == "#555" { place[++ticks] = $4 - 4; value[ticks] = substr($9, 2) + 0 }
+  /^<polyline/ {
+    printf "%s", $6
+    scale = (value[ticks] - value[1]) / (place[ticks] - place[1])
+    count = split($8, at, /[ ,]/)
+    for (i = 1; i < count; i += 2)
+      printf " %.1f,%.0f0", (at[i] - 70) / 800 * 9, (value[1] + (at[i + 1] - place[1]) * scale) / 10
+    print ""
+  }
+' "$work/coast.svg" > "$work/shapes"
+for shape in '#b5a48f 0.0,-[0-9]* 0.0,450 0.5,450 .* 8.5,-550 9.0,-550 9.0,-[0-9]*' \
+  '#eef5fb 0.0,520 0.5,520 .* 0.5,450 0.0,450' 'none 0.0,520 0.5,520 .* 0.5,450 0.0,450'; do
+  grep -qx "$shape" "$work/shapes" ||
+    { echo "coast: expected $shape, but got $(cat "$work/shapes")" >&2; exit 1; }
+done
+
 thaw_with 'period 3 -100001 1'
 refused_at "$work/thaw.txt" 6 'the snowfall must be from -100 km to 100 km a year'
 thaw_with 'period 3 -1 -1'
