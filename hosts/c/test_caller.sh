@@ -82,6 +82,29 @@ for when in never 'the spin-up' year; do
   [ "$(grep -c "$when" "$work/times")" -ge 20 ] || { echo "too few runs of: $when" >&2; exit 1; }
 done
 
+# On any bed, the rock spans the chart and leaves its floor only at the frame. Nothing slopes beyond
+# the end cells' centers, and ice reaches the left edge just if it's in the first cell.
+for seed in $(seq 50); do
+  draw_scenario $seed > "$work/drawn.txt"
+  run drawn "$work/drawn.txt" "$work/drawn.svg"
+  awk -F"'" -v cells="$(awk '$1 == "point" { end = $2 } END { print end / 1000 }' "$work/drawn.txt")" '
+    /, by year/ { exit }
+    /^<polyline/ && $6 != "#a9cfe6" {
+      count = split($8, vertices, " ")
+      for (i = 1; i <= count; i++) { split(vertices[i], at, ","); x[i] = at[1]; y[i] = at[2] }
+      margin = 400 / cells + 0.1
+      for (i = 2; i <= count; i++) {
+        is_outer = x[i - 1] == 70 || x[i] == 70 || x[i - 1] == 870 || x[i] == 870
+        if (is_outer && x[i] != x[i - 1] && y[i] != y[i - 1]) wrong = 1
+      }
+      if (x[1] < 70 + margin && (x[1] != 70 || x[count] != ($6 == "#b5a48f" ? 870 : 70))) wrong = 1
+      if (x[1] == 70 && x[2] > 70 + margin) wrong = 1
+      rocks += $6 == "#b5a48f" && y[1] == 320 && y[count] == 320
+    }
+    END { exit wrong || rocks != 1 }
+  ' "$work/drawn.svg" || { echo "seed $seed: the plot has the wrong shape at an end" >&2; exit 1; }
+done
+
 # Each line of a scenario reaches the library, and each of its answers is put in the right place.
 run output hosts/c/test_output.txt "$work/output.svg"
 "$test_output" "$work/output.csv" "$work/output.svg"

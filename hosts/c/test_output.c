@@ -302,24 +302,28 @@ static void test_the_plot_follows_the_grounding_line(const char *svg) {
   check_warm_years(chart);
 }
 
-// An outline runs toward the sea along the surface, and back along the base.
+// An outline runs from the head toward the sea along the surface, and back along the base.
 static void test_the_plot_outlines_the_ice(const char *svg, const char *label, int year) {
   Chart chart = find_chart(svg, "Height in m, by km from the head");
-  Vertex outline[2 * cells];
-  int count = read_line(line_labeled(chart, label), outline, 2 * cells);
-  CHECK(count == 2 * expected[year].profile.front.value / 1000);
-  for (int i = 0; i < count / 2; i++) {
-    glacier_Point point = expected[year].profile.points.data[i];
-    CHECK(shows(chart, outline[i], i + 0.5, point.surface));
-    CHECK(shows(chart, outline[count - 1 - i], i + 0.5, point.base));
+  Vertex outline[2 * cells + 2];
+  int count = read_line(line_labeled(chart, label), outline, 2 * cells + 2);
+  CHECK(count == 2 * expected[year].profile.front.value / 1000 + 2);
+
+  const glacier_Point *points = expected[year].profile.points.data;
+  CHECK(shows(chart, outline[0], 0, points[0].surface));
+  CHECK(shows(chart, outline[count - 1], 0, points[0].base));
+  for (int i = 0; i < count / 2 - 1; i++) {
+    CHECK(shows(chart, outline[i + 1], i + 0.5, points[i].surface));
+    CHECK(shows(chart, outline[count - 2 - i], i + 0.5, points[i].base));
   }
 }
 
 static void test_the_plot_shows_the_bed_and_the_sea(const char *svg) {
   Chart chart = find_chart(svg, "Height in m, by km from the head");
-  Vertex rock[cells + 2], water[4];
-  CHECK(read_line(after(chart.svg, "fill='#b5a48f'"), rock, cells + 2) == cells + 2);
-  for (int i = 0; i < cells; i++) CHECK(shows(chart, rock[i + 1], i + 0.5, bed[i]));
+  Vertex rock[cells + 4], water[4];
+  CHECK(read_line(after(chart.svg, "fill='#b5a48f'"), rock, cells + 4) == cells + 4);
+  for (int i = 0; i < cells; i++) CHECK(shows(chart, rock[i + 2], i + 0.5, bed[i]));
+  CHECK(shows(chart, rock[1], 0, bed[0]) && shows(chart, rock[cells + 2], cells, bed[cells - 1]));
 
   CHECK(read_line(after(chart.svg, "fill='#a9cfe6'"), water, 4) == 4);
   CHECK(shows(chart, water[1], 0, 0) && shows(chart, water[2], cells, 0));
