@@ -36,6 +36,7 @@ None.
 - A snowfall is the year's snow less what melts at the surface, from -100 km to 100 km. A negative one is booked under snow, and in a study it's part of the snowfall. Ocean melt can't be negative, so there's no freezing on from below.
 - In each step, a negative snowfall takes no more than the ice that's there, and the rest is neither booked nor owed later. It comes before the ocean's melt, so it has the first share of a shelf that's too thin for both.
 - The plot shades a period as warm if its snowfall is negative, even by too little to take a unit, or if its ocean melt is above the lowest of any period, or in a study, above the usual one.
+- The plot draws the first cell's rock and ice level out to its left edge, and the last cell's rock level out to its right edge.
 - Snow on the open sea isn't in the ledger, and nor is melt that finds no floating ice.
 - With no grounded ice, there's no grounding line, and the front is where the ice nearest the head ends.
 - Ice that's fed faster than it melts may run aground, and melts only for the part of the step before it does. Ice that flows into open water counts as floating too, however shallow that is. Ice that begins and ends a step afloat adds nothing to any cause of sea level.

@@ -99,17 +99,19 @@ static void shade_warm_periods(const Chart *chart, const Scenario *scenario) {
   }
 }
 
-// Outlines each unbroken body of ice.
+// Outlines each unbroken body of ice. The head is an ice divide, so ice there runs level to it.
 static void draw_ice(const Chart *chart, glacier_PointList points, const char *stroke,
                      const char *fill) {
   for (size_t start = 0, end; start < points.size; start = end + 1) {
     for (end = start; end < points.size && points.data[end].ice_units > 0;) end++;
     if (end == start) continue;
     begin_line(chart, stroke, fill);
+    if (start == 0) vertex(chart, 0, points.data[0].surface);
     for (size_t i = start; i < end; i++)
       vertex(chart, points.data[i].distance / 1000, points.data[i].surface);
     for (size_t i = end; i-- > start;)
       vertex(chart, points.data[i].distance / 1000, points.data[i].base);
+    if (start == 0) vertex(chart, 0, points.data[0].base);
     end_line(chart);
   }
 }
@@ -128,8 +130,10 @@ static void draw_profiles(FILE *file, const Scenario *scenario, const History *h
   draw_ice(&chart, last, "none", "#eef5fb");
   begin_line(&chart, "none", "#b5a48f");
   vertex(&chart, 0, chart.y.low);
+  vertex(&chart, 0, last.data[0].bed);
   for (size_t i = 0; i < last.size; i++)
     vertex(&chart, last.data[i].distance / 1000, last.data[i].bed);
+  vertex(&chart, chart.x.high, last.data[last.size - 1].bed);
   vertex(&chart, chart.x.high, chart.y.low);
   end_line(&chart);
 
