@@ -67,8 +67,17 @@ spec fn is_right_melt(start: Column, fed: Int, end: Column, amount: Int) -> Bool
   }
 }
 
+// Says how much of the snow that a cell gained or lost was above flotation. On ice that began the
+// step afloat, that's counted after the melt.
+spec fn snow_above_flotation(start: Column, flowed: Column, end: Column, snow: Int) -> Int {
+  if start.is_afloat() and end.is_afloat() { return 0 }
+
+  top = if start.is_afloat() { end.flotation_margin() } else { flowed.flotation_margin() + snow }
+  max(top, 0) - max(top - snow, 0)
+}
+
 // Gives each cell a step's snow, and then its ocean melt. `start` has the columns as they were
-// before that step's flow.
+// before that step's flow. The result's `flow` takes back what only seemed to flow onto the bed.
 pub fn snow_and_melt(
   edit columns: [Column],
   start: [Column],
@@ -105,6 +114,13 @@ pub fn snow_and_melt(
       == range_list(0, columns.size).sum(i => snow_on((old columns)[i], span.part_of(snowfall[i])))
   }
 
+  claim if succeeds {
+    result.snow.above_flotation == range_list(0, columns.size).sum(i => {
+      was = (old columns)[i]
+      snow_above_flotation(start[i], was, columns[i], snow_on(was, span.part_of(snowfall[i])))
+    })
+  }
+
   // Melting the top of ice that already floats never raises the sea.
   claim if succeeds and result.snow.above_flotation < 0 {
     any i, was in old columns {
@@ -132,8 +148,7 @@ pub fn snow_and_melt(
     snow.ice += landed
     melt.ice -= melted
     if start[i].is_afloat() {
-      // Only what the ocean leaves on the bed was ever above flotation, and snow is the top of
-      // that.
+      // Only what the ocean leaves on the bed was ever above flotation, and the snow lies on top.
       from_snow = if end.is_afloat() { 0 } else { min(landed, end.above_flotation()) }
       snow.above_flotation += from_snow
       flow.above_flotation += end.above_flotation() - from_snow - flowed.above_flotation()
