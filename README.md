@@ -105,9 +105,9 @@ These hold for every input, at the calls that C makes. `stet prove` checks them.
 - **The profile.** No thickness is ever negative. Each point's bed, base, surface and thickness in meters round back to the model's own micrometers.
 - **The line and the front.** There's a grounding line exactly when the main stretch has floating ice or open sea on its seaward side, and it's within half a cell of that edge. The front is just where the unbroken ice that includes that stretch ends. With no grounded ice, there's no line, and the front is that of the ice nearest the head.
 - **The ledger.** Each year's snow, melt and icebergs add up exactly to the change in the profile's ice, in whole units of a micrometer over one cell. Each entry is just what that cause changed.
-- **Snow and melt.** A year is run in steps, whose shares add up to exactly the amounts that you gave, negative ones too. That they're spread evenly through the year is only tested. Snow lands everywhere but on the open sea. A negative snowfall thins any ice, the ocean melts only floating ice, and neither takes more than is there. The ledger's snow is never negative unless some cell's snowfall is.
+- **Snow and melt.** A year is run in steps, whose shares add up to exactly the amounts that you gave, negative ones too. That they're spread evenly through the year is only tested. Snow lands everywhere but on the open sea. A negative snowfall thins any ice, the ocean melts only ice that's afloat at the start or the end of a step, and neither takes more than is there. The ledger's snow is never negative unless some cell's snowfall is.
 - **Running aground.** In each step, ice that's afloat runs aground just if flow and snow bring enough to cover all of that step's melt and still reach the bed. So does ice that comes into open water. If it stays afloat, it gets all of the melt. That it otherwise melts only until it touches is only tested.
-- **Calving.** Floating ice is *held* if it touches grounded ice, or is joined to some by ice of at least your calving thickness. Calving takes exactly the floating ice that isn't held, and no year ends with any left. None ever flows, so a new glacier's loose ice breaks off before its first step. The only other icebergs are ice that flows off the end of the bed, which may be held or grounded.
+- **Calving.** Floating ice is *held* if it touches grounded ice, or is joined to some by ice of at least your calving thickness. Calving takes exactly the floating ice that isn't held, and no year ends with any left. None ever flows, so a new glacier's loose ice breaks off before any ice moves. That it has no snow or melt first is only tested. The only other icebergs are ice that flows off the end of the bed, which may be held or grounded.
 - **The bed's end.** A year's `off_end_units` is exactly the ice that its steps moved past the last cell's seaward edge. It's never positive, and never more ice than the year's icebergs.
 - **Sea level.** The causes add up exactly to the change in the ice above flotation. Ocean melt never raises the sea, and icebergs do only when grounded ice flows off the bed's end. A negative snowfall raises it only by what it takes from above flotation, so never by ice that already floats. The year's figures, `sea_level_so_far` and `ice_lost_so_far` are a millimeter for each 362.5 gigatonnes, apart from rounding in the 13th digit.
 - **Studies.** A usual climate is refused just when a year would call its amounts bad. In each of the four runs, the ice goes exactly as a glacier's would by itself. A study reports ice leaving by the bed's end just when some run has any. It returns run 1's year, but that every figure in it is passed on unchanged is only tested.
@@ -130,7 +130,7 @@ Speeds are used only after a check that they balance the forces, at every step. 
 - Each point's distance and speed, and the grounding line's place within that half a cell.
 - That a glacier rebuilt from its profile carries on exactly.
 - The two scenarios above, which are the only evidence for a retreat that outlasts the warming. Each is also run without the warming, and on a longer bed.
-- The C caller. One scenario's table and plot are compared with the same run made straight through the library, and bad files are refused. On 200 drawn scenarios, a warning names the right time, and a run without one prints the same table on a longer bed. The caller's blame and outlooks are compared with plain glaciers run by hand. On 100 drawn scenarios, a study changes none of the other columns, locks in what a rerun gives, and warns when the first of its runs or outlooks would.
+- The C caller. One scenario's table and plot are compared with the same run made straight through the library, and bad files are refused. The plot's shading is tried with every order of two periods' melt and the usual one, and the ends of its rock and ice on 50 drawn beds. On 200 drawn scenarios, a warning names the right time, and a run without one prints the same table on a longer bed. The caller's blame and outlooks are compared with plain glaciers run by hand. On 100 drawn scenarios, a study changes none of the other columns, locks in what a rerun gives, and warns when the first of its runs or outlooks would.
 
 The timing of a retreat depends on the grid more than its outcome does. In the basin, year 300 has the grounding line at 101 km with 500 m cells and 107 km with 125 m ones, while the final sea levels differ by under 2%. The jump in its locked-in rise comes up to a decade later with the shorter cells. Halve the cell length before you trust a date. That takes two to four times as long: the first year of the basin's spin-up takes a twentieth of a second with 10,000 cells, and five seconds with 100,000.
 
