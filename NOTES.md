@@ -6,47 +6,44 @@ None.
 ## Rules that must always hold
 1. Ice counts as floating only when it's too thin to rest on the bed at that depth.
 2. Thickness never goes negative.
-3. Each year's snow, melt and icebergs match the change in ice exactly, in whole units.
-4. Losing ice that already floats doesn't raise the sea, and the causes of a rise add up to all of it. So all of the ice that surface melt takes is booked under snow, and only the part from above flotation raises the sea.
-5. The ocean melts only floating ice, and ice that the glacier still holds never breaks off. Each year ends with all of its floating ice held.
-6. Bad input is refused, a year that's refused changes nothing, and no number crashes the library.
+3. Each year's snow, melt and icebergs match the change in ice exactly, in whole units. Cutting the year into more steps loses none of a snowfall to rounding, whether it's positive or negative.
+4. Losing ice that already floats doesn't raise the sea, and the causes of a rise add up to all of it. So all of the ice that a negative snowfall takes is booked under snow, and only the part from above flotation raises the sea.
+5. The ocean melts only floating ice, and floating ice never runs aground while the ocean melts it faster than flow and snow feed it.
+6. Ice that the glacier still holds never breaks off, and each year ends with all of its floating ice held. A new glacier may have loose ice, which its profile shows. That's all among year 1's icebergs: it breaks off before it can flow, gather snow or melt, and changes nothing in sea level.
 7. Ice never flows onto rock that stands above its surface, whatever lies on that rock.
-8. A glacier pushed back onto a bed that deepens inland can keep retreating after the warming stops, where one on a bed that rises inland recovers.
-9. The ice reported as leaving by the bed's end is exactly what left that way, and never more than the year's icebergs.
-10. The grounding line and the front always belong to the main stretch, as README.md defines it.
-11. A study's four parts add up exactly to the real change, in whole units. While the real melt has always been the usual one, ocean and both are exactly zero, and likewise for snowfall and both.
-12. An outlook is exactly what would really happen, and taking one changes nothing that follows.
-13. Cutting a year into more steps loses none of a snowfall to rounding, whether it's positive or negative.
-14. Floating ice never runs aground while the ocean melts it faster than flow and snow feed it.
-15. With no snow, melt or icebergs, ice that lies level from one rock wall to another stays level, whether it's grounded, floating or both.
-16. Floating ice that nothing holds when a glacier is made all breaks off in year 1, and changes nothing in sea level.
+8. A glacier pushed back onto a bed that deepens inland can keep retreating after the warming stops, where one on a bed that rises inland recovers in part.
+9. With no snow, melt or icebergs, ice that lies level from one rock wall to another stays level, whether it's grounded, floating or both.
+10. The ice reported as leaving by the bed's end is exactly what left that way, and never more than the year's icebergs.
+11. The grounding line and the front always belong to the main stretch, as README.md defines it.
+12. A study's four parts add up exactly to the real change, in whole units. While the real melt has always been the usual one, ocean and both are exactly zero, and likewise for snowfall and both.
+13. An outlook is exactly what would really happen, and taking one changes nothing that follows.
+14. Bad input is refused, a year that's refused changes nothing, and no number crashes the library.
 
 ## Other rules
-- A year's causes of sea level are the processes that changed the ice above flotation: snow, flow, melt and icebergs. So melt scores zero, and the rise that it sets off by thinning the shelf appears under flow. A study finds all that a warming is to blame for.
-- A study's blame and outlooks count from the study's start, while the running totals in its years still count from when the glacier was made.
-- An outlook has no limit on its years, and takes as long as running them. It follows the real glacier alone, so it can be taken even when another run's next year would be refused.
-- If a study's year or an outlook is refused, the caller says which run or outlook it was, and exits with 1. The table stops before that year's row, and there's no plot.
-- A `stop_in` line's STEP has no upper limit. Its need for `usual` and its LAST are checked once the rest of the file is found good, and a refusal still names its line.
-- Floating ice counts for nothing in sea level, though its fresh meltwater really takes up about 3% more room than the seawater that it displaced.
-- The unit is a micrometer of ice over one cell.
-- Any grounded ice, however thin, holds a shelf.
-- The sea reaches every bed below sea level, as if by going around whatever is in the way. So an inland basin isn't a lake: thin ice there floats, melts and breaks off.
+
+### The ice
 - The head is an ice divide, and no ice crosses it.
-- Ice that passes the end of the bed counts as icebergs, and the year isn't refused. That's so even if the bed ends on land, and such ice raises the sea.
-- A snowfall is the year's snow less what melts at the surface, from -100 km to 100 km. A negative one is booked under snow, and in a study it's part of the snowfall. Ocean melt can't be negative, so there's no freezing on from below.
-- In each step, a negative snowfall takes no more than the ice that's there, and the rest is neither booked nor owed later. It comes before the ocean's melt, so it has the first share of a shelf that's too thin for both.
-- The plot shades a period as warm if its snowfall is negative, even by too little to take a unit, or if its ocean melt is above the lowest of any period, or in a study, above the usual one.
-- The plot draws the first cell's rock and ice level out to its left edge, and the last cell's rock level out to its right edge.
-- Snow on the open sea isn't in the ledger, and nor is melt that finds no floating ice.
-- With no grounded ice, there's no grounding line, and the front is where the ice nearest the head ends.
-- Ice that's fed faster than it melts may run aground, and melts only for the part of the step before it does. Ice that flows into open water counts as floating too, however shallow that is. Ice that begins and ends a step afloat adds nothing to any cause of sea level.
+- Ice that passes the end of the bed counts as icebergs and raises the sea even if the bed ends on land.
+- In each step, a negative snowfall comes before the ocean's melt, so it has the first share of a shelf that's too thin for both. What either finds no ice for is neither booked nor owed later.
+- Ice that flows into open water counts as floating, however shallow that is. Ice that begins and ends a step afloat adds nothing to any cause of sea level.
 - A cell is wholly grounded or wholly floating for melt and for the ledgers. Only the bed's forces and the reported grounding line look between cells.
 - Where rock stands partway up a shelf's face, the shelf moves more slowly than the ice that crosses that rock, in either direction. The rock never pushes a shelf away.
-- A shelf may end in one cell that's thinner than the calving thickness. Grounded ice on either side can hold a shelf, and one that nothing holds breaks off whole.
-- A new glacier may have floating ice that nothing holds, and its profile shows that ice. It breaks off at the start of the first year, before it can flow, gather snow or melt, and is among that year's icebergs.
+- A shelf may end in one cell that's thinner than the calving thickness, and grounded ice on either side can hold it.
 - Besides the cube law, ice has a trace of linear flow. It adds 1% to a speed of a millimeter a year, and 0.01% to one of a meter a year.
-- Lengths are rounded to the nearest micrometer. To keep the ledger within 64 bits, heights and yearly amounts are at most 100 km, and there are at most a million cells. A cell's length and width are at most 40,000 km.
-- A scenario's bed has as many whole cells as fit before its last point, and any length left over is dropped.
-- A setting that's given twice is refused even if both values agree. The limits on a scenario's thicknesses, snowfall and melt apply before any rounding. Its bed is checked only at the cells' centers.
+- The sea reaches every bed below sea level, as if by going around whatever is in the way. So an inland basin isn't a lake: thin ice there floats, melts and breaks off.
+- Floating ice counts for nothing in sea level, though its fresh meltwater really takes up about 3% more room than the seawater that it displaced.
+- Ice weighs 917 kg and seawater 1,028 kg per cubic meter. The bed and the local sea level never move.
+- To keep the ledger within 64 bits, heights and yearly amounts are at most 100 km, and there are at most a million cells. A cell's length and width are at most 40,000 km.
 - A year is refused if it needs over 100,000 steps or a step of under a second, if ice would pass 100 km, or if the forces can't be balanced.
-- Ice weighs 917 kg and seawater 1,028 kg per cubic meter, and 362.5 gigatonnes raise the sea a millimeter. The bed and the local sea level never move.
+
+### Studies
+- A study's blame and outlooks count from the study's start, while the running totals in its years still count from when the glacier was made.
+- An outlook has no limit on its years. It follows the real glacier alone, so it can be taken even when another run's next year would be refused.
+
+### The caller
+- If a year or an outlook is refused, the caller exits with 1, and in a study it says which run or outlook it was. The table stops before that year's row, and has no heading if that's in the spin-up.
+- A `stop_in` line's STEP has no upper limit. Its need for `usual` and its LAST are checked once the rest of the file is found good, and a refusal still names its line.
+- A setting that's given twice is refused even if both values agree. The limits on a scenario's thicknesses, snowfall and melt apply before any rounding.
+- A scenario's bed has as many whole cells as fit before its last point, and any length left over is dropped. Its height is checked only at the cells' centers.
+- The plot shades a period as warm if its snowfall is negative, even by too little to take a unit, or if its ocean melt is above the lowest of any period, or in a study, above the usual one.
+- The plot draws the first cell's rock and ice level out to its left edge, and the last cell's rock level out to its right edge.
