@@ -1,8 +1,10 @@
+import ./src/helpers { cells_of, glacier_of, millimeters_of, walled }
+
 const cells = 30
 
 // A glacier that's far from settled, on a bed that slopes into the sea.
 fn slope() -> List<F64> { List.filled_by(cells, i => 200.0 - 40.0 * F64(i)) }
-fn fjord() -> Settings { default_settings(2000.0, 20_000.0) }
+fn fjord() -> Settings { cells_of(2000.0) }
 
 fn sample() -> Glacier {
   Glacier.new(fjord(), slope(), List.filled_by(cells, i => max(900.0 - 35.0 * F64(i), 0.0)))
@@ -25,8 +27,8 @@ test "the ledger matches the profiles, year after year" (years: [(Sevenths, u8);
     rise += sea.snow + sea.flow + sea.melt + sea.icebergs
     expect year.sea_level_so_far.is_near(rise, 1e-12)
 
-    meters_lost = F64(first - units_in(year.profile)) / 1e6
-    expect year.ice_lost_so_far.is_near(meters_lost * 2000.0 * 20_000.0 * 917.0 / 362.5e12, 1e-12)
+    lost = first - units_in(year.profile)
+    expect year.ice_lost_so_far.is_near(millimeters_of(lost, fjord()), 1e-12)
   }
 }
 
@@ -35,7 +37,7 @@ test "a whole shelf can go without raising the sea" {
   year = glacier.advance([0.0; 3], [10.0; 3])
   expect year.ice.opening == 900_000_000 and year.ice.closing == 0
   expect year.ice.melt == 0 and year.ice.icebergs == -900_000_000 and year.sea_level.total == 0.0
-  expect year.ice_lost_so_far.is_near(900.0 * 2000.0 * 20_000.0 * 917.0 / 362.5e12, 1e-12)
+  expect year.ice_lost_so_far.is_near(millimeters_of(900_000_000, fjord()), 1e-12)
 }
 
 test "a year's melt is the amount supplied, and is kept apart from its icebergs" {
@@ -52,16 +54,14 @@ test "grounded ice that runs off the end of the bed raises the sea as icebergs" 
 }
 
 test "a shelf that's cut off by the bed's end loses its icebergs that way" {
-  settings = default_settings(1000.0, 20_000.0)
-  var glacier =
-    Glacier.new(settings, [-300.0, -400.0, -500.0, -600.0], [600.0, 550.0, 400.0, 300.0])
+  var glacier = glacier_of([-300.0, -400.0, -500.0, -600.0], [600.0, 550.0, 400.0, 300.0])
   year = glacier.advance([0.5; 4], [10.0; 4])
   expect year.ice.icebergs == -191_900_691 and year.off_end_units == -191_900_691
 }
 
 test "a shelf that breaks off before the bed's end loses nothing that way" {
   bed = [500.0, -600.0, -600.0, -600.0, -600.0]
-  var glacier = Glacier.new(default_settings(1000.0, 20_000.0), bed, [0.0, 300.0, 300.0, 0.0, 0.0])
+  var glacier = glacier_of(bed, [0.0, 300.0, 300.0, 0.0, 0.0])
   year = glacier.advance([0.0; 5], [0.0; 5])
   expect year.ice.icebergs == -600_000_000 and year.off_end_units == 0
 }
@@ -78,7 +78,7 @@ test "snow on land starts a glacier, and lowers the sea by its weight" {
   var glacier = Glacier.new(fjord(), [10.0, 5.0, -5.0], [0.0; 3])
   year = glacier.advance([1.0, 0.5, 9.0], [4.0; 3])
   expect year.profile.points.map(point => point.thickness) == [1.0, 0.5, 0.0]
-  expect year.sea_level.snow.is_near(-1.5 * 2000.0 * 20_000.0 * 917.0 / 362.5e12, 1e-15)
+  expect year.sea_level.snow.is_near(millimeters_of(-1_500_000, fjord()), 1e-15)
 }
 
 test "a glacier that's rebuilt from its profile carries on exactly" {
@@ -113,7 +113,7 @@ test "ice that would be too thick is reported with its cell" {
 
 test "a year whose new ice can't be balanced is refused" {
   // The long cell takes the year in one step and fails at its end, and the short one fails partway.
-  settings = default_settings(each(2000.0, 0.0001), 20_000.0)
+  settings = cells_of(each(2000.0, 0.0001))
   var glacier =
     Glacier.new(Settings { ..settings, softness: 1e300, friction: 1e-300 }, [0.0], [0.0])
   expect glacier.advance([1000.0], [0.0]) fails :no_balance
@@ -167,7 +167,7 @@ test "a long slab slides at the speed that the caller's friction, softness and w
 
 // Expects a new glacier to have this grounding line, to the centimeter, and this front.
 fn expect_landmarks(bed: [F64], thickness: [F64], line: F64?, front: F64) {
-  shown = Glacier.new(default_settings(1000.0, 20_000.0), bed, thickness).profile()
+  shown = glacier_of(bed, thickness).profile()
   expect shown.grounding_line.map(meters => (meters * 100.0).round() / 100.0) == line
   expect shown.front == front
 }
@@ -195,7 +195,7 @@ test "a shelf that touches a shoal keeps its line and its front" {
 
 // Returns the points after a century with a millimeter of snow a year.
 fn lightly_snowed_on(bed: [F64], thickness: [F64]) -> List<profile.Point> {
-  var glacier = Glacier.new(default_settings(1000.0, 20_000.0), bed, thickness)
+  var glacier = glacier_of(bed, thickness)
   for _ in 0..100 {
     _ = glacier.advance(List.filled(bed.size, 0.001), List.filled(bed.size, 0.0))
   }
@@ -219,13 +219,6 @@ test "a little snow on a sea cliff stays there" {
   top = lightly_snowed_on([500.0, -600.0], [0.0, 0.0])[0]
   expect top.thickness.is_near(0.1, 0.001) and top.speed < 0.01
 }
-
-fn glacier_of(bed: [F64], thickness: [F64]) -> Glacier {
-  Glacier.new(default_settings(1000.0, 20_000.0), bed, thickness)
-}
-
-// One cell of ice that a wall of rock keeps still.
-fn walled(bed: F64, thickness: F64) -> Glacier { glacier_of([bed, 5000.0], [thickness, 0.0]) }
 
 test "a negative snowfall thins ice on land, and raises the sea under snow" {
   var glacier = walled(100.0, 50.0)
@@ -326,9 +319,12 @@ test "ice that's fed faster than it melts still runs aground" {
 // A depth of water or a height of ice, in centimeters.
 type Centimeters = Int where 1 <= it <= 50_000
 
+// How much more ice a cell needs in order to run aground.
+type Millimeters = Int where 1 <= it <= 50_000
+
 test "ice that melts faster than it's fed never runs aground, or counts in sea level" (
   depth: Centimeters,
-  gap: Centimeters,
+  gap: Millimeters,
   height: Centimeters,
   snow: Sevenths,
 ) {
@@ -356,7 +352,7 @@ fn expect_level(shown: Profile, level: F64) {
 
 test "level ice in a hollow stays level where part of it floats" {
   bed = [5000.0, 0.0, -1100.0, 50.0, 5000.0]
-  var glacier = Glacier.new(default_settings(100.0, 20_000.0), bed, [0.0, 100.0, 926.0, 50.0, 0.0])
+  var glacier = Glacier.new(cells_of(100.0), bed, [0.0, 100.0, 926.0, 50.0, 0.0])
   for _ in 0..3000 {
     year = glacier.advance([0.0; 5], [0.0; 5])
     expect_level(year.profile, 100.0)
@@ -368,7 +364,7 @@ test "a shelf stays level with the ice on a sheer step, however short the cells 
   count = each(5, 50, 500)
   bed = [5000.0] + List.filled(count, -1100.0) + List.filled(count, 50.0) + [5000.0]
   thickness = [0.0] + List.filled(count, 926.0) + List.filled(count, 50.0) + [0.0]
-  var glacier = Glacier.new(default_settings(5000.0 / F64(count), 20_000.0), bed, thickness)
+  var glacier = Glacier.new(cells_of(5000.0 / F64(count)), bed, thickness)
   for _ in 0..10 {
     year = glacier.advance(List.filled(bed.size, 0.0), List.filled(bed.size, 0.0))
     expect_level(year.profile, 100.0)

@@ -1,9 +1,4 @@
-fn glacier_of(bed: [F64], thickness: [F64]) -> Glacier {
-  Glacier.new(glacier.default_settings(1000.0, 20_000.0), bed, thickness)
-}
-
-// Ice that a wall of rock keeps still.
-fn walled() -> Glacier { glacier_of([100.0, 5000.0], [50.0, 0.0]) }
+import ./helpers { cells_of, glacier_of, millimeters_of, walled }
 
 const cells = 12
 
@@ -22,7 +17,7 @@ fn Study.run(edit self, years: Int, snowfall: [F64], ocean_melt: [F64]) -> Study
 }
 
 test "extra snow on still ice is blamed on snowfall alone" {
-  var study = Study.new(walled(), [0.5, 0.0], [0.0; 2])
+  var study = Study.new(walled(100.0, 50.0), [0.5, 0.0], [0.0; 2])
   blame = study.run(3, [2.0, 0.0], [0.0; 2]).blame
   expect blame.units() == [1_500_000, 0, 4_500_000, 0] and blame.total.units == 6_000_000
   expect blame.drift.millimeters.is_near(-0.0000758897, 1e-10)
@@ -34,7 +29,7 @@ test "a negative snowfall is blamed on snowfall, or on drift as far as it's usua
     (-1.0, -3_000_000, -3_000_000, 0.000151779, 40.0, -10_000_000),
   )
 
-  var study = Study.new(walled(), [usual, 0.0], [0.0; 2])
+  var study = Study.new(walled(100.0, 50.0), [usual, 0.0], [0.0; 2])
   blame = study.run(3, [-2.0, 0.0], [0.0; 2]).blame
   expect blame.units() == [drift, 0, snowfall, 0]
   expect blame.snowfall.millimeters.is_near(millimeters, 5e-10)
@@ -55,17 +50,17 @@ test "more snow and more melt each have a part, and so do the two together" {
 }
 
 test "a usual climate is checked like a year's" {
-  expect Study.new(walled(), [0.0], [0.0; 2]) fails :sizes_differ
-  expect Study.new(walled(), [0.0; 2], [0.0; 3]) fails :sizes_differ
-  expect Study.new(walled(), [0.0, -1.0], [0.0, -1.0]) fails :bad_ocean_melt(1)
+  expect Study.new(walled(100.0, 50.0), [0.0], [0.0; 2]) fails :sizes_differ
+  expect Study.new(walled(100.0, 50.0), [0.0; 2], [0.0; 3]) fails :sizes_differ
+  expect Study.new(walled(100.0, 50.0), [0.0, -1.0], [0.0, -1.0]) fails :bad_ocean_melt(1)
 
   bad = each(-100_001.0, 100_001.0, F64.infinity(), 0.0 / 0.0)
-  expect Study.new(walled(), [0.0, bad], [bad, 0.0]) fails :bad_snowfall(1)
-  expect Study.new(walled(), [0.0; 2], [0.0, bad]) fails :bad_ocean_melt(1)
+  expect Study.new(walled(100.0, 50.0), [0.0, bad], [bad, 0.0]) fails :bad_snowfall(1)
+  expect Study.new(walled(100.0, 50.0), [0.0; 2], [0.0, bad]) fails :bad_ocean_melt(1)
 }
 
 test "a usual climate that buries the glacier is refused in its first year, in run 2" {
-  var study = Study.new(walled(), [100_000.0, 0.0], [0.0; 2])
+  var study = Study.new(walled(100.0, 50.0), [100_000.0, 0.0], [0.0; 2])
   expect study.advance([2.0, 0.0], [0.0; 2]) fails RunProblem {
     run: :usual,
     problem: :too_thick(0),
@@ -106,8 +101,6 @@ data Climate { snowfall: SignedTenths, melt: Tenths }
 fn Climate.snow(self) -> List<F64> { List.filled_by(cells, i => F64(@snowfall * (20 - i)) / 10.0) }
 fn Climate.ocean(self) -> List<F64> { List.filled_by(cells, i => F64(@melt * (90 + i)) / 10.0) }
 
-fn millimeters_of(units: Int) -> F64 { F64(-units) / 1e6 * 1000.0 * 20_000.0 * 917.0 / 362.5e12 }
-
 test "a study agrees with four glaciers run by hand" (usual: Climate, years: [Climate; 6]) {
   // The study begins after the glacier's own running totals do.
   var start = marine()
@@ -131,7 +124,7 @@ test "a study agrees with four glaciers run by hand" (usual: Climate, years: [Cl
     expect blame.units()[..3] == [changes[1], changes[2] - changes[1], changes[3] - changes[1]]
     expect blame.units().sum() == blame.total.units == changes[0]
     for part in [blame.drift, blame.ocean, blame.snowfall, blame.both, blame.total] {
-      expect part.millimeters.is_near(millimeters_of(part.units), 1e-12)
+      expect part.millimeters.is_near(millimeters_of(-part.units, cells_of(1000.0)), 1e-12)
     }
 
     has_usual_snow = has_usual_snow and real.snowfall == usual.snowfall
@@ -168,7 +161,7 @@ expect RunProblem { run: :usual, problem: :too_thick(0) }.message()
   == "in run 2, with the usual climate, the ice in cell 0 would be over 100 km thick"
 
 test "an outlook adds the usual snow to what has really fallen" {
-  var study = Study.new(walled(), [0.5, 0.0], [0.0; 2])
+  var study = Study.new(walled(100.0, 50.0), [0.5, 0.0], [0.0; 2])
   _ = study.run(3, [2.0, 0.0], [0.0; 2])
   for (years, thickness, units) in [(4, 58.0, 8_000_000), (0, 56.0, 6_000_000)] {
     outlook = study.outlook(years)
@@ -191,7 +184,7 @@ test "an outlook can lose the grounding line, and the study goes on as if it had
 }
 
 test "an outlook is refused if one of its years is" {
-  var study = Study.new(walled(), [100_000.0, 0.0], [0.0; 2])
+  var study = Study.new(walled(100.0, 50.0), [100_000.0, 0.0], [0.0; 2])
   expect study.refusal([2.0, 0.0], [0.0; 2]) is not none
   expect study.outlook(each(1, Int.max_value())) fails :too_thick(0)
   expect study.outlook(0).profile.points[0].thickness == 50.0
