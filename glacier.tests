@@ -241,6 +241,15 @@ test "ice that's fed faster than it melts still runs aground" {
   expect shelf.cover == :grounded and 336.35 < shelf.thickness < 336.55
 }
 
+test "ice that runs aground halfway through a year gets half of its melt" {
+  var glacier = glacier_of([-917.0, 5000.0], [1024.0, 0.000001])
+  year = glacier.advance([12.0, 0.0], [4.0; 2])
+  expect year.profile.points[0].cover == :grounded and year.profile.points[0].thickness == 1034.0
+  expect year.ice.snow == 12_000_000 and year.ice.melt == -2_000_000
+  expect year.above_flotation.snow == 6_000_000
+  expect year.above_flotation.flow == 0 and year.above_flotation.melt == 0
+}
+
 // How much more ice a cell needs in order to run aground.
 type Millimeters = Int where 1 <= it <= 50_000
 
@@ -291,6 +300,33 @@ test "a shelf that nothing holds isn't stranded on a bare beach" {
 
   expect year.sea_level_so_far == 0.0
   expect year.profile.grounding_line is none and year.profile.front is none
+}
+
+fn inland_hollow(thickness: F64) -> Glacier {
+  glacier_of([500.0, -50.0, 500.0, 5000.0], [0.0, thickness, 0.0, 0.0])
+}
+
+test "an inland hollow is sea, so ice that floats there breaks off" {
+  var glacier = inland_hollow(56.0)
+  year = glacier.advance([0.0; 4], [30.0; 4])
+  expect year.ice.icebergs == -56_000_000 and year.ice.melt == 0 and year.sea_level.total == 0.0
+}
+
+test "ice that's just grounded in an inland hollow all stays" {
+  var glacier = inland_hollow(57.0)
+  year = glacier.advance([0.0; 4], [30.0; 4])
+  expect year.profile.points[1].cover == :grounded and year.profile.points[1].thickness == 57.0
+  expect year.ice.closing == 57_000_000 and year.above_flotation.closing == 947_655
+}
+
+test "a micrometer of ice on a cliff holds a shelf, which breaks off when that melts" {
+  var glacier = glacier_of([-600.0, 5000.0], [300.0, 0.000001])
+  before = glacier.profile()
+  expect glacier.advance([0.0; 2], [0.0; 2]).profile == before
+
+  year = glacier.advance([0.0, -0.000001], [0.0; 2])
+  expect year.ice.snow == -1 and year.ice.icebergs == -300_000_000 and year.ice.closing == 0
+  expect year.above_flotation.snow == -1 and year.above_flotation.icebergs == 0
 }
 
 type Rock = Int where -400 <= it <= 50

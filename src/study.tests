@@ -183,6 +183,18 @@ test "an outlook can lose the grounding line, and the study goes on as if it had
     == untouched.advance([1.0; cells], [40.0; cells])
 }
 
+test "loose ice shows in an outlook of no years, and its loss is blamed on nothing" {
+  start = glacier_of([10.0, -600.0, -600.0, -600.0], [0.0, 300.0, 300.0, 0.0])
+  var study = Study.new(start, [0.0; 4], [1.0; 4])
+  (now, later) = (study.outlook(0), study.outlook(1))
+  expect now.profile == start.profile() and now.profile.front == 3000.0
+  expect later.profile.points.all(point => point.ice_units == 0) and later.profile.front is none
+  expect now.change == later.change == Effect { units: 0, millimeters: 0.0 }
+
+  year = study.advance([0.0; 4], [30.0; 4])
+  expect year.real.ice.icebergs == -600_000_000 and year.blame.units() == [0, 0, 0, 0]
+}
+
 test "an outlook is refused if one of its years is" {
   var study = Study.new(walled(100.0, 50.0), [100_000.0, 0.0], [0.0; 2])
   expect study.refusal([2.0, 0.0], [0.0; 2]) is not none
