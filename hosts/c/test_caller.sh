@@ -21,27 +21,28 @@ expect() {
 }
 
 # A bed that cuts off the shelf gets a warning, and still gets its table and its plot.
-run short_bed hosts/c/test_short_bed.txt "$work/short_bed.svg"
+cp hosts/c/test_short_bed.txt "$work/short_bed.txt"
+plot short_bed
 expect_warning short_bed 'the spin-up'
 expect short_bed 'line[100] == 174.306 && line[1500] == 89.921 && (sea[1500] - 11.4)^2 < 0.01'
 grep -q '</svg>' "$work/short_bed.svg"
 
 # test_study.sh runs the scenarios whole, and checks that their studies change none of these columns.
 for name in basin slope; do without_study scenarios/$name.txt > "$work/$name.txt"; done
-run basin "$work/basin.txt" "$work/basin.svg"
-run slope "$work/slope.txt"
+plot basin
+run slope
 
 # The scenarios differ only in their points, and their shelves end by themselves.
 [ "$(grep -Ev '^(#|point)' scenarios/basin.txt)" = "$(grep -Ev '^(#|point)' scenarios/slope.txt)" ]
 for name in basin slope; do
   cmp /dev/null "$work/$name.log"
-  expect_same_on_longer_bed $name "$work/$name.txt"
+  expect_same_on_longer_bed $name
 done
 
 # With the warm period made cool, neither grounding line moves far.
 for name in basin slope; do
-  sed 's/ 30$/ 1.2/' "$work/$name.txt" > "$work/cool.txt"
-  run cool_$name "$work/cool.txt"
+  sed 's/ 30$/ 1.2/' "$work/$name.txt" > "$work/cool_$name.txt"
+  run cool_$name
   expect cool_$name 'furthest - nearest < 5'
 done
 
@@ -63,9 +64,9 @@ expect slope '(sea[1500] - 2.9)^2 < 0.01'
 # the first time that ice left that way, which shows in a table once the spin-up is made a period.
 for seed in $(seq 200); do
   draw_scenario $seed > "$work/drawn.txt"
-  run drawn "$work/drawn.txt"
+  run drawn
   sed 's/^spin_up/period/' "$work/drawn.txt" > "$work/whole.txt"
-  run whole "$work/whole.txt"
+  run whole
   unreported=$(($(wc -l < "$work/whole.csv") - $(wc -l < "$work/drawn.csv")))
   when=$(awk -F, -v unreported=$unreported '
     NR > 1 && $14 != 0 { print ($1 <= unreported ? "the spin-up" : "year " $1 - unreported); exit }
@@ -74,7 +75,7 @@ for seed in $(seq 200); do
     expect_warning drawn "$when"
   else
     cmp /dev/null "$work/drawn.log"
-    expect_same_on_longer_bed drawn "$work/drawn.txt"
+    expect_same_on_longer_bed drawn
   fi
   echo "${when:-never}" >> "$work/times"
 done
@@ -86,7 +87,7 @@ done
 # the end cells' centers, and ice reaches the left edge just if it's in the first cell.
 for seed in $(seq 50); do
   draw_scenario $seed > "$work/drawn.txt"
-  run drawn "$work/drawn.txt" "$work/drawn.svg"
+  plot drawn
   awk -F"'" -v cells="$(awk '$1 == "point" { end = $2 } END { print end / 1000 }' "$work/drawn.txt")" '
     /, by year/ { exit }
     /^<polyline/ && $6 != "#a9cfe6" {
@@ -106,7 +107,8 @@ for seed in $(seq 50); do
 done
 
 # Each line of a scenario reaches the library, and each of its answers is put in the right place.
-run output hosts/c/test_output.txt "$work/output.svg"
+cp hosts/c/test_output.txt "$work/output.txt"
+plot output
 "$test_output" "$work/output.csv" "$work/output.svg"
 
 # A plot is whole and has only real numbers, even if there's no ice to draw.
@@ -125,7 +127,7 @@ grep -qx '1,,,0,0,0,0,0,0,0,0,0,0,0' "$work/bare.csv"
 printf 'cell_length 1000\nwidth 1000\npoint 0 90 0\npoint 1500 -30 0\npoint 3000 90 0\n' \
   > "$work/hills.txt"
 printf 'period 1 %s 0\n' 0 0 9 1 1 1 1 1 1 >> "$work/hills.txt"
-run hills "$work/hills.txt" "$work/hills.svg"
+plot hills
 awk '
   /by km from the head|Where the ice lifts off|Ice lost in mm/ { chart++ }
   chart == 1 && match($0, />year [0-9]+/) { drawn = drawn substr($0, RSTART + 5, RLENGTH - 5) }
@@ -139,7 +141,7 @@ for period in '1000 0 0' '1 0 30' '1 0.5 0'; do
   printf '%s\n' 'cell_length 1000' 'width 20000' 'point 0 10 0' 'point 500 10 0' \
     'point 1500 -600 300' 'point 2500 -600 300' 'point 3500 -600 0' 'point 9000 -600 0' \
     "period $period" > "$work/beach.txt"
-  run beach "$work/beach.txt"
+  run beach
   case $period in
     *0.5*) expected='1,1000,1000,500000,500000,0,-600000000,500000,' ;;
     *) expected='1,,,0,0,0,-600000000,0,0,0,0,0,0,0$' ;;
@@ -151,7 +153,7 @@ done
 # Runs a year with a meter of snow, after these lines of a scenario, and expects this much ice.
 expect_meters() {
   printf "$1width 1000\nperiod 1 1 0\n" > "$work/small.txt"
-  run small "$work/small.txt"
+  run small
   awk -F, -v meters="$2" 'END { exit $4 != meters * 1e6 }' "$work/small.csv" ||
     { echo "$1: expected $2 m of ice" >&2; exit 1; }
 }
@@ -234,26 +236,19 @@ refused 's/1300/2147483648/' 'the years must be a whole number'
 refused 's/^period/spin_up/' 'bad.txt:18: there can be only one spin_up'
 refused 's/^cell_length.*/cell_length 500000/' 'too few or too many cells'
 
-printf 'cell_length 1000\nwidth 20000\npoint 0 -300 600\npoint 4000 -600 0\nperiod 3 0.5 1\n' \
-  > "$work/plain.txt"
-run plain "$work/plain.txt"
+scenario plain "$plain"
+run plain
 
 { cat "$work/plain.txt"; echo 'width 20000'; } > "$work/bad.txt"
-refused_at "$work/bad.txt" 6 'this setting was already given'
+refused_at bad 6 'this setting was already given'
 { cat "$work/plain.txt"; echo 'period 3 0.5 -1'; } > "$work/bad.txt"
-refused_at "$work/bad.txt" 6 'the ocean melt must be from 0 to 100 km a year'
+refused_at bad 6 'the ocean melt must be from 0 to 100 km a year'
 sed 's/-600 0/-600 -50/' "$work/plain.txt" > "$work/bad.txt"
-refused_at "$work/bad.txt" 4 'the thickness must be from 0 to 100 km'
-
-# Writes thaw.txt, which has four cells of ice on land, two years of snow, and then these lines.
-thaw_with() {
-  printf '%s\n' 'cell_length 1000' 'width 20000' 'point 0 100 60' 'point 4000 100 60' \
-    'period 2 0.5 1' "$@" > "$work/thaw.txt"
-}
+refused_at bad 4 'the thickness must be from 0 to 100 km'
 
 # Expects each chart over time in a scenario's plot to shade just these spans of years.
 expect_shaded() {
-  run $1 "$work/$1.txt" "$work/$1.svg"
+  plot $1
   shaded=$(awk -F"[', ]" -v years="$(tail -1 "$work/$1.csv" | cut -d, -f1)" '
     function year(x) { return sprintf("%.1f", (x - 70) / 800 * years) + 0 }
     /, by year/ { printf "|" }
@@ -263,34 +258,28 @@ expect_shaded() {
 }
 
 # A negative snowfall takes ice, raises the sea under snow, and is shaded as warm.
-thaw_with 'period 3 -1 1'
+scenario thaw "$on_land" 'period 2 0.5 1' 'period 3 -1 1'
 expect_shaded thaw '| 2-5| 2-5'
 expect_warning thaw 'year 1'
 awk -F, '$5 == "-4000000" && $9 == "0.000202372" { years = years $1 } END { exit years != 345 }' \
   "$work/thaw.csv" || { echo "thaw: expected years 3 to 5 to lose a meter each" >&2; exit 1; }
 
 # A warm ocean is still shaded, and just once if the air is warm too. No snow at all isn't warm.
-thaw_with 'period 1 -1 2' 'period 1 -0 1' 'period 1 0.5 2'
+scenario thaw "$on_land" 'period 2 0.5 1' 'period 1 -1 2' 'period 1 -0 1' 'period 1 0.5 2'
 expect_shaded thaw '| 2-3 4-5| 2-3 4-5'
 
 # Only the periods count, and a study's chart is shaded like the others.
-thaw_with 'period 2 0 1' 'period 1 -1e-9 1' 'spin_up 1 -1 1' 'usual -1 1'
+scenario thaw "$on_land" 'period 2 0.5 1' 'period 2 0 1' 'period 1 -1e-9 1' 'spin_up 1 -1 1' 'usual -1 1'
 expect_shaded thaw '| 4-5| 4-5| 4-5'
 
-# Writes coast.txt, which has a little ice on a hill by the sea, and then these lines.
-coast_with() {
-  printf '%s\n' 'cell_length 1000' 'width 20000' 'point 0 500 100' 'point 3000 200 0' \
-    'point 4000 -100 0' 'point 9000 -600 0' "$@" > "$work/coast.txt"
-}
-
 # In a study, an ocean that's warmer than usual is shaded even if no period is cooler.
-coast_with 'period 3 0.5 30' 'usual 0.5 1'
+scenario coast "$coast" 'period 3 0.5 30' 'usual 0.5 1'
 expect_shaded coast '| 0-3| 0-3| 0-3'
-coast_with 'period 3 0.5 30' 'usual 0.5 30'
+scenario coast "$coast" 'period 3 0.5 30' 'usual 0.5 30'
 expect_shaded coast '|||'
-coast_with 'period 3 0.5 30'
+scenario coast "$coast" 'period 3 0.5 30'
 expect_shaded coast '||'
-coast_with 'period 2 0.5 1' 'period 3 0.5 30' 'usual 0.5 1'
+scenario coast "$coast" 'period 2 0.5 1' 'period 3 0.5 30' 'usual 0.5 1'
 expect_shaded coast '| 2-5| 2-5| 2-5'
 
 # A period is warm just if its snowfall is negative, or some climate in the plot has less ocean melt.
@@ -298,7 +287,7 @@ expect_shaded coast '| 2-5| 2-5| 2-5'
 for usual in none 1 2 3; do
   for first in 1 2 3; do
     for second in '0.5 1' '0.5 2' '0.5 3' '-1 1'; do
-      coast_with 'spin_up 1 0 0' "period 1 0.5 $first" "period 1 $second"
+      scenario coast "$coast" 'spin_up 1 0 0' "period 1 0.5 $first" "period 1 $second"
       [ $usual = none ] || echo "usual 0.5 $usual" >> "$work/coast.txt"
       warm=$(awk '
         $1 == "period" { snow[++periods] = $3; melt[periods] = $4; melts[$4] }
@@ -317,8 +306,8 @@ done
 
 # The rock is level from each end cell's center to the chart's edge, and so is the ice at the head.
 # This prints the first chart's shapes in km and m, to the nearest 10 m.
-coast_with 'period 20 0.5 1'
-run coast "$work/coast.txt" "$work/coast.svg"
+scenario coast "$coast" 'period 20 0.5 1'
+plot coast
 awk -F"'" '
   /, by year/ { exit }
   $6 == "end" && $8 == "#555" { place[++ticks] = $4 - 4; value[ticks] = substr($9, 2) + 0 }
@@ -337,19 +326,19 @@ for shape in '#b5a48f 0.0,-[0-9]* 0.0,450 0.5,450 .* 8.5,-550 9.0,-550 9.0,-[0-9
     { echo "coast: expected $shape, but got $(cat "$work/shapes")" >&2; exit 1; }
 done
 
-thaw_with 'period 3 -100001 1'
-refused_at "$work/thaw.txt" 6 'the snowfall must be from -100 km to 100 km a year'
-thaw_with 'period 3 -1 -1'
-refused_at "$work/thaw.txt" 6 'the ocean melt must be from 0 to 100 km a year'
+scenario thaw "$on_land" 'period 2 0.5 1' 'period 3 -100001 1'
+refused_at thaw 6 'the snowfall must be from -100 km to 100 km a year'
+scenario thaw "$on_land" 'period 2 0.5 1' 'period 3 -1 -1'
+refused_at thaw 6 'the ocean melt must be from 0 to 100 km a year'
 
 # A spin-up can melt all of the ice, and the first year then starts from bare land.
-thaw_with 'spin_up 2 -40 0'
-run thaw "$work/thaw.txt"
+scenario thaw "$on_land" 'period 2 0.5 1' 'spin_up 2 -40 0'
+run thaw
 grep -q '^1,,4000,2000000,2000000,' "$work/thaw.csv"
 
 mark=$(printf '\357\273\277')  # A UTF-8 byte-order mark.
 { printf %s "$mark"; cat "$work/plain.txt"; } > "$work/marked.txt"
-run marked "$work/marked.txt"
+run marked
 cmp "$work/plain.csv" "$work/marked.csv"
 
 # The rest try each line of a scenario that has every kind of line.
@@ -360,9 +349,9 @@ last=$(grep -c '' $full)
 for at in $(awk '{ sub(/#.*/, "") } NF == 2 { print NR }' $full); do
   for again in "$(sed -n ${at}p $full)" "$(awk -v at=$at 'NR == at { print $1, 0 }' $full)"; do
     { echo "$again"; cat $full; } > "$work/bad.txt"
-    refused_at "$work/bad.txt" $((at + 1)) 'this setting was already given'
+    refused_at bad $((at + 1)) 'this setting was already given'
     { cat $full; echo "$again"; } > "$work/bad.txt"
-    refused_at "$work/bad.txt" $((last + 1)) 'this setting was already given'
+    refused_at bad $((last + 1)) 'this setting was already given'
   done
 done
 
@@ -378,9 +367,9 @@ awk '
     ' $full > "$work/bad.txt"
     case $name:$amount in
       *:-0 | *:0 | *:1e-9 | *:100000 | snowfall:-100000 | snowfall:-50 | snowfall:-1e-9)
-        refused_at "$work/bad.txt" $((last + 1)) 'unknown name' ;;
-      snowfall:*) refused_at "$work/bad.txt" $at 'the snowfall must be from -100 km to 100 km' ;;
-      *) refused_at "$work/bad.txt" $at "the $name must be from 0 to 100 km" ;;
+        refused_at bad $((last + 1)) 'unknown name' ;;
+      snowfall:*) refused_at bad $at 'the snowfall must be from -100 km to 100 km' ;;
+      *) refused_at bad $at "the $name must be from 0 to 100 km" ;;
     esac
   done
 done
@@ -388,10 +377,10 @@ done
 # A byte-order mark is ignored before any kind of first line, and nowhere else.
 for first in '# A comment.' '' ' softness 1e-17'; do
   { echo "$mark$first"; cat "$work/plain.txt"; } > "$work/marked.txt"
-  run marked "$work/marked.txt"
+  run marked
   cmp "$work/plain.csv" "$work/marked.csv"
 done
 for at in 2 3 4 5; do
   sed "${at}s/^/$mark/" "$work/plain.txt" > "$work/bad.txt"
-  refused_at "$work/bad.txt" $at 'unknown name'
+  refused_at bad $at 'unknown name'
 done

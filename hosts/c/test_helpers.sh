@@ -2,27 +2,74 @@
 work=$(mktemp -d)
 trap 'rm -r "$work"' EXIT
 
-# Runs the caller with the arguments after the first, which names its table and its messages.
-run() {
-  run_name=$1
-  shift
-  "$glacier" "$@" > "$work/$run_name.csv" 2> "$work/$run_name.log" ||
-    { echo "$run_name: got status $? and: $(cat "$work/$run_name.log")" >&2; exit 1; }
+# Ends the tests with a message.
+fail() {
+  echo "$*" >&2
+  exit 1
 }
+
+# These are valleys for a scenario to begin with. Each has a glacier and no climate.
+valley='cell_length 1000
+width 20000'
+
+# Four cells of ice that's coming afloat.
+marine="$valley
+point 0 -300 600
+point 4000 -600 0"
+
+# Four cells of ice on level land.
+on_land="$valley
+point 0 100 60
+point 4000 100 60"
+
+# A little ice on a hill by the sea.
+coast="$valley
+point 0 500 100
+point 3000 200 0
+point 4000 -100 0
+point 9000 -600 0"
+
+# One cell of ice that a wall of rock keeps still.
+walled="$valley
+point 0 100 50
+point 500 100 50
+point 1500 5000 0
+point 2000 5000 0"
+
+# A whole scenario, of five lines.
+plain="$marine
+period 3 0.5 1"
+
+# scenario NAME LINES... writes NAME.txt. The other helpers know a scenario by that name.
+scenario() {
+  scenario_path=$work/$1.txt
+  shift
+  printf '%s\n' "$@" > "$scenario_path"
+}
+
+# run NAME [PLOT] expects the caller to succeed, and keeps its table and messages in NAME.csv and
+# NAME.log.
+run() {
+  "$glacier" "$work/$1.txt" ${2:+"$2"} > "$work/$1.csv" 2> "$work/$1.log" ||
+    fail "$1: got status $? and: $(cat "$work/$1.log")"
+}
+
+# Does the same, and draws NAME.svg.
+plot() { run "$1" "$work/$1.svg"; }
 
 # Expects a run's only message to be a warning that ice first left by the bed's end at this time.
 expect_warning() {
   [ "$(grep -c '' "$work/$1.log")" = 1 ] &&
     grep -q "in $2, so the result depends on where the bed ends" "$work/$1.log" ||
-    { echo "$1: expected one warning about $2, but got: $(cat "$work/$1.log")" >&2; exit 1; }
+    fail "$1: expected one warning about $2, but got: $(cat "$work/$1.log")"
 }
 
 # Expects a run of this scenario to have given the same table as one with 100 km more of level bed.
 expect_same_on_longer_bed() {
   awk '{ print } $1 == "point" { end = $2; bed = $3 } END { print "point", end + 1e5, bed, 0 }' \
-    "$2" > "$work/longer.txt"
-  run longer "$work/longer.txt"
-  cmp "$work/$1.csv" "$work/longer.csv" || { cat "$2" >&2; exit 1; }
+    "$work/$1.txt" > "$work/longer.txt"
+  run longer
+  cmp "$work/$1.csv" "$work/longer.csv" || fail "$(cat "$work/$1.txt")"
 }
 
 without_study() { grep -Ev '^(usual|stop_in) ' "$1"; }
@@ -50,13 +97,12 @@ fails() {
   shift 2
   "$@" 2> "$work/error" || status=$?
   if [ $status != "$expected" ] || ! grep -q "$message" "$work/error"; then
-    echo "expected \"$message\", but got status $status and: $(cat "$work/error")" >&2
-    exit 1
+    fail "expected \"$message\", but got status $status and: $(cat "$work/error")"
   fi
 }
 
-# Expects a file to be refused at this line, with this message and no table.
+# Expects a scenario to be refused at this line, with this message and no table.
 refused_at() {
-  fails 1 "$1:$2: $3" "$glacier" "$1" > "$work/refused.csv"
+  fails 1 "$work/$1.txt:$2: $3" "$glacier" "$work/$1.txt" > "$work/refused.csv"
   cmp /dev/null "$work/refused.csv"
 }

@@ -18,10 +18,11 @@ expect_cells() {
 
 # The supplied scenarios don't warn, and their studies only add columns.
 for name in basin slope; do
-  run $name scenarios/$name.txt
+  cp scenarios/$name.txt "$work"
+  run $name
   cmp /dev/null "$work/$name.log"
-  without_study scenarios/$name.txt > "$work/$name.txt"
-  run alone "$work/$name.txt"
+  without_study scenarios/$name.txt > "$work/alone.txt"
+  run alone
   cut -d, -f1-14 "$work/$name.csv" | cmp - "$work/alone.csv"
 done
 
@@ -42,7 +43,7 @@ done
 
 # The basin with more snow in its warm period has all four parts.
 sed 's/0.55  *30$/0.8 30/; /^stop_in/d' scenarios/basin.txt > "$work/snowy.txt"
-run snowy "$work/snowy.txt"
+run snowy
 expect_cells snowy 200 sea_so_far_mm 3.19144,0,0.000423583,3.93318,-0.571485,-0.170681
 
 # A warm ocean pushes back a shallow glacier and gets the blame, however near its shelf is to the bed.
@@ -50,7 +51,7 @@ for years in 3000 2999; do
   printf '%s\n' 'cell_length 2000' 'width 2000' 'point 0 600 0' 'point 10000 -50 0' \
     'point 100000 -250 0' "spin_up $years 0.3 1" 'period 200 0.3 10' 'usual 0.3 1' \
     > "$work/shallow.txt"
-  run shallow "$work/shallow.txt"
+  run shallow
   awk -F, '
     $1 == 1 { first = $2 }
     END { exit !(0 < first && first < 29000 && $2 == 28000 && ($16 / 0.0045 - 1)^2 < 0.01) }
@@ -58,100 +59,87 @@ for years in 3000 2999; do
 done
 
 # With no melt, the usual run's shelf reaches the bed's end, though the real one never does.
-{ cat "$work/basin.txt"; echo 'usual 0.55 0'; } > "$work/cold.txt"
-run cold "$work/cold.txt"
+scenario cold "$(without_study scenarios/basin.txt)" 'usual 0.55 0'
+run cold
 expect_warning cold 'year 995'
 awk -F, 'NF != 18 || NR > 1 && $14 != 0 { exit 1 }' "$work/cold.csv"
 
 # An outlook counts in the year when it's taken.
 echo 'stop_in 50 50 1' >> "$work/cold.txt"
-run cold "$work/cold.txt"
+run cold
 expect_warning cold 'year 50'
 
 # Each of a study's answers is put in the right place.
 { echo 'usual 0.6 3'; cat hosts/c/test_output.txt; echo 'stop_in 2 9 3'; } > "$work/output.txt"
-run output "$work/output.txt" "$work/output.svg"
+plot output
 "$test_output" "$work/output.csv" "$work/output.svg" study
 
-printf 'cell_length 1000\nwidth 20000\npoint 0 -300 600\npoint 4000 -600 0\nperiod 3 0.5 1\n' \
-  > "$work/plain.txt"
+scenario plain "$plain"
 
 # A plot with a study may replace one without, or one with, and either may replace it.
-run plain "$work/plain.txt" "$work/plain.svg"
+plot plain
 cp "$work/plain.svg" "$work/replaced.svg"
 for name in output output plain; do
-  run replaced "$work/$name.txt" "$work/replaced.svg"
+  run $name "$work/replaced.svg"
   cmp "$work/$name.svg" "$work/replaced.svg"
 done
 
-# Writes bad.txt, which is plain.txt's five lines and then these.
-plain_with() {
-  { cat "$work/plain.txt"; printf '%s\n' "$@"; } > "$work/bad.txt"
-}
-
-plain_with 'usual 0.5 1' 'usual 0.5 1'
-refused_at "$work/bad.txt" 7 'there can be only one usual'
+scenario bad "$plain" 'usual 0.5 1' 'usual 0.5 1'
+refused_at bad 7 'there can be only one usual'
 for line in 'usual' 'usual 1' 'usual 1 1 1'; do
-  plain_with "$line"
-  refused_at "$work/bad.txt" 6 'unknown name, or the wrong count'
+  scenario bad "$plain" "$line"
+  refused_at bad 6 'unknown name, or the wrong count'
 done
 
 # The usual amounts have a period's limits. With good ones, reading goes on to the next line.
 for amount in -1e300 -100000.0000001 100000.0000001; do
-  plain_with "usual $amount 1"
-  refused_at "$work/bad.txt" 6 'the snowfall must be from -100 km to 100 km'
+  scenario bad "$plain" "usual $amount 1"
+  refused_at bad 6 'the snowfall must be from -100 km to 100 km'
 done
 for amount in -1e300 -1e-9 100000.0000001; do
-  plain_with "usual 1 $amount"
-  refused_at "$work/bad.txt" 6 'the ocean melt must be from 0 to 100 km'
+  scenario bad "$plain" "usual 1 $amount"
+  refused_at bad 6 'the ocean melt must be from 0 to 100 km'
 done
 for amounts in '0 0' '100000 100000' '-1e-9 1' '-100000 1'; do
-  plain_with "usual $amounts" nonsense
-  refused_at "$work/bad.txt" 7 'unknown name'
+  scenario bad "$plain" "usual $amounts" nonsense
+  refused_at bad 7 'unknown name'
 done
 
 # A year that only the usual run refuses still ends the table. A wall of rock keeps this ice still.
-printf 'cell_length 1000\nwidth 20000\n' > "$work/walled.txt"
-printf 'point %s\n' '0 100 50' '500 100 50' '1500 5000 0' '2000 5000 0' >> "$work/walled.txt"
-{ cat "$work/walled.txt"; printf 'usual 100000 0\nperiod 3 2 0\n'; } > "$work/bad.txt"
+scenario bad "$walled" 'usual 100000 0' 'period 3 2 0'
 fails 1 'in run 2, with the usual climate, the ice in cell 0 would be over 100 km thick' \
   "$glacier" "$work/bad.txt" > "$work/refused.csv"
 [ "$(grep -c '' "$work/refused.csv")" = 1 ]
 
 # So does an outlook that's refused, though all four runs have been fine so far. Here 60 km of snow
 # overtops the wall.
-{ cat "$work/walled.txt"; printf 'usual 60000 0\nperiod 3 2 0\nstop_in 1 1 1\n'; } > "$work/bad.txt"
+scenario bad "$walled" 'usual 60000 0' 'period 3 2 0' 'stop_in 1 1 1'
 fails 1 'in the outlook from year 1, the ice moves too fast for cells this short' \
   "$glacier" "$work/bad.txt" > "$work/refused.csv"
 [ "$(grep -c '' "$work/refused.csv")" = 1 ]
 
 # The usual snowfall may be negative. The first cell loses a meter a year to it, and really two.
-{ cat "$work/walled.txt"; printf 'usual -1 0\nperiod 3 -2 0\nstop_in 1 1 1\n'; } > "$work/thaw.txt"
-run thaw "$work/thaw.txt"
+scenario thaw "$walled" 'usual -1 0' 'period 3 -2 0' 'stop_in 1 1 1'
+run thaw
 expect_cells thaw 3 blame_drift_mm 0.000151779,0,0.000151779,0
 expect_cells thaw 1 locked_in_mm 0.000202372
 
-# Writes stops.txt, which has this stop_in on line 5, its period on line 6, and then any other lines.
-with_stops() {
-  { sed "5i stop_in $1" "$work/plain.txt"; shift; printf '%s\n' "$@"; } > "$work/stops.txt"
-}
-
 # Expects stops.txt to have a rise locked in for just these years, and 20 cells in every row.
 expect_stops() {
-  run stops "$work/stops.txt"
+  run stops
   years=$(awk -F, 'NF != 20 || NR > 1 && $19 $20 != "" { printf " %s", $1 }' "$work/stops.csv")
   [ "$years" = " $1" ] || { echo "expected outlooks in $1, but got$years" >&2; exit 1; }
 }
 
-with_stops '1 3 2'
-refused_at "$work/stops.txt" 5 'stop_in needs a usual line'
-with_stops '1 3 2' 'usual 0.5 1'
+scenario stops "$marine" 'stop_in 1 3 2' 'period 3 0.5 1'
+refused_at stops 5 'stop_in needs a usual line'
+scenario stops "$marine" 'stop_in 1 3 2' 'period 3 0.5 1' 'usual 0.5 1'
 expect_stops '1 3'
 for year in 1 3; do expect_cells stops $year locked_in_mm 0.00714757,568; done
 
 # The last year may be in any period, and a step may pass it by any amount.
 for case in '1 5 1:1 2 3 4 5' '2 5 2:2 4' '2 3 1:2 3' '5 5 1:5' '3 5 1e300:3' '1e0 4.0 +3:1 4'; do
-  with_stops "${case%:*}" 'usual 0.5 1' 'period 2 0.5 1'
+  scenario stops "$marine" "stop_in ${case%:*}" 'period 3 0.5 1' 'usual 0.5 1' 'period 2 0.5 1'
   expect_stops "${case#*:}"
 done
 
@@ -159,18 +147,18 @@ for case in '1 4 2:the last year is after' '1 1e300 1:the last year is after' \
   '2 1 1:the first year must' '0 3 1:the first year must' '-1e300 3 1:the first year must' \
   '1 3 0:the step must' '1 3 -1:the step must' '1 3:unknown name' '1 3 inf:expected a number' \
   '1.5 3 1:.* whole numbers' '1 2.5 1:.* whole numbers' '1 3 1.5:.* whole numbers'; do
-  with_stops "${case%:*}" 'usual 0.5 1' 'spin_up 9 0.5 1'
-  refused_at "$work/stops.txt" 5 "${case#*:}"
+  scenario stops "$marine" "stop_in ${case%:*}" 'period 3 0.5 1' 'usual 0.5 1' 'spin_up 9 0.5 1'
+  refused_at stops 5 "${case#*:}"
 done
 
-with_stops '1 3 2' 'usual 0.5 1' 'usual 0.5 1'
-refused_at "$work/stops.txt" 8 'there can be only one usual'
-with_stops '1 3 2' 'usual 0.5 1' 'stop_in 1 3 2'
-refused_at "$work/stops.txt" 8 'there can be only one stop_in'
+scenario stops "$marine" 'stop_in 1 3 2' 'period 3 0.5 1' 'usual 0.5 1' 'usual 0.5 1'
+refused_at stops 8 'there can be only one usual'
+scenario stops "$marine" 'stop_in 1 3 2' 'period 3 0.5 1' 'usual 0.5 1' 'stop_in 1 3 2'
+refused_at stops 8 'there can be only one stop_in'
 
 # Ice on land has a rise locked in and no line. Its mark is in the frame, far from the rise so far.
-{ cat "$work/walled.txt"; printf 'usual 9 0\nperiod 3 0 0\nstop_in 1 1 1\n'; } > "$work/stops.txt"
-run stops "$work/stops.txt" "$work/stops.svg"
+scenario stops "$walled" 'usual 9 0' 'period 3 0 0' 'stop_in 1 1 1'
+plot stops
 grep -qx '1,.*,-0.00182135,' "$work/stops.csv"
 awk -F"'" '/^<circle/ { marks += 600 < $8 && $8 < 750 } END { exit marks != 1 }' "$work/stops.svg"
 
@@ -181,19 +169,19 @@ for seed in $(seq 100); do
   snow=$((seed % 4)) melt=$((seed % 21))
   stop=$(awk '$1 == "period" { print $2; exit }' "$work/real.txt")
   { cat "$work/real.txt"; echo "usual $snow $melt"; echo "stop_in $stop $stop 1"; } > "$work/all.txt"
-  run all "$work/all.txt"
-  run real "$work/real.txt"
+  run all
+  run real
   cut -d, -f1-14 "$work/all.csv" | cmp - "$work/real.csv"
 
   for change in "\$3 = $snow; \$4 = $melt" "\$3 = $snow" "\$4 = $melt"; do
     awk '$1 == "period" { '"$change"' } { print }' "$work/real.txt" > "$work/other.txt"
-    run other "$work/other.txt"
+    run other
     cat "$work/other.log" >> "$work/real.log"
   done
 
   awk -v snow=$snow -v melt=$melt '$1 == "period" && seen++ { $3 = snow; $4 = melt } { print }' \
     "$work/real.txt" > "$work/stopped.txt"
-  run stopped "$work/stopped.txt"
+  run stopped
   expect_cells all $stop locked_in_mm "$(awk -F, 'END { print $13 "," $2 }' "$work/stopped.csv")"
   if [ -s "$work/stopped.log" ]; then echo "in year $stop," >> "$work/real.log"; fi
 
