@@ -3,4 +3,6 @@
 set -eu
 
 make -s -B dist/test_output dist/glacier
-hosts/c/test_caller.sh dist/glacier dist/test_output
+for subject in caller plot; do
+  hosts/c/test_$subject.sh dist/glacier dist/test_output
+done

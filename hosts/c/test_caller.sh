@@ -1,10 +1,6 @@
 #!/bin/sh
 # Tests the caller, whose path is the first argument, on the scenarios and on bad files. The
 # second is the path of the program that's built from test_output.c.
-set -eu
-
-glacier=$1
-test_output=$2
 . hosts/c/test_helpers.sh
 
 # Checks a condition on a scenario's table, in which `line` is each year's grounding line in km and
@@ -29,7 +25,7 @@ grep -q '</svg>' "$work/short_bed.svg"
 
 # test_study.sh runs the scenarios whole, and checks that their studies change none of these columns.
 for name in basin slope; do without_study scenarios/$name.txt > "$work/$name.txt"; done
-plot basin
+run basin
 run slope
 
 # The scenarios differ only in their points, and their shelves end by themselves.
@@ -83,58 +79,16 @@ for when in never 'the spin-up' year; do
   [ "$(grep -c "$when" "$work/times")" -ge 20 ] || { echo "too few runs of: $when" >&2; exit 1; }
 done
 
-# On any bed, the rock spans the chart and leaves its floor only at the frame. Nothing slopes beyond
-# the end cells' centers, and ice reaches the left edge just if it's in the first cell.
-for seed in $(seq 50); do
-  draw_scenario $seed > "$work/drawn.txt"
-  plot drawn
-  awk -F"'" -v cells="$(awk '$1 == "point" { end = $2 } END { print end / 1000 }' "$work/drawn.txt")" '
-    /, by year/ { exit }
-    /^<polyline/ && $6 != "#a9cfe6" {
-      count = split($8, vertices, " ")
-      for (i = 1; i <= count; i++) { split(vertices[i], at, ","); x[i] = at[1]; y[i] = at[2] }
-      margin = 400 / cells + 0.1
-      for (i = 2; i <= count; i++) {
-        is_outer = x[i - 1] == 70 || x[i] == 70 || x[i - 1] == 870 || x[i] == 870
-        if (is_outer && x[i] != x[i - 1] && y[i] != y[i - 1]) wrong = 1
-      }
-      if (x[1] < 70 + margin && (x[1] != 70 || x[count] != ($6 == "#b5a48f" ? 870 : 70))) wrong = 1
-      if (x[1] == 70 && x[2] > 70 + margin) wrong = 1
-      rocks += $6 == "#b5a48f" && y[1] == 320 && y[count] == 320
-    }
-    END { exit wrong || rocks != 1 }
-  ' "$work/drawn.svg" || { echo "seed $seed: the plot has the wrong shape at an end" >&2; exit 1; }
-done
-
 # Each line of a scenario reaches the library, and each of its answers is put in the right place.
 cp hosts/c/test_output.txt "$work/output.txt"
 plot output
 "$test_output" "$work/output.csv" "$work/output.svg"
 
-# A plot is whole and has only real numbers, even if there's no ice to draw.
-printf 'cell_length 1\nwidth 1\npoint 0 0 0\npoint 1 0 0\nperiod 1 0 0\n' > "$work/bare.txt"
-"$glacier" "$work/bare.txt" "$work/bare.svg" > "$work/bare.csv"
-for name in basin bare; do
-  grep -q '</svg>' "$work/$name.svg"
-  if grep -Ew 'nan|inf' "$work/$name.svg"; then exit 1; fi
-done
+scenario bare "$bare"
+run bare
 
 # With no ice, the grounding line and the front are left blank.
 grep -qx '1,,,0,0,0,0,0,0,0,0,0,0,0' "$work/bare.csv"
-
-# Snow falls on two hills from year 3, and a year later their ice meets over the sea between them.
-# So the plot has no ice or grounding line at first, then two outlines, and then one for each year.
-printf 'cell_length 1000\nwidth 1000\npoint 0 90 0\npoint 1500 -30 0\npoint 3000 90 0\n' \
-  > "$work/hills.txt"
-printf 'period 1 %s 0\n' 0 0 9 1 1 1 1 1 1 >> "$work/hills.txt"
-plot hills
-awk '
-  /by km from the head|Where the ice lifts off|Ice lost in mm/ { chart++ }
-  chart == 1 && match($0, />year [0-9]+/) { drawn = drawn substr($0, RSTART + 5, RLENGTH - 5) }
-  chart == 1 && /<polyline stroke=.#/ { outlines++ }
-  chart == 2 && /<polyline stroke=.#/ { years_with_line += gsub(/,/, "") }
-  END { exit !(drawn == " 1 3 5 7 9" && outlines == 2 + 3 && years_with_line == 7) }
-' "$work/hills.svg" || { echo "hills: the plot has the wrong years or outlines" >&2; exit 1; }
 
 # A shelf that nothing holds breaks off before it can climb a beach, melt or gather snow.
 for period in '1000 0 0' '1 0 30' '1 0.5 0'; do
@@ -168,10 +122,8 @@ expect_meters 'cell_length\t1000\r\npoint 0 0 0\r\n\r\npoint 2000 0 0\r\n' 2
 
 fails 2 'usage' "$glacier"
 fails 1 'missing.txt' "$glacier" "$work/missing.txt"
-fails 1 'missing/plot.svg' "$glacier" "$work/bare.txt" "$work/missing/plot.svg" > /dev/null
 if [ -w /dev/full ]; then
   fails 1 "couldn't write the table" "$glacier" "$work/bare.txt" > /dev/full
-  fails 1 '/dev/full' "$glacier" "$work/bare.txt" /dev/full > /dev/null
 fi
 
 # The years before one that's refused have their warning too.
@@ -179,36 +131,6 @@ printf 'cell_length 1000\nwidth 1000\npoint 0 0 99\npoint 1000 0 99\nperiod 1 0 
   > "$work/buried.txt"
 fails 1 "by the bed's end in year 1," "$glacier" "$work/buried.txt" > /dev/null
 grep -q 'the ice in cell 0 would be over 100 km thick' "$work/error"
-
-# A plot may replace only an empty file or an earlier plot, by whatever name it's reached.
-: > "$work/empty"
-echo '<s' > "$work/short"
-echo '<svg><circle r="1"/></svg>' > "$work/drawing.svg"
-for name in empty basin.svg bare.txt basin.csv short drawing.svg; do
-  for route in target symbolic.svg hard.svg; do
-    folder=$(mktemp -d "$work/XXXXXX")
-    cp "$work/$name" "$folder/target"
-    ln -s target "$folder/symbolic.svg"
-    ln "$folder/target" "$folder/hard.svg"
-    case $name in
-      empty | basin.svg) expected_status=0 expected_text=bare.svg ;;
-      *) expected_status=1 expected_text=$name ;;
-    esac
-    status=0
-    "$glacier" "$work/bare.txt" "$folder/$route" > /dev/null 2>&1 || status=$?
-    cmp "$work/$expected_text" "$folder/target"
-    [ $status = $expected_status ] || { echo "$name as $route: got status $status" >&2; exit 1; }
-  done
-done
-
-# Nor may it replace the table that was just written.
-fails 1 "this isn't a plot" "$glacier" "$work/bare.txt" "$work/both" > "$work/both"
-cmp "$work/bare.csv" "$work/both"
-
-# With two scenarios in a folder, `glacier *.txt` names the second as the plot.
-cp scenarios/slope.txt "$work/second.txt"
-fails 1 "second.txt: this isn't a plot" "$glacier" "$work/bare.txt" "$work/second.txt" > /dev/null
-cmp scenarios/slope.txt "$work/second.txt"
 
 # Edits the basin scenario with a sed command, and expects it to be refused with a message.
 refused() {
@@ -246,85 +168,12 @@ refused_at bad 6 'the ocean melt must be from 0 to 100 km a year'
 sed 's/-600 0/-600 -50/' "$work/plain.txt" > "$work/bad.txt"
 refused_at bad 4 'the thickness must be from 0 to 100 km'
 
-# Expects each chart over time in a scenario's plot to shade just these spans of years.
-expect_shaded() {
-  plot $1
-  shaded=$(awk -F"[', ]" -v years="$(tail -1 "$work/$1.csv" | cut -d, -f1)" '
-    function year(x) { return sprintf("%.1f", (x - 70) / 800 * years) + 0 }
-    /, by year/ { printf "|" }
-    /#fde3d0/ { printf " %g-%g", year($(NF - 9)), year($(NF - 3)) }
-  ' "$work/$1.svg")
-  [ "$shaded" = "$2" ] || { echo "$1: expected $2 shaded, but got $shaded" >&2; exit 1; }
-}
-
-# A negative snowfall takes ice, raises the sea under snow, and is shaded as warm.
+# A negative snowfall takes ice, and raises the sea under snow.
 scenario thaw "$on_land" 'period 2 0.5 1' 'period 3 -1 1'
-expect_shaded thaw '| 2-5| 2-5'
+run thaw
 expect_warning thaw 'year 1'
 awk -F, '$5 == "-4000000" && $9 == "0.000202372" { years = years $1 } END { exit years != 345 }' \
   "$work/thaw.csv" || { echo "thaw: expected years 3 to 5 to lose a meter each" >&2; exit 1; }
-
-# A warm ocean is still shaded, and just once if the air is warm too. No snow at all isn't warm.
-scenario thaw "$on_land" 'period 2 0.5 1' 'period 1 -1 2' 'period 1 -0 1' 'period 1 0.5 2'
-expect_shaded thaw '| 2-3 4-5| 2-3 4-5'
-
-# Only the periods count, and a study's chart is shaded like the others.
-scenario thaw "$on_land" 'period 2 0.5 1' 'period 2 0 1' 'period 1 -1e-9 1' 'spin_up 1 -1 1' 'usual -1 1'
-expect_shaded thaw '| 4-5| 4-5| 4-5'
-
-# In a study, an ocean that's warmer than usual is shaded even if no period is cooler.
-scenario coast "$coast" 'period 3 0.5 30' 'usual 0.5 1'
-expect_shaded coast '| 0-3| 0-3| 0-3'
-scenario coast "$coast" 'period 3 0.5 30' 'usual 0.5 30'
-expect_shaded coast '|||'
-scenario coast "$coast" 'period 3 0.5 30'
-expect_shaded coast '||'
-scenario coast "$coast" 'period 2 0.5 1' 'period 3 0.5 30' 'usual 0.5 1'
-expect_shaded coast '| 2-5| 2-5| 2-5'
-
-# A period is warm just if its snowfall is negative, or some climate in the plot has less ocean melt.
-# This tries every order of two periods' melt and the usual one, and a spin-up that's cooler still.
-for usual in none 1 2 3; do
-  for first in 1 2 3; do
-    for second in '0.5 1' '0.5 2' '0.5 3' '-1 1'; do
-      scenario coast "$coast" 'spin_up 1 0 0' "period 1 0.5 $first" "period 1 $second"
-      [ $usual = none ] || echo "usual 0.5 $usual" >> "$work/coast.txt"
-      warm=$(awk '
-        $1 == "period" { snow[++periods] = $3; melt[periods] = $4; melts[$4] }
-        $1 == "usual" { melts[$3] }
-        END {
-          for (i = 1; i <= periods; i++) {
-            is_warm = snow[i] < 0
-            for (other in melts) if (other + 0 < melt[i]) is_warm = 1
-            if (is_warm) printf " %d-%d", i - 1, i
-          }
-        }' "$work/coast.txt")
-      expect_shaded coast "|$warm|$warm$([ $usual = none ] || echo "|$warm")"
-    done
-  done
-done
-
-# The rock is level from each end cell's center to the chart's edge, and so is the ice at the head.
-# This prints the first chart's shapes in km and m, to the nearest 10 m.
-scenario coast "$coast" 'period 20 0.5 1'
-plot coast
-awk -F"'" '
-  /, by year/ { exit }
-  $6 == "end" && $8 == "#555" { place[++ticks] = $4 - 4; value[ticks] = substr($9, 2) + 0 }
-  /^<polyline/ {
-    printf "%s", $6
-    scale = (value[ticks] - value[1]) / (place[ticks] - place[1])
-    count = split($8, at, /[ ,]/)
-    for (i = 1; i < count; i += 2)
-      printf " %.1f,%.0f0", (at[i] - 70) / 800 * 9, (value[1] + (at[i + 1] - place[1]) * scale) / 10
-    print ""
-  }
-' "$work/coast.svg" > "$work/shapes"
-for shape in '#b5a48f 0.0,-[0-9]* 0.0,450 0.5,450 .* 8.5,-550 9.0,-550 9.0,-[0-9]*' \
-  '#eef5fb 0.0,520 0.5,520 .* 0.5,450 0.0,450' 'none 0.0,520 0.5,520 .* 0.5,450 0.0,450'; do
-  grep -qx "$shape" "$work/shapes" ||
-    { echo "coast: expected $shape, but got $(cat "$work/shapes")" >&2; exit 1; }
-done
 
 scenario thaw "$on_land" 'period 2 0.5 1' 'period 3 -100001 1'
 refused_at thaw 6 'the snowfall must be from -100 km to 100 km a year'

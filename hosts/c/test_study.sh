@@ -1,9 +1,5 @@
 #!/bin/sh
 # Tests the caller's studies. It takes the same arguments as test_caller.sh.
-set -eu
-
-glacier=$1
-test_output=$2
 . hosts/c/test_helpers.sh
 
 # Expects a year's row of a table to have these cells, from the column with this heading on.
