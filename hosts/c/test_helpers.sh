@@ -138,6 +138,19 @@ refused_at() {
   cmp /dev/null "$work/refused.csv"
 }
 
+# ---- Tables ----
+
+# expect_cells NAME YEAR HEADING CELLS expects a year's row to have these cells, from the column
+# with that heading on.
+expect_cells() {
+  from=$(head -1 "$work/$1.csv" | tr , '\n' | grep -nx "$3" | cut -d: -f1)
+  cells=$(grep "^$2," "$work/$1.csv" | cut -d, -f"$from"-)
+  case $cells, in
+    "$4",*) ;;
+    *) fail "$1: expected $4 from $3 on in year $2, but got $cells" ;;
+  esac
+}
+
 # ---- Plots ----
 
 read_plot() { awk -f hosts/c/read_plot.awk "$work/$1.svg"; }

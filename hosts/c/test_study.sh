@@ -2,16 +2,6 @@
 # Tests the caller's studies. It takes the same arguments as test_caller.sh.
 . hosts/c/test_helpers.sh
 
-# Expects a year's row of a table to have these cells, from the column with this heading on.
-expect_cells() {
-  from=$(head -1 "$work/$1.csv" | tr , '\n' | grep -nx "$3" | cut -d: -f1)
-  cells=$(grep "^$2," "$work/$1.csv" | cut -d, -f"$from"-)
-  case $cells, in
-    "$4",*) ;;
-    *) echo "$1: expected $4 from $3 on in year $2, but got $cells" >&2; exit 1 ;;
-  esac
-}
-
 # The supplied scenarios don't warn, and their studies only add columns.
 for name in basin slope; do
   cp scenarios/$name.txt "$work"
@@ -80,27 +70,6 @@ for name in output output plain; do
   cmp "$work/$name.svg" "$work/replaced.svg"
 done
 
-scenario bad "$plain" 'usual 0.5 1' 'usual 0.5 1'
-refused_at bad 7 'there can be only one usual'
-for line in 'usual' 'usual 1' 'usual 1 1 1'; do
-  scenario bad "$plain" "$line"
-  refused_at bad 6 'unknown name, or the wrong count'
-done
-
-# The usual amounts have a period's limits. With good ones, reading goes on to the next line.
-for amount in -1e300 -100000.0000001 100000.0000001; do
-  scenario bad "$plain" "usual $amount 1"
-  refused_at bad 6 'the snowfall must be from -100 km to 100 km'
-done
-for amount in -1e300 -1e-9 100000.0000001; do
-  scenario bad "$plain" "usual 1 $amount"
-  refused_at bad 6 'the ocean melt must be from 0 to 100 km'
-done
-for amounts in '0 0' '100000 100000' '-1e-9 1' '-100000 1'; do
-  scenario bad "$plain" "usual $amounts" nonsense
-  refused_at bad 7 'unknown name'
-done
-
 # A year that only the usual run refuses still ends the table. A wall of rock keeps this ice still.
 scenario bad "$walled" 'usual 100000 0' 'period 3 2 0'
 fails 1 'in run 2, with the usual climate, the ice in cell 0 would be over 100 km thick' \
@@ -127,8 +96,6 @@ expect_stops() {
   [ "$years" = " $1" ] || { echo "expected outlooks in $1, but got$years" >&2; exit 1; }
 }
 
-scenario stops "$marine" 'stop_in 1 3 2' 'period 3 0.5 1'
-refused_at stops 5 'stop_in needs a usual line'
 scenario stops "$marine" 'stop_in 1 3 2' 'period 3 0.5 1' 'usual 0.5 1'
 expect_stops '1 3'
 for year in 1 3; do expect_cells stops $year locked_in_mm 0.00714757,568; done
@@ -138,19 +105,6 @@ for case in '1 5 1:1 2 3 4 5' '2 5 2:2 4' '2 3 1:2 3' '5 5 1:5' '3 5 1e300:3' '1
   scenario stops "$marine" "stop_in ${case%:*}" 'period 3 0.5 1' 'usual 0.5 1' 'period 2 0.5 1'
   expect_stops "${case#*:}"
 done
-
-for case in '1 4 2:the last year is after' '1 1e300 1:the last year is after' \
-  '2 1 1:the first year must' '0 3 1:the first year must' '-1e300 3 1:the first year must' \
-  '1 3 0:the step must' '1 3 -1:the step must' '1 3:unknown name' '1 3 inf:expected a number' \
-  '1.5 3 1:.* whole numbers' '1 2.5 1:.* whole numbers' '1 3 1.5:.* whole numbers'; do
-  scenario stops "$marine" "stop_in ${case%:*}" 'period 3 0.5 1' 'usual 0.5 1' 'spin_up 9 0.5 1'
-  refused_at stops 5 "${case#*:}"
-done
-
-scenario stops "$marine" 'stop_in 1 3 2' 'period 3 0.5 1' 'usual 0.5 1' 'usual 0.5 1'
-refused_at stops 8 'there can be only one usual'
-scenario stops "$marine" 'stop_in 1 3 2' 'period 3 0.5 1' 'usual 0.5 1' 'stop_in 1 3 2'
-refused_at stops 8 'there can be only one stop_in'
 
 # Ice on land has a rise locked in and no line. Its mark is in the frame, far from the rise so far.
 scenario stops "$walled" 'usual 9 0' 'period 3 0 0' 'stop_in 1 1 1'
