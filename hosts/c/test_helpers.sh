@@ -114,13 +114,7 @@ expect_warning() {
     fail "$1: expected one warning about $2, but got: $(cat "$work/$1.log")"
 }
 
-# Expects a run of this scenario to have given the same table as one with 100 km more of level bed.
-expect_same_on_longer_bed() {
-  awk '{ print } $1 == "point" { end = $2; bed = $3 } END { print "point", end + 1e5, bed, 0 }' \
-    "$work/$1.txt" > "$work/longer.txt"
-  run longer
-  cmp "$work/$1.csv" "$work/longer.csv" || fail "$(cat "$work/$1.txt")"
-}
+expect_no_warning() { cmp /dev/null "$work/$1.log"; }
 
 # Expects a command, which follows the first two arguments, to end with this status and message.
 fails() {
@@ -139,6 +133,19 @@ refused_at() {
 }
 
 # ---- Tables ----
+
+rows() { sed 1d "$work/$1.csv"; }
+
+# columns NAME HEADINGS... prints just those columns of a table's rows, in that order.
+columns() {
+  table_path=$work/$1.csv
+  shift
+  awk -F, -v headings="$*" '
+    BEGIN { count = split(headings, wanted, " ") }
+    NR == 1 { for (i = 1; i <= NF; i++) column[$i] = i; next }
+    { for (i = 1; i <= count; i++) printf "%s%s", $column[wanted[i]], i < count ? "," : "\n" }
+  ' "$table_path"
+}
 
 # expect_cells NAME YEAR HEADING CELLS expects a year's row to have these cells, from the column
 # with that heading on.

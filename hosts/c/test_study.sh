@@ -1,5 +1,5 @@
 #!/bin/sh
-# Tests the caller's studies. It takes the same arguments as test_caller.sh.
+# Tests the caller's studies.
 . hosts/c/test_helpers.sh
 
 # The supplied scenarios don't warn, and their studies only add columns.
