@@ -201,6 +201,18 @@ test_a_plot_replaces_only_an_empty_file_or_an_earlier_plot_by_any_of_its_names()
   done
 }
 
+test_a_plot_with_a_study_and_one_without_may_replace_each_other() {
+  scenario plain "$plain"
+  scenario study 'usual 0.6 3' "$(cat hosts/c/test_output.txt)" 'stop_in 2 9 3'
+  plot plain
+  plot study
+  cp "$work/plain.svg" "$work/replaced.svg"
+  for name in study study plain; do
+    run $name "$work/replaced.svg"
+    cmp "$work/$name.svg" "$work/replaced.svg"
+  done
+}
+
 test_a_plot_does_not_replace_the_table_that_was_just_written() {
   scenario bare "$bare"
   run bare
