@@ -187,6 +187,18 @@ test_there_is_one_stop_in_line_and_it_needs_one_usual_line() {
   done
 }
 
+test_stop_in_is_checked_only_once_the_rest_of_the_file_is_found_good() {
+  scenario bad "$walled" 'stop_in 1 1 1' 'period 2 0 0' nonsense
+  refused_at bad 9 'unknown name'
+  scenario bad "$walled" 'stop_in 1 1 1' 'period 2 0 0'
+  refused_at bad 7 'stop_in needs a usual line'
+
+  scenario bad "$walled" 'stop_in 1 1 1'
+  fails 1 'bad.txt: a scenario needs a cell_length above 0, two points and a period$' \
+    "$glacier" "$work/bad.txt" > "$work/refused.csv"
+  cmp /dev/null "$work/refused.csv"
+}
+
 # The spin-up's years aren't among them.
 test_stop_in_needs_whole_numbers_within_the_scenarios_years() {
   for case in '1 4 2:the last year is after' '1 1e300 1:the last year is after' \

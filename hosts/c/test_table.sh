@@ -2,6 +2,10 @@
 # Tests the caller's table and its warning, in runs that have no study.
 . hosts/c/test_helpers.sh
 
+ordinary_headings="year,grounding_line_m,front_m,ice_units,snow_units,melt_units,iceberg_units,\
+above_flotation_units,sea_snow_mm,sea_flow_mm,sea_melt_mm,sea_icebergs_mm,sea_so_far_mm,\
+off_end_units"
+
 # ---- The supplied scenarios ----
 
 # expect_history NAME CONDITION expects a table to have a row for each of its scenario's years, a
@@ -155,11 +159,39 @@ test_a_warning_names_the_first_time_and_without_one_the_beds_end_makes_no_differ
 
 # ---- Runs that end early ----
 
+too_thick='the ice in cell 0 would be over 100 km thick'
+
+test_a_refused_year_ends_the_table_and_leaves_an_earlier_plot_as_it_was() {
+  scenario walled "$walled" 'period 2 0 0'
+  plot walled
+  expect_whole_plot walled
+  cp "$work/walled.svg" "$work/earlier.svg"
+
+  echo 'period 1 100000 0' >> "$work/walled.txt"
+  fails 1 "^$too_thick$" "$glacier" "$work/walled.txt" "$work/walled.svg" > "$work/refused.csv"
+  expect_equal "$(cat "$work/refused.csv")" "$ordinary_headings
+1,,1000,50000000,0,0,0,50000000,0,0,0,0,0,0
+2,,1000,50000000,0,0,0,50000000,0,0,0,0,0,0"
+  cmp "$work/earlier.svg" "$work/walled.svg"
+
+  # A study also says which run it was.
+  echo 'usual 0 0' >> "$work/walled.txt"
+  fails 1 "^in run 1, with the real climate, $too_thick$" \
+    "$glacier" "$work/walled.txt" "$work/walled.svg" > /dev/null
+  cmp "$work/earlier.svg" "$work/walled.svg"
+}
+
+test_a_refused_spin_up_prints_not_even_the_heading() {
+  scenario walled "$walled" 'spin_up 1 100000 0' 'period 2 0 0'
+  fails 1 "^$too_thick$" "$glacier" "$work/walled.txt" > "$work/refused.csv"
+  cmp /dev/null "$work/refused.csv"
+}
+
 test_the_years_before_one_that_is_refused_have_their_warning_too() {
   scenario buried 'cell_length 1000' 'width 1000' 'point 0 0 99' 'point 1000 0 99' 'period 1 0 0' \
     'period 1 1e5 0'
   fails 1 "by the bed's end in year 1," "$glacier" "$work/buried.txt" > /dev/null
-  grep -q 'the ice in cell 0 would be over 100 km thick' "$work/error"
+  grep -q "$too_thick" "$work/error"
 }
 
 test_a_table_that_cannot_be_written_is_reported() {
