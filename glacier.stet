@@ -201,7 +201,7 @@ export fn Glacier.advance(edit self, snowfall: [F64], ocean_melt: [F64]) -> Year
   claim before transport.move_ice(given, _) { given.size == cells }
 
   // Bad input is refused, and good input is never called bad.
-  claim (input.is_valid_snowfall(snowfall, cells) and input.are_valid_amounts(ocean_melt, cells))
+  claim input.is_valid_climate(snowfall, ocean_melt, cells)
     == (succeeds or fails :too_thick(_) or fails :too_fast or fails :no_balance)
 
   // The bed and the settings last from year to year.

@@ -70,6 +70,7 @@ spec fn is_valid_length(meters: F64, least_units: Int) -> Bool {
 
 spec fn is_elevation(meters: F64) -> Bool { is_valid_length(meters, -100_000_000_000) }
 spec fn is_thickness(meters: F64) -> Bool { is_valid_length(meters, 0) }
+spec fn is_snowfall(meters: F64) -> Bool { is_valid_length(meters, -100_000_000_000) }
 
 pub spec fn Settings.has_valid_valley(self) -> Bool {
   0.0 < @cell_length <= 4e7
@@ -80,18 +81,23 @@ pub spec fn Settings.has_valid_valley(self) -> Bool {
 
 pub spec fn Settings.has_valid_calving(self) -> Bool { is_valid_length(@calving_thickness, 1) }
 
-pub spec fn are_valid_amounts(amounts: [F64], cells: Int) -> Bool {
+spec fn is_valid_snowfall(amounts: [F64], cells: Int) -> Bool {
+  amounts.size == cells and every amount in amounts { is_snowfall(amount) }
+}
+
+spec fn is_valid_ocean_melt(amounts: [F64], cells: Int) -> Bool {
   amounts.size == cells and every amount in amounts { is_thickness(amount) }
 }
 
-pub spec fn is_valid_snowfall(amounts: [F64], cells: Int) -> Bool {
-  amounts.size == cells and every amount in amounts { is_valid_length(amount, -100_000_000_000) }
+pub spec fn is_valid_climate(snowfall: [F64], ocean_melt: [F64], cells: Int) -> Bool {
+  is_valid_snowfall(snowfall, cells) and is_valid_ocean_melt(ocean_melt, cells)
 }
 
 pub spec fn are_valid_columns(bed: [F64], thickness: [F64]) -> Bool {
   1 <= bed.size <= 1_000_000
-    and are_valid_amounts(thickness, bed.size)
-    and every height in bed { is_elevation(height) }
+    and thickness.size == bed.size
+    and (every meters in thickness { is_thickness(meters) })
+    and every meters in bed { is_elevation(meters) }
 }
 
 // These say that what was read is what the caller supplied.
@@ -142,30 +148,40 @@ pub fn read_snowfall(amounts: [F64], cells: Int) -> List<Snowfall> fails Problem
   claim if succeeds { amounts_match(result, amounts) }
 
   if amounts.size != cells { fail :sizes_differ }
-
-  // A snowfall has the same range as an elevation.
-  List.filled_by(cells, i => to_elevation(amounts[i]) else fail Problem.bad_snowfall(i))
+  List.filled_by(cells, i => to_snowfall(amounts[i]) else fail Problem.bad_snowfall(i))
 }
 
 pub fn read_ocean_melt(amounts: [F64], cells: Int) -> List<Thickness> fails Problem {
   claim if succeeds { result.size == cells }
-  claim succeeds == are_valid_amounts(amounts, cells)
+  claim succeeds == is_valid_ocean_melt(amounts, cells)
   claim if succeeds { amounts_match(result, amounts) }
 
   if amounts.size != cells { fail :sizes_differ }
   List.filled_by(cells, i => to_thickness(amounts[i]) else fail Problem.bad_ocean_melt(i))
 }
 
+// Rounds a length to the nearest micrometer. Nothing that the caller supplies may pass 100 km.
+fn to_units(meters: F64) -> Int? {
+  (meters * F64(micrometers_per_meter)).round().to_int(-max_height, max_height)
+}
+
 fn to_elevation(meters: F64) -> Elevation? {
   claim (result is not none) == is_elevation(meters)
   claim if result is some(units) { in_units(meters) == units }
 
-  (meters * F64(micrometers_per_meter)).round().to_int(-max_height, max_height)
+  Elevation.of(try to_units(meters))
 }
 
 fn to_thickness(meters: F64) -> Thickness? {
   claim (result is not none) == is_thickness(meters)
   claim if result is some(units) { in_units(meters) == units }
 
-  Thickness.of(try to_elevation(meters))
+  Thickness.of(try to_units(meters))
+}
+
+fn to_snowfall(meters: F64) -> Snowfall? {
+  claim (result is not none) == is_snowfall(meters)
+  claim if result is some(units) { in_units(meters) == units }
+
+  Snowfall.of(try to_units(meters))
 }

@@ -112,9 +112,7 @@ spec fn Effect.is_zero(self) -> Bool { @units == 0 and @millimeters == 0.0 }
 export fn Study.new(start: Glacier, usual_snowfall: [F64], usual_melt: [F64]) -> Study
     fails Problem {
   // The usual climate is refused just when a year with it would be called bad.
-  claim succeeds
-    == (input.is_valid_snowfall(usual_snowfall, start.columns.size)
-      and input.are_valid_amounts(usual_melt, start.columns.size))
+  claim succeeds == input.is_valid_climate(usual_snowfall, usual_melt, start.columns.size)
 
   claim if succeeds {
     identical(result.usual_snowfall, usual_snowfall) and identical(result.usual_melt, usual_melt)
