@@ -9,7 +9,7 @@ import ./src/climate
 import ./src/column { Column, TooThick, has_same_bed, max_cells, max_height }
 import ./src/forces { Valley }
 import ./src/input { Problem, Settings }
-import ./src/ledger { Change, Ledger, total_above_flotation, total_ice }
+import ./src/ledger { Ledger, Stock, total_above_flotation, total_ice }
 import ./src/motion { Motion, NoBalance }
 import ./src/profile { Profile }
 import ./src/sea_level { SeaLevel, is_rise }
@@ -21,7 +21,7 @@ pub type Glacier {
   valley: Valley,
   pub readonly cell_area: F64,
   calving_thickness: CalvingThickness,
-  first_stock: Change,
+  first_stock: Stock,
   pub readonly columns: List<Column>,
   // This is always solved from scratch, so the future depends on the columns alone, and a glacier
   // that's rebuilt from a saved profile carries on exactly as this one would.
@@ -86,7 +86,7 @@ export fn Glacier.new(settings: Settings, bed: [F64], thickness: [F64]) -> Glaci
   }
 
   // The running totals start from here.
-  claim if succeeds { result.first_stock.explains([], result.columns) }
+  claim if succeeds { result.first_stock.counts(result.columns) }
 
   valley = input.read_valley(settings)
   calving_thickness = input.read_calving_thickness(settings)
@@ -232,10 +232,10 @@ export fn Glacier.advance(edit self, snowfall: [F64], ocean_melt: [F64]) -> Year
   @motion = motion.solve(@valley, columns) catch NoBalance(_) { fail :no_balance }
   @columns = columns
 
-  above_flotation = changes.ledger(opening, closing, change => change.above_flotation)
+  above_flotation = changes.above_flotation_ledger(opening, closing)
   Year {
     profile: @profile(),
-    ice: changes.ledger(opening, closing, change => change.ice),
+    ice: changes.ice_ledger(opening, closing),
     above_flotation,
     sea_level: sea_level.by_cause(above_flotation, @cell_area),
     sea_level_so_far: sea_level.rise(

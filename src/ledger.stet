@@ -91,27 +91,39 @@ pub spec fn Ledger.balances(self) -> Bool {
   @opening + @snow + @flow + @melt + @icebergs == @closing
 }
 
-// Counts all of the ice, as a change from having none.
-pub fn take_stock(columns: [Column]) -> Change {
+// How much ice there is at one time.
+pub data Stock { ice: Int, above_flotation: Int }
+
+pub spec fn Stock.counts(self, columns: [Column]) -> Bool {
+  @ice == total_ice(columns) and @above_flotation == total_above_flotation(columns)
+}
+
+pub fn take_stock(columns: [Column]) -> Stock {
   require columns.size <= max_cells
 
-  claim result.ice == total_ice(columns)
-  claim result.above_flotation == total_above_flotation(columns)
+  claim result.counts(columns)
 
-  Change {
+  Stock {
     ice: columns.sum(each => each.thickness),
     above_flotation: columns.sum(each => each.above_flotation()),
   }
 }
 
-// `amount` chooses which ice the ledger is about.
-pub fn Changes.ledger(self, opening: Change, closing: Change, amount: fn(Change) -> Int) -> Ledger {
+pub fn Changes.ice_ledger(self, opening: Stock, closing: Stock) -> Ledger {
+  @ledger(opening.ice, closing.ice, change => change.ice)
+}
+
+pub fn Changes.above_flotation_ledger(self, opening: Stock, closing: Stock) -> Ledger {
+  @ledger(opening.above_flotation, closing.above_flotation, change => change.above_flotation)
+}
+
+fn Changes.ledger(self, opening: Int, closing: Int, amount: fn(Change) -> Int) -> Ledger {
   Ledger {
-    opening: amount(opening),
+    opening,
     snow: amount(@snow),
     flow: amount(@flow),
     melt: amount(@melt),
     icebergs: amount(@icebergs),
-    closing: amount(closing),
+    closing,
   }
 }
