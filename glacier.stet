@@ -170,13 +170,13 @@ export fn Glacier.advance(edit self, snowfall: [F64], ocean_melt: [F64]) -> Year
   // Each cause is booked with just what its own calls changed. The ledgers balance, so nothing else
   // added ice or took any, and the claims on those calls cover the whole year.
   claim if succeeds {
-    stepping.is_all_snow(result.ice.snow, result.above_flotation.snow)
-      and stepping.is_all_melt(result.ice.melt)
-      and stepping.is_all_icebergs(result.ice.icebergs, result.above_flotation.icebergs)
+    stepping.is_snow_total(result.ice.snow, result.above_flotation.snow)
+      and stepping.is_melt_total(result.ice.melt)
+      and stepping.is_iceberg_total(result.ice.icebergs, result.above_flotation.icebergs)
   }
 
   // The ice that left by the bed's end is reported exactly, and is among the icebergs.
-  claim if succeeds { stepping.is_all_off_end(result.off_end_units) }
+  claim if succeeds { stepping.is_off_end_total(result.off_end_units) }
   claim if succeeds { result.ice.icebergs <= result.off_end_units <= 0 }
 
   // Snow and melt go by the caller's amounts, in spans that cover the year with no gap or overlap.

@@ -35,33 +35,33 @@ spec fn is_physical(changes: Changes, snowfall: [Snowfall], seconds: Int) -> Boo
 }
 
 // These say that the amounts are the totals of one cause's calls so far.
-pub spec fn is_all_snow(ice: Int, above_flotation: Int) -> Bool {
+pub spec fn is_snow_total(ice: Int, above_flotation: Int) -> Bool {
   ice == climate.snow_and_melt.calls.sum(call => call.result?.snow.ice else 0)
     and above_flotation
       == climate.snow_and_melt.calls.sum(call => call.result?.snow.above_flotation else 0)
 }
 
-pub spec fn is_all_melt(ice: Int) -> Bool {
+pub spec fn is_melt_total(ice: Int) -> Bool {
   ice == climate.snow_and_melt.calls.sum(call => call.result?.melt.ice else 0)
 }
 
 // Calving takes no ice from above flotation, so that all went off the end of the bed.
-pub spec fn is_all_icebergs(ice: Int, above_flotation: Int) -> Bool {
+pub spec fn is_iceberg_total(ice: Int, above_flotation: Int) -> Bool {
   calved = calving.calve.calls.sum(call => call.result?.ice else 0)
   ice == calved + transport.move_ice.calls.sum(call => call.result?.spilled.ice else 0)
     and above_flotation
       == transport.move_ice.calls.sum(call => call.result?.spilled.above_flotation else 0)
 }
 
-pub spec fn is_all_off_end(ice: Int) -> Bool {
+pub spec fn is_off_end_total(ice: Int) -> Bool {
   ice == transport.move_ice.calls.sum(call => call.result?.spilled.ice else 0)
 }
 
 spec fn is_booked(changes: Changes) -> Bool {
-  is_all_snow(changes.snow.ice, changes.snow.above_flotation)
-    and is_all_melt(changes.melt.ice)
-    and is_all_icebergs(changes.icebergs.ice, changes.icebergs.above_flotation)
-    and is_all_off_end(changes.off_end.ice)
+  is_snow_total(changes.snow.ice, changes.snow.above_flotation)
+    and is_melt_total(changes.melt.ice)
+    and is_iceberg_total(changes.icebergs.ice, changes.icebergs.above_flotation)
+    and is_off_end_total(changes.off_end.ice)
 }
 
 // Says where in the year the latest snow and melt ended.
