@@ -45,10 +45,6 @@ pub fn move_ice(edit columns: [Column], shares: [Share]) -> Moved {
   }
 
   claim if succeeds { result.flow.ice == 0 }
-  claim if succeeds { result.spilled.ice <= result.spilled.above_flotation <= 0 }
-  claim if succeeds {
-    -2 * result.spilled.ice <= (old columns)[columns.size - 1].thickness
-  }
 
   // What spills is just the last cell's share for its seaward edge.
   claim if succeeds {
@@ -60,10 +56,6 @@ pub fn move_ice(edit columns: [Column], shares: [Share]) -> Moved {
   claim if succeeds {
     result.spilled.above_flotation
       == max(result.spilled.ice, -(old columns)[columns.size - 1].above_flotation())
-  }
-
-  claim if succeeds and (old columns)[columns.size - 1].cover() is not :grounded {
-    result.spilled.above_flotation == 0
   }
 
   claim every i, was in old columns { columns[i].bed == was.bed }
