@@ -1,7 +1,7 @@
 // Snow falls on the glacier, warm air melts it from above, and the ocean melts it from below.
 
 import ./column { Column, Thickness, checked_thickness, has_same_bed, max_cells, max_height }
-import ./ledger { Change, Changes }
+import ./ledger { Change, total_ice }
 
 pub const seconds_per_year = 31_557_600
 
@@ -76,29 +76,32 @@ spec fn snow_above_flotation(start: Column, flowed: Column, end: Column, snow: I
   max(top, 0) - max(top - snow, 0)
 }
 
+// What snow and ocean melt each changed.
+pub data Weathering { snow: Change, melt: Change }
+
 // Gives each cell a step's snow, and then its ocean melt. `start` has the columns as they were
-// before that step's flow. The result's `flow` takes back what only seemed to flow onto the bed.
+// before that step's flow.
 pub fn snow_and_melt(
   edit columns: [Column],
   start: [Column],
   snowfall: [Snowfall],
   ocean_melt: [Thickness],
   span: Span,
-) -> Changes {
+) -> Weathering {
   require start.size == columns.size <= max_cells
   require snowfall.size == columns.size, ocean_melt.size == columns.size
   proved require has_same_bed(columns, start)
 
-  claim if succeeds { result.explains(old columns, columns) }
+  claim if succeeds {
+    total_ice(columns) == total_ice(old columns) + result.snow.ice + result.melt.ice
+  }
+
   claim if succeeds { follows_signs(result.snow, snowfall) }
   claim if succeeds {
     is_within_reach(result.snow, max_cells, span.end - span.start)
   }
 
   claim if succeeds { result.melt.ice <= 0 and result.melt.above_flotation == 0 }
-  claim if succeeds {
-    result.flow.ice == 0 and result.icebergs == Change {} and result.off_end == Change {}
-  }
 
   claim if succeeds {
     every i, was in old columns {
@@ -130,9 +133,9 @@ pub fn snow_and_melt(
     }
   }
 
-  var snow = Change {}, melt = Change {}, flow = Change {}
+  var snow = Change {}, melt = Change {}
   for i in 0..columns.size {
-    invariant Changes { snow, melt, flow }.explains(old columns, columns)
+    invariant total_ice(columns) == total_ice(old columns) + snow.ice + melt.ice
     invariant is_within_reach(snow, i, span.end - span.start)
 
     flowed = columns[i]
@@ -151,13 +154,12 @@ pub fn snow_and_melt(
       // Only what the ocean leaves on the bed was ever above flotation, and the snow lies on top.
       from_snow = if end.is_afloat() { 0 } else { min(landed, end.above_flotation()) }
       snow.above_flotation += from_snow
-      flow.above_flotation += end.above_flotation() - from_snow - flowed.above_flotation()
     } else {
       snow.above_flotation += fed.above_flotation() - flowed.above_flotation()
     }
   }
 
-  Changes { snow, melt, flow }
+  Weathering { snow, melt }
 }
 
 // The ocean reaches only floating ice, and can't melt more than there is. `start` is the cell as a

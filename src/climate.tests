@@ -71,26 +71,3 @@ test "the ocean melts only floating ice, and counts only what was there" {
   expect melt(edit columns, [70 * meter; 4], whole_year) == Change { ice: -30 * meter }
   expect columns.map(each => each.thickness / meter) == [0, 500, 0, 0]
 }
-
-test "ice that runs aground melts only until then, and counts only what stays on the bed" {
-  // The cell is 4 m from grounding. These are the meters that come and go, and then those booked.
-  (inflow, snowfall, ocean_melt, melted, by_flow, by_snow) = each(
-    (10, 2, 9, 9, 0, 0),
-    (10, -2, 9, 9, 0, 0),
-    (10, -7, 0, 0, 0, 0),
-    (10, 2, 8, 8, 0, 0),
-    (10, 2, 4, 2, 4, 2),
-    (2, 10, 4, 2, 0, 6),
-    (14, -2, 4, 2, 8, -2),
-  )
-
-  start = column_of(-917, 1024)
-  flowed = column_of(-917, 1024 + inflow)
-  var columns = [flowed]
-  changes =
-    snow_and_melt(edit columns, [start], [snowfall * meter], [ocean_melt * meter], whole_year)
-  expect columns == [column_of(-917, 1024 + inflow + snowfall - melted)]
-  expect changes.melt == Change { ice: -melted * meter }
-  expect changes.snow == Change { ice: snowfall * meter, above_flotation: by_snow * meter }
-  expect flowed.above_flotation() + changes.flow.above_flotation == by_flow * meter
-}

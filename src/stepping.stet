@@ -1,10 +1,10 @@
 // Runs a year in steps that are short enough for the flow to be stable.
 
 import ./calving { CalvingThickness }
-import ./climate { Second, Snowfall, Span, seconds_per_year }
+import ./climate { Second, Snowfall, Span, Weathering, seconds_per_year }
 import ./column { Column, Thickness, TooThick, has_same_bed, max_cells }
 import ./forces { Valley }
-import ./ledger { Changes }
+import ./ledger { Change, Changes }
 import ./motion { Motion }
 import ./transport { Share, whole_share }
 
@@ -48,13 +48,12 @@ pub spec fn is_melt_total(ice: Int) -> Bool {
 // Calving takes no ice from above flotation, so that all went off the end of the bed.
 pub spec fn is_iceberg_total(ice: Int, above_flotation: Int) -> Bool {
   calved = calving.calve.calls.sum(call => call.result?.ice else 0)
-  ice == calved + transport.move_ice.calls.sum(call => call.result?.spilled.ice else 0)
-    and above_flotation
-      == transport.move_ice.calls.sum(call => call.result?.spilled.above_flotation else 0)
+  ice == calved + transport.move_ice.calls.sum(call => call.result?.ice else 0)
+    and above_flotation == transport.move_ice.calls.sum(call => call.result?.above_flotation else 0)
 }
 
 pub spec fn is_off_end_total(ice: Int) -> Bool {
-  ice == transport.move_ice.calls.sum(call => call.result?.spilled.ice else 0)
+  ice == transport.move_ice.calls.sum(call => call.result?.ice else 0)
 }
 
 spec fn is_booked(changes: Changes) -> Bool {
@@ -156,17 +155,28 @@ fn run_step(edit columns: [Column], speeds: [F64], conditions: Conditions, span:
     }
   }
 
-  start = copy columns
-  moved = transport.move_ice(edit columns, to_shares(speeds, span, conditions.valley.cell_length))
-  weathered =
-    climate.snow_and_melt(edit columns, start, conditions.snowfall, conditions.ocean_melt, span)
+  before_flow = copy columns
+  spilled = transport.move_ice(edit columns, to_shares(speeds, span, conditions.valley.cell_length))
+  Weathering { snow, melt } = climate.snow_and_melt(
+    edit columns,
+    before_flow,
+    conditions.snowfall,
+    conditions.ocean_melt,
+    span,
+  )
+  flow = credit_to_flow(before_flow, columns, snow, spilled)
   calved = calving.calve(edit columns, conditions.calving_thickness)
-  Changes {
-    ..weathered,
-    flow: moved.flow.plus(weathered.flow),
-    icebergs: moved.spilled.plus(calved),
-    off_end: moved.spilled,
-  }
+  Changes { snow, flow, melt, icebergs: spilled.plus(calved), off_end: spilled }
+}
+
+// Returns what a step's flow did to the ice above flotation, which is the change that its snow and
+// its spill don't account for. That isn't known until after the melt, since ice that flow alone
+// would put on the bed may be melted before it gets there.
+fn credit_to_flow(before: [Column], after: [Column], snow: Change, spilled: Change) -> Change {
+  require before.size == after.size <= max_cells
+
+  change = ledger.take_stock(after).above_flotation - ledger.take_stock(before).above_flotation
+  Change { above_flotation: change - snow.above_flotation - spilled.above_flotation }
 }
 
 fn to_shares(speeds: [F64], span: Span, cell_length: F64) -> List<Share> {

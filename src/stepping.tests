@@ -43,6 +43,35 @@ fn without_climate(valley: Valley, cells: Int) -> Conditions {
   }
 }
 
+test "ice that runs aground melts only until then, and counts only what stays on the bed" {
+  // The cell is 4 m from grounding. These are the meters that come and go, and then those booked.
+  (inflow, snowfall, ocean_melt, melted, by_flow, by_snow) = each(
+    (10, 2, 9, 9, 0, 0),
+    (10, -2, 9, 9, 0, 0),
+    (10, -7, 0, 0, 0, 0),
+    (10, 2, 8, 8, 0, 0),
+    (10, 2, 4, 2, 4, 2),
+    (2, 10, 4, 2, 0, 6),
+    (14, -2, 4, 2, 8, -2),
+  )
+
+  // It's fed by 100 m of floating ice, which the ice on the shore holds.
+  meter = micrometers_per_meter
+  var columns = [column_of(0, 1), column_of(-917, 100), column_of(-917, 1024)]
+  conditions = Conditions {
+    ..without_climate(Valley.new(100.0, 20_000.0, 1e-17, 20_000.0), 3),
+    snowfall: [0, 0, snowfall * meter],
+    ocean_melt: [0, 0, ocean_melt * meter],
+  }
+
+  whole_year = Span { start: 0, end: seconds_per_year }
+  changes = run_step(edit columns, [0.0, F64(inflow), 0.0], conditions, whole_year)
+  expect columns[2] == column_of(-917, 1024 + inflow + snowfall - melted)
+  expect changes.melt == Change { ice: -melted * meter }
+  expect changes.snow == Change { ice: snowfall * meter, above_flotation: by_snow * meter }
+  expect changes.flow == Change { above_flotation: by_flow * meter }
+}
+
 test "slow ice travels as far in a year as its speed says" {
   conditions = without_climate(Valley.new(1000.0, 20_000.0, 1e-17, 20_000.0), 1)
   var columns = [column_of(0, 100)]

@@ -2,16 +2,13 @@
 // so ice is conserved however rough the speeds are.
 
 import ./column { Column, Thickness, checked_thickness, max_cells }
-import ./ledger { Change }
+import ./ledger { Change, total_ice }
 
 pub const whole_share = 100_000_000
 
 // The part of a cell's ice that crosses one of its edges in a step. It's positive toward the sea.
 // A cell has two edges, so with at most half for each, it can't give away more than it has.
 pub type Share = Int where -whole_share / 2 <= it <= whole_share / 2
-
-// `spilled` is the ice that passed the end of the bed, and `flow` is the rest of the change.
-pub data Moved { flow: Change, spilled: Change }
 
 // Returns the ice that crosses an edge toward the sea. It's taken from the cell that it leaves.
 fn crossing(upstream: Thickness, downstream: Thickness, share: Share) -> Int {
@@ -28,8 +25,9 @@ pub spec fn lifts_nothing(columns: [Column], shares: [Share]) -> Bool {
   }
 }
 
-// `shares` has one item for each cell's seaward edge. Nothing crosses the glacier's head.
-pub fn move_ice(edit columns: [Column], shares: [Share]) -> Moved {
+// Returns the spill, which is the ice that passed the end of the bed. `shares` has one item for
+// each cell's seaward edge. Nothing crosses the glacier's head.
+pub fn move_ice(edit columns: [Column], shares: [Share]) -> Change {
   require shares.size == columns.size, 1 <= columns.size <= max_cells
   proved require lifts_nothing(columns, shares)
 
@@ -40,41 +38,36 @@ pub fn move_ice(edit columns: [Column], shares: [Share]) -> Moved {
     }
   }
 
-  claim if succeeds {
-    result.flow.plus(result.spilled).explains(old columns, columns)
-  }
-
-  claim if succeeds { result.flow.ice == 0 }
+  // No other ice is gained or lost.
+  claim if succeeds { total_ice(columns) == total_ice(old columns) + result.ice }
 
   // What spills is just the last cell's share for its seaward edge.
   claim if succeeds {
     end = columns.size - 1
-    -result.spilled.ice == (old columns)[end].thickness * max(shares[end], 0) / whole_share
+    -result.ice == (old columns)[end].thickness * max(shares[end], 0) / whole_share
   }
 
   // What spills comes off the top of the last cell, so it raises the sea as far as that cell can.
   claim if succeeds {
-    result.spilled.above_flotation
-      == max(result.spilled.ice, -(old columns)[columns.size - 1].above_flotation())
+    result.above_flotation == max(result.ice, -(old columns)[columns.size - 1].above_flotation())
   }
 
   claim every i, was in old columns { columns[i].bed == was.bed }
 
   last = columns.size - 1
   spill = crossing(columns[last].thickness, 0, shares[last])
-  var flow = Change {}, inflow = 0
+  var inflow = 0
   for i in 0..last {
-    invariant flow.explains(old columns, columns) and flow.ice == -inflow
+    invariant total_ice(columns) == total_ice(old columns) - inflow
     invariant -2 * inflow <= columns[i].thickness
 
     outflow = crossing(columns[i].thickness, columns[i + 1].thickness, shares[i])
-    thickness = columns[i].thickness + inflow - outflow
-    flow.resize(edit columns[i], checked_thickness(thickness, i))
+    columns[i].thickness = checked_thickness(columns[i].thickness + inflow - outflow, i)
     inflow = outflow
   }
 
   var spilled = Change {}
   spilled.resize(edit columns[last], columns[last].thickness - spill)
-  flow.resize(edit columns[last], checked_thickness(columns[last].thickness + inflow, last))
-  Moved { flow, spilled }
+  columns[last].thickness = checked_thickness(columns[last].thickness + inflow, last)
+  spilled
 }

@@ -7,9 +7,10 @@ const tenth = whole_share / 10
 
 test "ice that flows into a shelf is kept, but no longer stands above flotation" {
   var columns = [column_of(-917, 2000), column_of(-917, 300)]
-  moved = move_ice(edit columns, [tenth, 0])
+  before = ledger.take_stock(columns)
+  expect move_ice(edit columns, [tenth, 0]) == Change {}
   expect columns == [column_of(-917, 1800), column_of(-917, 500)]
-  expect moved == Moved { flow: Change { above_flotation: -200 * meter }, spilled: Change {} }
+  expect ledger.take_stock(columns).above_flotation == before.above_flotation - 200 * meter
 }
 
 test "a cell that's drained from both sides stops at zero" {
@@ -20,8 +21,8 @@ test "a cell that's drained from both sides stops at zero" {
 
 test "ice spills off the end of the bed, and none comes back from there" {
   var columns = [column_of(0, 100)]
-  expect move_ice(edit columns, [-half]).spilled == Change {}
-  expect move_ice(edit columns, [tenth]).spilled
+  expect move_ice(edit columns, [-half]) == Change {}
+  expect move_ice(edit columns, [tenth])
     == Change { ice: -10 * meter, above_flotation: -10 * meter }
 }
 
