@@ -53,44 +53,59 @@ spec fn snow_on(cell: Column, amount: Int) -> Int {
   if cell.cover() is :sea { 0 } else { max(amount, -cell.thickness) }
 }
 
-// Says that the ocean took the right part of an amount of melt from a cell, which began a step as
-// `start`, would have been `fed` thick with no melt, and is now `end`.
-spec fn is_right_melt(start: Column, fed: Int, end: Column, amount: Int) -> Bool {
-  taken = fed - end.thickness
-  if end.is_afloat() {
-    taken == min(amount, fed) and (start.is_afloat() or fed * 917 < -end.bed * 1028)
-  } else if start.is_afloat() {
+// A step gives each cell its flow, its snow and then its ocean melt, and the names below say how
+// far it has got. The three really come together bit by bit, so the cell may rest on the bed after
+// flow or snow though the ice never does. That's why melt and sea level also look at `before_flow`.
+
+// Says that the ocean took the right part of an amount of melt from a cell. `unmelted` is how thick
+// it would be with none.
+spec fn is_right_melt(before_flow: Column, unmelted: Int, after_melt: Column, amount: Int) -> Bool {
+  taken = unmelted - after_melt.thickness
+  if after_melt.has_water() {
+    taken == min(amount, unmelted)
+      and (before_flow.has_water() or unmelted * 917 < -after_melt.bed * 1028)
+  } else if before_flow.has_water() {
     // It ran aground partway, which it would have done even with all of the melt.
-    0 <= taken <= amount and (fed - amount) * 917 >= -end.bed * 1028
+    0 <= taken <= amount and (unmelted - amount) * 917 >= -after_melt.bed * 1028
   } else {
     taken == 0
   }
 }
 
-// Says how much of the snow that a cell gained or lost was above flotation. On ice that began the
-// step afloat, that's counted after the melt.
-spec fn snow_above_flotation(start: Column, flowed: Column, end: Column, snow: Int) -> Int {
-  if start.is_afloat() and end.is_afloat() { return 0 }
+// Says how much of what a cell gained or lost by an amount of snow was above flotation. Where the
+// step began with water, that's counted after the melt.
+spec fn snow_above_flotation(
+  before_flow: Column,
+  after_flow: Column,
+  after_melt: Column,
+  amount: Int,
+) -> Int {
+  if before_flow.has_water() and after_melt.has_water() { return 0 }
 
-  top = if start.is_afloat() { end.flotation_margin() } else { flowed.flotation_margin() + snow }
+  snow = snow_on(after_flow, amount)
+  top = if before_flow.has_water() {
+    after_melt.flotation_margin()
+  } else {
+    after_flow.flotation_margin() + snow
+  }
+
   max(top, 0) - max(top - snow, 0)
 }
 
 // What snow and ocean melt each changed.
-pub data Weathering { snow: Change, melt: Change }
+pub data Weathering { snow: Change = Change {}, melt: Change = Change {} }
 
-// Gives each cell a step's snow, and then its ocean melt. `start` has the columns as they were
-// before that step's flow.
+// Gives each cell a step's snow, and then its ocean melt. The columns have had that step's flow.
 pub fn snow_and_melt(
   edit columns: [Column],
-  start: [Column],
+  before_flow: [Column],
   snowfall: [Snowfall],
   ocean_melt: [Thickness],
   span: Span,
 ) -> Weathering {
-  require start.size == columns.size <= max_cells
+  require before_flow.size == columns.size <= max_cells
   require snowfall.size == columns.size, ocean_melt.size == columns.size
-  proved require has_same_bed(columns, start)
+  proved require has_same_bed(columns, before_flow)
 
   claim if succeeds {
     total_ice(columns) == total_ice(old columns) + result.snow.ice + result.melt.ice
@@ -102,12 +117,11 @@ pub fn snow_and_melt(
   }
 
   claim if succeeds { result.melt.ice <= 0 and result.melt.above_flotation == 0 }
-
   claim if succeeds {
-    every i, was in old columns {
-      fed = was.thickness + snow_on(was, span.part_of(snowfall[i]))
-      columns[i].bed == was.bed
-        and is_right_melt(start[i], fed, columns[i], span.part_of(ocean_melt[i]))
+    every i, after_flow in old columns {
+      unmelted = after_flow.thickness + snow_on(after_flow, span.part_of(snowfall[i]))
+      columns[i].bed == after_flow.bed
+        and is_right_melt(before_flow[i], unmelted, columns[i], span.part_of(ocean_melt[i]))
     }
   }
 
@@ -119,71 +133,80 @@ pub fn snow_and_melt(
 
   claim if succeeds {
     result.snow.above_flotation == range_list(0, columns.size).sum(i => {
-      was = (old columns)[i]
-      snow_above_flotation(start[i], was, columns[i], snow_on(was, span.part_of(snowfall[i])))
+      snow_above_flotation(before_flow[i], (old columns)[i], columns[i], span.part_of(snowfall[i]))
     })
   }
 
   // Melting the top of ice that already floats never raises the sea.
   claim if succeeds and result.snow.above_flotation < 0 {
-    any i, was in old columns {
+    any i, after_flow in old columns {
       snowfall[i] < 0
-        and was.cover() is :grounded
-        and not (start[i].is_afloat() and columns[i].is_afloat())
+        and after_flow.cover() is :grounded
+        and not (before_flow[i].has_water() and columns[i].has_water())
     }
   }
 
-  var snow = Change {}, melt = Change {}
+  var total = Weathering {}
   for i in 0..columns.size {
-    invariant total_ice(columns) == total_ice(old columns) + snow.ice + melt.ice
-    invariant is_within_reach(snow, i, span.end - span.start)
+    invariant total_ice(columns) == total_ice(old columns) + total.snow.ice + total.melt.ice
+    invariant is_within_reach(total.snow, i, span.end - span.start)
+    invariant total.snow.above_flotation == range_list(0, i).sum(j => {
+      snow_above_flotation(before_flow[j], (old columns)[j], columns[j], span.part_of(snowfall[j]))
+    })
 
-    flowed = columns[i]
-    if flowed.cover() is :sea { continue }
+    after_flow = columns[i]
+    if after_flow.cover() is :sea { continue }
 
-    thickness = checked_thickness(max(flowed.thickness + span.part_of(snowfall[i]), 0), i)
-    fed = Column { ..flowed, thickness }
-    melted = melt_under(start[i], fed, span.part_of(ocean_melt[i]))
-    end = Column { ..fed, thickness: fed.thickness - melted }
-    columns[i] = end
+    after_snow = with_snow(after_flow, span.part_of(snowfall[i]), i)
+    after_melt = with_melt(before_flow[i], after_snow, span.part_of(ocean_melt[i]))
+    columns[i] = after_melt
 
-    landed = fed.thickness - flowed.thickness
-    snow.ice += landed
-    melt.ice -= melted
-    if start[i].is_afloat() {
-      // Only what the ocean leaves on the bed was ever above flotation, and the snow lies on top.
-      from_snow = if end.is_afloat() { 0 } else { min(landed, end.above_flotation()) }
-      snow.above_flotation += from_snow
-    } else {
-      snow.above_flotation += fed.above_flotation() - flowed.above_flotation()
-    }
+    total.snow.ice += after_snow.thickness - after_flow.thickness
+    total.snow.above_flotation += credit_to_snow(before_flow[i], after_flow, after_snow, after_melt)
+    total.melt.ice += after_melt.thickness - after_snow.thickness
   }
 
-  Weathering { snow, melt }
+  total
 }
 
-// The ocean reaches only floating ice, and can't melt more than there is. `start` is the cell as a
-// step began, and `fed` has all of that step's flow and snow. Those really come bit by bit as the
-// ocean melts, so `fed` may rest on the bed though the ice never does.
-fn melt_under(start: Column, fed: Column, amount: Thickness) -> Thickness {
-  proved require start.bed == fed.bed
+// A negative snowfall can't take more than there is. `at` is the cell's index, for a refusal.
+fn with_snow(cell: Column, amount: Snowfall, at: Int) -> Column {
+  Column { ..cell, thickness: checked_thickness(max(cell.thickness + amount, 0), at) }
+}
 
-  claim result <= fed.thickness
-  claim is_right_melt(
-    start,
-    fed.thickness,
-    Column { ..fed, thickness: fed.thickness - result },
-    amount,
-  )
+// The ocean reaches only floating ice, and can't melt more than there is.
+fn with_melt(before_flow: Column, after_snow: Column, amount: Thickness) -> Column {
+  proved require before_flow.bed == after_snow.bed
 
-  if not start.is_afloat() and not fed.is_afloat() { return 0 }
+  claim result.bed == after_snow.bed and result.thickness <= after_snow.thickness
+  claim is_right_melt(before_flow, after_snow.thickness, result, amount)
 
-  gap = -start.flotation_margin()
-  gain = fed.thickness - amount - start.thickness
-  if 0 < gap <= gain {
+  if not before_flow.has_water() and not after_snow.has_water() { return after_snow }
+
+  gap = -before_flow.flotation_margin()
+  gain = after_snow.thickness - amount - before_flow.thickness
+  melted = if 0 < gap <= gain {
     // It runs aground this far through the step, and melts only until then.
-    return amount.mul_div(gap, gain, :floor) else never
+    amount.mul_div(gap, gain, :floor) else never
+  } else {
+    min(amount, after_snow.thickness)
   }
 
-  min(amount, fed.thickness)
+  Column { ..after_snow, thickness: after_snow.thickness - melted }
+}
+
+// Returns what a cell's snow did to its ice above flotation.
+fn credit_to_snow(
+  before_flow: Column,
+  after_flow: Column,
+  after_snow: Column,
+  after_melt: Column,
+) -> Int {
+  if not before_flow.has_water() {
+    return after_snow.above_flotation() - after_flow.above_flotation()
+  }
+
+  // Only what the ocean leaves on the bed was ever above flotation, and the snow lies on top.
+  if after_melt.has_water() { return 0 }
+  min(after_snow.thickness - after_flow.thickness, after_melt.above_flotation())
 }

@@ -44,7 +44,7 @@ fn Column.flotation_thickness(self) -> Int {
 pub fn Column.flotation_margin(self) -> Int { @thickness - @flotation_thickness() }
 
 // Returns whether there's water here, under floating ice or as open sea.
-pub fn Column.is_afloat(self) -> Bool {
+pub fn Column.has_water(self) -> Bool {
   claim result == (@cover() is :floating | :sea)
 
   @flotation_margin() < 0

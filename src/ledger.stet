@@ -18,7 +18,7 @@ pub spec fn total_above_flotation(columns: [Column]) -> Int {
 pub data Change { ice: Int = 0, above_flotation: Int = 0 }
 
 // Says that another change like this can be added without overflow.
-spec fn Change.has_room(self) -> Bool {
+pub spec fn Change.has_room(self) -> Bool {
   max(@ice.abs(), @above_flotation.abs()) <= Int.max_value() / 2
 }
 

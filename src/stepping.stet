@@ -164,7 +164,7 @@ fn run_step(edit columns: [Column], speeds: [F64], conditions: Conditions, span:
     conditions.ocean_melt,
     span,
   )
-  flow = credit_to_flow(before_flow, columns, snow, spilled)
+  flow = credit_to_flow(before_flow, columns, snow.plus(spilled))
   calved = calving.calve(edit columns, conditions.calving_thickness)
   Changes { snow, flow, melt, icebergs: spilled.plus(calved), off_end: spilled }
 }
@@ -172,11 +172,12 @@ fn run_step(edit columns: [Column], speeds: [F64], conditions: Conditions, span:
 // Returns what a step's flow did to the ice above flotation, which is the change that its snow and
 // its spill don't account for. That isn't known until after the melt, since ice that flow alone
 // would put on the bed may be melted before it gets there.
-fn credit_to_flow(before: [Column], after: [Column], snow: Change, spilled: Change) -> Change {
+fn credit_to_flow(before: [Column], after: [Column], snow_and_spill: Change) -> Change {
   require before.size == after.size <= max_cells
+  proved require snow_and_spill.has_room()
 
   change = ledger.take_stock(after).above_flotation - ledger.take_stock(before).above_flotation
-  Change { above_flotation: change - snow.above_flotation - spilled.above_flotation }
+  Change { above_flotation: change - snow_and_spill.above_flotation }
 }
 
 fn to_shares(speeds: [F64], span: Span, cell_length: F64) -> List<Share> {

@@ -60,6 +60,7 @@ pub fn move_ice(edit columns: [Column], shares: [Share]) -> Change {
   for i in 0..last {
     invariant total_ice(columns) == total_ice(old columns) - inflow
     invariant -2 * inflow <= columns[i].thickness
+    invariant inflow <= 0 or (i > 0 and shares[i - 1] > 0)
 
     outflow = crossing(columns[i].thickness, columns[i + 1].thickness, shares[i])
     columns[i].thickness = checked_thickness(columns[i].thickness + inflow - outflow, i)
