@@ -92,9 +92,6 @@ pub fn Column.base(self) -> Elevation {
 
 pub fn Column.surface(self) -> Int { @base() + @thickness }
 
-// Returns how far this cell's rock stands above its neighbor's surface, or else zero.
-pub fn Column.cliff_above(self, neighbor: Column) -> Int { max(@bed - neighbor.surface(), 0) }
-
 // Returns the next column toward the sea. Past its end, the bed is level and bare.
 pub fn after(columns: [Column], at: Int) -> Column {
   require 0 <= at < columns.size

@@ -6,9 +6,10 @@
 // down to one number, its compliance, where speed = (compliance * force)^3.
 
 import ./column { Column, ice_density, meters, seawater_density }
+import ./steep_rock { Coupling, coupling, excess_pull }
 
 const gravity = 9.81
-const ice_weight = F64(ice_density) * gravity
+pub const ice_weight = F64(ice_density) * gravity
 const seawater_weight = F64(seawater_density) * gravity
 
 // The valley's size, and how it and the ice resist flow.
@@ -48,14 +49,10 @@ pub fn Valley.spreading(self, cell: Column) -> Spreading? {
 
 fn draft(cell: Column) -> F64 { meters(max(-cell.base(), 0)) }
 
-fn outward_push(cell: Column) -> F64 {
+pub fn outward_push(cell: Column) -> F64 {
   thickness = meters(cell.thickness)
   (ice_weight * thickness * thickness - seawater_weight * draft(cell) * draft(cell)) / 2.0
 }
-
-// How closely a cell is tied to one of its edges. The edge feels this part of the cell's back
-// force, and as with a lever, that side of the cell moves at this part of the edge's speed.
-pub type Coupling = F64 where 0.0 <= it <= 1.0
 
 // The forces on the ice between the centers of two neighboring cells.
 pub data Sliding {
@@ -80,6 +77,7 @@ pub fn Valley.sliding(self, upstream: Column, downstream: Column) -> Sliding {
   drop = meters(upstream.bed - downstream.bed)
   pull = ice_weight * load * drop + seawater_weight * depth * dry_drop
 
+  // steep_rock.stet says where the excess and the couplings apply.
   dry_weight = ice_weight * load + seawater_weight * depth
   excess =
     excess_pull(upstream, downstream, dry_weight) - excess_pull(downstream, upstream, dry_weight)
@@ -90,26 +88,6 @@ pub fn Valley.sliding(self, upstream: Column, downstream: Column) -> Sliding {
     upstream: coupling(upstream, downstream, -force),
     downstream: coupling(downstream, upstream, force),
   }
-}
-
-// Where a neighbor's rock stands partway up a shelf's face, only the ice above it pushes on the
-// neighbor, and the rock bears the rest. `pull` is how much of that the bed's slope already bears.
-// So the forces cancel when the two surfaces are level. An added force would do that too, but it
-// would also shove away a shelf that isn't pressing on the rock.
-fn coupling(cell: Column, neighbor: Column, pull: F64) -> Coupling {
-  if cell.cover() is not :floating or not cell.base() < neighbor.bed <= cell.surface() {
-    return 1.0
-  }
-
-  // If the slope bears more than the rock's part, the neighbor feels all of the push.
-  above_rock = Column { ..neighbor, thickness: cell.surface() - neighbor.bed }
-  Coupling.of((outward_push(above_rock) + pull) / outward_push(cell)) else 1.0
-}
-
-// The face of a cliff bears only the ice that comes over its top, however much lies at its foot.
-// This returns the extra pull that comes of giving it two cells' mean weight.
-fn excess_pull(top: Column, foot: Column, mean_weight: F64) -> F64 {
-  meters(top.cliff_above(foot)) * max(mean_weight - ice_weight * meters(top.thickness), 0.0)
 }
 
 // Returns how much of the way between two cells' centers is grounded. Without this, friction would

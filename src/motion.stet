@@ -7,6 +7,7 @@
 
 import ./column { Column, meters }
 import ./forces { Sliding, Spreading, Valley }
+import ./steep_rock { Cliffs }
 
 // The disagreement in all cells together, as a part of the top speed, that counts as balanced.
 const tolerance = 1e-5
@@ -43,9 +44,7 @@ fn respond(force: F64, compliance: F64) -> Response {
 type Node {
   spreading: Spreading?,
   sliding: Sliding,
-  // A cliff stops ice from crossing the edge toward it, but any on its top may come down.
-  has_cliff_ahead: Bool,
-  has_cliff_behind: Bool,
+  cliffs: Cliffs,
   back_force: F64,
   stretch: Response = Response {},
   edge: Response = Response {},
@@ -53,24 +52,17 @@ type Node {
   offset: F64 = 0.0,
   ratio: F64 = 0.0,
 }
-  claim not @is_stopped(@edge.speed)
-
-fn Node.is_stopped(self, speed: F64) -> Bool {
-  (speed > 0.0 and @has_cliff_ahead) or (speed < 0.0 and @has_cliff_behind)
-}
+  claim not @cliffs.stop(@edge.speed)
 
 // Returns the speed of the ice that crosses the edge, which comes from the cell that it leaves.
 fn Node.crossing_speed(self) -> F64 {
-  claim not @is_stopped(result)
+  claim not @cliffs.stop(result)
 
   @edge.speed * if @edge.speed > 0.0 { @sliding.upstream } else { @sliding.downstream }
 }
 
 spec fn has_same_cliffs(one: [Node], other: [Node]) -> Bool {
-  one.size == other.size and every i, node in one {
-    node.has_cliff_ahead == other[i].has_cliff_ahead
-      and node.has_cliff_behind == other[i].has_cliff_behind
-  }
+  one.size == other.size and every i, node in one { node.cliffs == other[i].cliffs }
 }
 
 // Says that no speed carries ice onto rock that stands above that ice's surface.
@@ -100,8 +92,7 @@ pub fn solve_from(valley: Valley, columns: [Column], guess: [F64]) -> Motion {
     Node {
       spreading: valley.spreading(cell),
       sliding: valley.sliding(cell, next),
-      has_cliff_ahead: next.cliff_above(cell) > 0,
-      has_cliff_behind: cell.cliff_above(next) > 0,
+      cliffs: steep_rock.cliffs_between(cell, next),
       back_force: if cell.thickness > 0 { guess[i] } else { 0.0 },
     }
   })
@@ -167,7 +158,7 @@ fn evaluate(edit nodes: [Node]) -> Bool {
     edit node = nodes[i]
     Sliding { force, compliance, upstream, downstream } = node.sliding
     edge = respond(force + upstream * node.back_force - downstream * force_ahead, compliance)
-    node.edge = if node.is_stopped(edge.speed) { Response {} } else { edge }
+    node.edge = if node.cliffs.stop(edge.speed) { Response {} } else { edge }
     if node.spreading is some(spreading) {
       node.stretch = respond(spreading.force - node.back_force, spreading.compliance)
       blur = F64.epsilon() * node.edge.slope * (node.back_force.abs() + force_ahead.abs())
@@ -184,6 +175,10 @@ fn evaluate(edit nodes: [Node]) -> Bool {
 // Takes one step of Newton's method, whose equations are tridiagonal. What's carried from cell to
 // cell is built without subtraction, since thin ice beside thick ice, or an edge that has overshot,
 // would otherwise cancel all of its digits.
+//
+// An edge's slope is always multiplied by two couplings. One scales the back force that the edge
+// feels, and the other scales the speed that a cell gets from the edge. So a cell's effect on
+// itself has its own coupling squared, and its effect on its neighbor has one of each.
 fn correct(edit nodes: [Node]) {
   var speed_behind = 0.0, slope_behind = 0.0
   for edit node in nodes {
@@ -220,6 +215,10 @@ const courant_limit = 0.45
 
 // Returns a speed at which crossing one cell takes the longest stable step. A bump in the ice is
 // both carried along and flattened by its own weight, and a step mustn't overshoot in either.
+//
+// This uses each edge's own speed and slope, with no coupling. The crossing speed would be too low
+// at a ledge, where the ice on the rock moves at the edge's full speed even if it's the slower
+// shelf that crosses. No coupling is over 1, so leaving them out can only shorten the step.
 fn top_signal_speed(nodes: [Node], columns: [Column]) -> F64 {
   require nodes.size == columns.size
 

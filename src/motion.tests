@@ -69,7 +69,7 @@ test "between two walls, ice moves toward the lower surface and never the higher
     // Surfaces are rounded to the micrometer, and that much can drive the ice a little.
     if from.surface() <= to.surface() + 1 {
       expect forward < 1e-6
-    } else if from.thickness > 0 and from.cliff_above(to) == 0 {
+    } else if from.thickness > 0 and from.bed <= to.surface() {
       expect forward > 0.0
     }
   }
