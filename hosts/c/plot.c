@@ -18,6 +18,7 @@ typedef struct {
   Range x, y;
 } Chart;
 
+// A NAN leaves the range as it is.
 static void widen(Range *range, double value) {
   *range = (Range){fmin(range->low, value), fmax(range->high, value)};
 }
@@ -151,83 +152,80 @@ static void draw_profiles(FILE *file, const Scenario *scenario, const History *h
   }
 }
 
+// Years count from 1.
+static double figure_in(const History *history, size_t year, Figure figure) {
+  return history->figures[(year - 1) * history->figures_per_year + figure];
+}
+
+static void make_room_for(Chart *chart, const History *history, Figure figure) {
+  for (size_t year = 1; year <= history->years; year++)
+    widen(&chart->y, figure_in(history, year, figure));
+}
+
+// Years that lack the figure leave a gap.
+static void draw_figure(const Chart *chart, const History *history, Figure figure,
+                        const char *color) {
+  for (size_t year = 1; year <= history->years; year++) {
+    if (isnan(figure_in(history, year, figure))) continue;
+    begin_line(chart, color, "none");
+    for (; year <= history->years && !isnan(figure_in(history, year, figure)); year++)
+      vertex(chart, year, figure_in(history, year, figure));
+    end_line(chart);
+  }
+}
+
 static void draw_grounding_line(FILE *file, const Scenario *scenario, const History *history) {
-  const Sample *samples = history->samples;
   Chart chart = {file, 385, 150, {0, history->years}, {INFINITY, -INFINITY}};
-  for (size_t i = 0; i < history->years; i++)
-    if (samples[i].grounding_line.is_some) widen(&chart.y, samples[i].grounding_line.value / 1000);
+  make_room_for(&chart, history, grounding_line_km);
   draw_frame(&chart, "Where the ice lifts off the bed in km, by year. Warm years are shaded.");
   shade_warm_periods(&chart, scenario);
-
-  // Years with no grounding line leave a gap.
-  for (size_t i = 0; i < history->years; i++) {
-    if (!samples[i].grounding_line.is_some) continue;
-    begin_line(&chart, "#0060a0", "none");
-    for (; i < history->years && samples[i].grounding_line.is_some; i++)
-      vertex(&chart, i + 1, samples[i].grounding_line.value / 1000);
-    end_line(&chart);
-  }
+  draw_figure(&chart, history, grounding_line_km, "#0060a0");
 }
 
 static void mark_locked_in(const Chart *chart, const History *history) {
   const char *color = "#d55e00";
   label(chart, left + width - 310, chart->top - 12, "end", color, "locked in");
-  for (size_t i = 0; i < history->years; i++) {
-    glacier_F64OrNone rise = history->findings[i].locked_in;
-    if (rise.is_some)
+  for (size_t year = 1; year <= history->years; year++) {
+    double rise = figure_in(history, year, locked_in_mm);
+    if (!isnan(rise))
       fprintf(chart->file, "<circle fill='%s' r='2.5' cx='%.1f' cy='%.1f'/>\n", color,
-              page_x(chart, i + 1), page_y(chart, rise.value));
+              page_x(chart, year), page_y(chart, rise));
   }
 }
 
 static void draw_sea_level(FILE *file, const Scenario *scenario, const History *history) {
   Chart chart = {file, 600, 150, {0, history->years}, {0, 0}};
-  for (size_t i = 0; i < history->years; i++) {
-    widen(&chart.y, history->samples[i].ice_lost);
-    widen(&chart.y, history->samples[i].sea_level);
-    if (scenario->has_outlooks && history->findings[i].locked_in.is_some)
-      widen(&chart.y, history->findings[i].locked_in.value);
-  }
+  make_room_for(&chart, history, ice_lost_mm);
+  make_room_for(&chart, history, sea_level_mm);
+  if (scenario->has_outlooks) make_room_for(&chart, history, locked_in_mm);
   draw_frame(&chart, "Ice lost in mm of sea level, by year");
   shade_warm_periods(&chart, scenario);
 
   label(&chart, left + width - 220, chart.top - 12, "end", "#777777", "all of it");
-  begin_line(&chart, "#777777", "none");
-  for (size_t i = 0; i < history->years; i++) vertex(&chart, i + 1, history->samples[i].ice_lost);
-  end_line(&chart);
-
+  draw_figure(&chart, history, ice_lost_mm, "#777777");
   label(&chart, left + width, chart.top - 12, "end", "#0060a0", "the part that raises the sea");
-  begin_line(&chart, "#0060a0", "none");
-  for (size_t i = 0; i < history->years; i++) vertex(&chart, i + 1, history->samples[i].sea_level);
-  end_line(&chart);
-
+  draw_figure(&chart, history, sea_level_mm, "#0060a0");
   if (scenario->has_outlooks) mark_locked_in(&chart, history);
 }
 
-enum { parts = 4 };
-
-static double blamed_on(glacier_Blame blame, int part) {
-  glacier_Effect effects[parts] = {blame.drift, blame.ocean, blame.snowfall, blame.both};
-  return effects[part].millimeters;
-}
-
 static void draw_blame(FILE *file, const Scenario *scenario, const History *history) {
+  enum { part_count = 4 };
+  static const struct {
+    Figure figure;
+    const char *name, *color;
+  } parts[part_count] = {{drift_mm, "drift", "#777777"},
+                         {ocean_mm, "ocean", "#d55e00"},
+                         {snowfall_mm, "snowfall", "#00875f"},
+                         {both_mm, "both", "#a8508a"}};
+
   Chart chart = {file, 815, 150, {0, history->years}, {0, 0}};
-  for (size_t i = 0; i < history->years; i++)
-    for (int part = 0; part < parts; part++)
-      widen(&chart.y, blamed_on(history->findings[i].blame, part));
+  for (int i = 0; i < part_count; i++) make_room_for(&chart, history, parts[i].figure);
   draw_frame(&chart, "What's to blame for the rise in mm, by year");
   shade_warm_periods(&chart, scenario);
-
-  static const char *const names[parts] = {"drift", "ocean", "snowfall", "both"};
-  static const char *const colors[parts] = {"#777777", "#d55e00", "#00875f", "#a8508a"};
-  for (int part = 0; part < parts; part++) {
-    label(&chart, left + width - 260 + 80 * part, chart.top - 12, "middle", colors[part],
-          names[part]);
-    begin_line(&chart, colors[part], "none");
-    for (size_t i = 0; i < history->years; i++)
-      vertex(&chart, i + 1, blamed_on(history->findings[i].blame, part));
-    end_line(&chart);
+  for (int i = 0; i < part_count; i++) {
+    label(&chart, left + width - 260 + 80 * i, chart.top - 12, "middle", parts[i].color,
+          parts[i].name);
+    draw_figure(&chart, history, parts[i].figure, parts[i].color);
   }
 }
 

@@ -6,22 +6,23 @@
 #include "glacier.h"
 #include "scenario.h"
 
-// What's kept of one year. The amounts are in millimeters of sea level, since the start.
-typedef struct {
-  glacier_F64OrNone grounding_line;
-  double ice_lost, sea_level;
-} Sample;
+// The numbers that the charts over time draw for a year. Millimeters are of sea level, since the
+// start. Only a study has the figures from drift_mm on.
+typedef enum {
+  grounding_line_km,
+  ice_lost_mm,
+  sea_level_mm,
+  drift_mm,
+  ocean_mm,
+  snowfall_mm,
+  both_mm,
+  locked_in_mm,
+  figure_count
+} Figure;
 
-// What's kept of a study's year besides that. Only a year with an outlook has a rise locked in.
 typedef struct {
-  glacier_Blame blame;
-  glacier_F64OrNone locked_in;
-} Finding;
-
-typedef struct {
-  size_t years;
-  Sample *samples;            // One for each year.
-  Finding *findings;          // One for each year, if the scenario has a study.
+  size_t years, figures_per_year;
+  double *figures;            // One year's after another's. A figure that a year lacks is NAN.
   glacier_Profile *profiles;  // One for the end of each of the scenario's periods.
 } History;
 
