@@ -5,7 +5,26 @@
 #include <string.h>
 #include <sys/stat.h>
 
-enum { left = 70, width = 800 };
+// The page, in pixels. The charts are stacked, with a gap for one's axis and the next one's title.
+enum {
+  left = 70,
+  width = 800,
+  page_width = left + width + 30,
+
+  page_margin = 40,
+  gap = 65,
+  profile_height = 280,
+  time_chart_height = 150,
+
+  profile_top = page_margin,
+  grounding_line_top = profile_top + profile_height + gap,
+  sea_level_top = grounding_line_top + time_chart_height + gap,
+  blame_top = sea_level_top + time_chart_height + gap,
+
+  // An earlier plot is known by its page's size. If that changes, it will no longer be replaced.
+  plain_page_height = sea_level_top + time_chart_height + page_margin,
+  study_page_height = blame_top + time_chart_height + page_margin,
+};
 
 typedef struct {
   double low, high;
@@ -117,39 +136,61 @@ static void draw_ice(const Chart *chart, glacier_PointList points, const char *s
   }
 }
 
-static void draw_profiles(FILE *file, const Scenario *scenario, const History *history) {
-  Chart chart = {file, 40, 280, {0, scenario->cells * scenario->settings.cell_length / 1000}, {0, 0}};
-  for (size_t i = 0; i < scenario->cells; i++) {
-    widen(&chart.y, scenario->bed[i]);
-    for (size_t period = 0; period < scenario->period_count; period++)
-      widen(&chart.y, history->profiles[period].points.data[i].surface);
-  }
-  draw_frame(&chart, "Height in m, by km from the head");
-  shade(&chart, chart.x, 0, "#a9cfe6");
+static void draw_rock(const Chart *chart, glacier_PointList points) {
+  begin_line(chart, "none", "#b5a48f");
+  vertex(chart, 0, chart->y.low);
+  vertex(chart, 0, points.data[0].bed);
+  for (size_t i = 0; i < points.size; i++)
+    vertex(chart, points.data[i].distance / 1000, points.data[i].bed);
+  vertex(chart, chart->x.high, points.data[points.size - 1].bed);
+  vertex(chart, chart->x.high, chart->y.low);
+  end_line(chart);
+}
 
-  glacier_PointList last = history->profiles[scenario->period_count - 1].points;
-  draw_ice(&chart, last, "none", "#eef5fb");
-  begin_line(&chart, "none", "#b5a48f");
-  vertex(&chart, 0, chart.y.low);
-  vertex(&chart, 0, last.data[0].bed);
-  for (size_t i = 0; i < last.size; i++)
-    vertex(&chart, last.data[i].distance / 1000, last.data[i].bed);
-  vertex(&chart, chart.x.high, last.data[last.size - 1].bed);
-  vertex(&chart, chart.x.high, chart.y.low);
-  end_line(&chart);
+static size_t last_year_of(const Scenario *scenario, size_t period) {
+  size_t year = 0;
+  for (size_t i = 0; i <= period; i++) year += scenario->periods[i].years;
+  return year;
+}
 
-  // With more periods than colors, an even spread of them is drawn.
+// Outlines the ice at each period's end. With more periods than colors, an even spread is drawn.
+static void outline_periods(const Chart *chart, const Scenario *scenario, const History *history) {
   static const char *const colors[] = {"#777777", "#d55e00", "#0060a0", "#00875f", "#a8508a"};
   size_t count = fmin(scenario->period_count, sizeof colors / sizeof *colors);
   for (size_t i = 0; i < count; i++) {
-    size_t period = i == 0 ? 0 : i * (scenario->period_count - 1) / (count - 1), year = 0;
-    for (size_t earlier = 0; earlier <= period; earlier++) year += scenario->periods[earlier].years;
-
+    size_t period = i == 0 ? 0 : i * (scenario->period_count - 1) / (count - 1);
     char text[32];
-    snprintf(text, sizeof text, "year %zu", year);
-    label(&chart, left + width - 12, chart.top + 22 + 18 * i, "end", colors[i], text);
-    draw_ice(&chart, history->profiles[period].points, colors[i], "none");
+    snprintf(text, sizeof text, "year %zu", last_year_of(scenario, period));
+    label(chart, left + width - 12, chart->top + 22 + 18 * i, "end", colors[i], text);
+    draw_ice(chart, history->profiles[period].points, colors[i], "none");
   }
+}
+
+// Returns a range that takes in sea level, the bed and every period's ice.
+static Range range_of_heights(const Scenario *scenario, const History *history) {
+  Range heights = {0, 0};
+  for (size_t i = 0; i < scenario->cells; i++) {
+    widen(&heights, scenario->bed[i]);
+    for (size_t period = 0; period < scenario->period_count; period++)
+      widen(&heights, history->profiles[period].points.data[i].surface);
+  }
+  return heights;
+}
+
+static void draw_profiles(FILE *file, const Scenario *scenario, const History *history) {
+  Range kilometers = {0, scenario->cells * scenario->settings.cell_length / 1000};
+  Chart chart = {file, profile_top, profile_height, kilometers, range_of_heights(scenario, history)};
+  draw_frame(&chart, "Height in m, by km from the head");
+
+  glacier_PointList last = history->profiles[scenario->period_count - 1].points;
+  shade(&chart, chart.x, 0, "#a9cfe6");  // The sea.
+  draw_ice(&chart, last, "none", "#eef5fb");
+  draw_rock(&chart, last);
+  outline_periods(&chart, scenario, history);
+}
+
+static Chart time_chart(FILE *file, double top, const History *history) {
+  return (Chart){file, top, time_chart_height, {0, history->years}, {0, 0}};
 }
 
 // Years count from 1.
@@ -175,7 +216,8 @@ static void draw_figure(const Chart *chart, const History *history, Figure figur
 }
 
 static void draw_grounding_line(FILE *file, const Scenario *scenario, const History *history) {
-  Chart chart = {file, 385, 150, {0, history->years}, {INFINITY, -INFINITY}};
+  Chart chart = time_chart(file, grounding_line_top, history);
+  chart.y = (Range){INFINITY, -INFINITY};  // This chart alone needn't show zero.
   make_room_for(&chart, history, grounding_line_km);
   draw_frame(&chart, "Where the ice lifts off the bed in km, by year. Warm years are shaded.");
   shade_warm_periods(&chart, scenario);
@@ -194,7 +236,7 @@ static void mark_locked_in(const Chart *chart, const History *history) {
 }
 
 static void draw_sea_level(FILE *file, const Scenario *scenario, const History *history) {
-  Chart chart = {file, 600, 150, {0, history->years}, {0, 0}};
+  Chart chart = time_chart(file, sea_level_top, history);
   make_room_for(&chart, history, ice_lost_mm);
   make_room_for(&chart, history, sea_level_mm);
   if (scenario->has_outlooks) make_room_for(&chart, history, locked_in_mm);
@@ -218,7 +260,7 @@ static void draw_blame(FILE *file, const Scenario *scenario, const History *hist
                          {snowfall_mm, "snowfall", "#00875f"},
                          {both_mm, "both", "#a8508a"}};
 
-  Chart chart = {file, 815, 150, {0, history->years}, {0, 0}};
+  Chart chart = time_chart(file, blame_top, history);
   for (int i = 0; i < part_count; i++) make_room_for(&chart, history, parts[i].figure);
   draw_frame(&chart, "What's to blame for the rise in mm, by year");
   shade_warm_periods(&chart, scenario);
@@ -229,9 +271,6 @@ static void draw_blame(FILE *file, const Scenario *scenario, const History *hist
   }
 }
 
-// A study's page is taller, to make room for its chart.
-enum { plain_height = 790, study_height = 1005 };
-
 // How a plot begins, which also tells it from any other file.
 typedef struct {
   char text[100];
@@ -240,8 +279,8 @@ typedef struct {
 static Opening opening_for(int height) {
   Opening opening;
   snprintf(opening.text, sizeof opening.text,
-           "<svg xmlns='http://www.w3.org/2000/svg' width='900' height='%d' font-family='sans-serif'",
-           height);
+           "<svg xmlns='http://www.w3.org/2000/svg' width='%d' height='%d' font-family='sans-serif'",
+           page_width, height);
   return opening;
 }
 
@@ -258,7 +297,7 @@ bool holds_other_work(const char *path) {
   if (!file) return true;
   char start[sizeof(Opening)];
   bool is_plot = fgets(start, sizeof start, file) &&
-                 (opens_plot(start, plain_height) || opens_plot(start, study_height));
+                 (opens_plot(start, plain_page_height) || opens_plot(start, study_page_height));
   fclose(file);
   return !is_plot;
 }
@@ -267,9 +306,9 @@ bool write_plot(const char *path, const Scenario *scenario, const History *histo
   FILE *file = fopen(path, "w");
   if (!file) return false;
 
-  int height = scenario->has_study ? study_height : plain_height;
+  int height = scenario->has_study ? study_page_height : plain_page_height;
   fprintf(file, "%s font-size='14'>\n", opening_for(height).text);
-  fprintf(file, "<rect width='900' height='%d' fill='white'/>\n", height);
+  fprintf(file, "<rect width='%d' height='%d' fill='white'/>\n", page_width, height);
   draw_profiles(file, scenario, history);
   draw_grounding_line(file, scenario, history);
   draw_sea_level(file, scenario, history);
