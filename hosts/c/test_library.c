@@ -85,6 +85,27 @@ static void test_a_refusal_names_its_cell_and_leaves_the_glacier_usable(void) {
   glacier_drop_Glacier(&glacier);
 }
 
+static void test_running_out_of_memory_under_try_loses_every_glacier_on_that_heap(void) {
+  enum { cells = 1000 };
+  static double zeros[cells];
+  glacier_F64Slice none = slice(zeros, cells);
+  glacier_Settings settings = glacier_default_settings(1000, 20000);
+  glacier_Glacier elsewhere = make(settings, zeros, zeros, cells);
+
+  glacier_Heap heap = {0};
+  glacier_Glacier one, other;
+  CHECK(glacier_TRY(&heap, one = make(settings, zeros, zeros, cells)) == glacier_RETURNED);
+  CHECK(glacier_TRY(&heap, other = make(settings, zeros, zeros, cells)) == glacier_RETURNED);
+
+  heap.limit = heap.size + 1000;
+  CHECK(glacier_TRY(&heap, glacier_Glacier_advance(&one, none, none)) == glacier_OUT_OF_MEMORY);
+  CHECK(heap.size == 0);
+  CHECK(glacier_TRY(&heap, glacier_Glacier_profile(&other)) == glacier_HEAP_LOST);
+
+  CHECK(run(&elsewhere, zeros, zeros, cells, 1).closing == 0);
+  glacier_drop_Glacier(&elsewhere);
+}
+
 static void test_the_largest_glacier_is_counted_exactly(void) {
   enum { cells = 1000000 };
   static double bed[cells], zeros[cells], snow[cells];
@@ -258,6 +279,7 @@ static void test_any_smooth_glacier_flows_alike_in_shorter_cells(int seed) {
 int main(void) {
   test_a_glacier_grows_from_snow_until_it_sheds_icebergs();
   test_a_refusal_names_its_cell_and_leaves_the_glacier_usable();
+  test_running_out_of_memory_under_try_loses_every_glacier_on_that_heap();
   test_the_largest_glacier_is_counted_exactly();
   test_the_largest_negative_snowfall_is_counted_exactly();
   test_the_largest_study_is_counted_exactly();

@@ -48,6 +48,19 @@ test_the_basin_goes_on_retreating_where_the_slope_turns_back() {
   expect_history slope '(sea[1500] - 2.9)^2 < 0.01'
 }
 
+test_the_slope_recovers_only_in_part() {
+  scenario slope "$(without_study scenarios/slope.txt | sed 's/1300/14800/')"
+  run slope
+  expect_history slope '(line[100] - 169.3)^2 < 0.01 && (line[15000] - 162.2)^2 < 0.01'
+  expect_history slope 'line[14000] == line[15000] && (sea[15000] - 1.17)^2 < 0.0001'
+}
+
+test_the_basins_line_comes_back_if_its_cool_ocean_melts_a_little_less() {
+  scenario basin "$(without_study scenarios/basin.txt | sed 's/ 1\.2$/ 1.0/')"
+  run basin
+  expect_history basin '(line[200] - 160)^2 < 1 && (line[1500] - 171)^2 < 1'
+}
+
 test_the_supplied_scenarios_differ_only_in_their_points() {
   expect_equal "$(grep -Ev '^(#|point)' scenarios/basin.txt)" \
     "$(grep -Ev '^(#|point)' scenarios/slope.txt)"
