@@ -23,16 +23,14 @@ None.
 
 ### The ice
 - The head is an ice divide, and no ice crosses it.
-- Ice that passes the end of the bed counts as icebergs and raises the sea even if the bed ends on land.
+- Ice that passes the end of the bed counts as icebergs even if the bed ends on land, and grounded ice raises the sea as it goes.
 - In each step, a negative snowfall comes before the ocean's melt, so it has the first share of a shelf that's too thin for both. What either finds no ice for is neither booked nor owed later.
 - Ice that flows into open water counts as floating, however shallow that is. Ice that begins and ends a step afloat adds nothing to any cause of sea level.
 - A cell is wholly grounded or wholly floating for melt and for the ledgers. Only the bed's forces and the reported grounding line look between cells.
 - Where rock stands partway up a shelf's face, the shelf moves more slowly than the ice that crosses that rock, in either direction. The rock never pushes a shelf away.
 - A shelf may end in one cell that's thinner than the calving thickness, and grounded ice on either side can hold it.
 - Besides the cube law, ice has a trace of linear flow. It adds 1% to a speed of a millimeter a year, and 0.01% to one of a meter a year.
-- The sea reaches every bed below sea level, as if by going around whatever is in the way. So an inland basin isn't a lake: thin ice there floats, melts and breaks off.
-- Floating ice counts for nothing in sea level, though its fresh meltwater really takes up about 3% more room than the seawater that it displaced.
-- Ice weighs 917 kg and seawater 1,028 kg per cubic meter. The bed and the local sea level never move.
+- Ice weighs 917 kg and seawater 1,028 kg per cubic meter.
 - To keep the ledger within 64 bits, heights and yearly amounts are at most 100 km, and there are at most a million cells. A cell's length and width are at most 40,000 km.
 - A year is refused if it needs over 100,000 steps or a step of under a second, if ice would pass 100 km, or if the forces can't be balanced.
 
@@ -44,6 +42,6 @@ None.
 - If a year or an outlook is refused, the caller exits with 1, and in a study it says which run or outlook it was. The table stops before that year's row, and has no heading if that's in the spin-up.
 - A `stop_in` line's STEP has no upper limit. Its need for `usual` and its LAST are checked once the rest of the file is found good, and a refusal still names its line.
 - A setting that's given twice is refused even if both values agree. The limits on a scenario's thicknesses, snowfall and melt apply before any rounding.
-- A scenario's bed has as many whole cells as fit before its last point, and any length left over is dropped. Its height is checked only at the cells' centers.
+- A scenario's bed has as many whole cells as fit before its last point, and any length left over is dropped.
 - The plot shades a period as warm if its snowfall is negative, even by too little to take a unit, or if its ocean melt is above the lowest of any period, or in a study, above the usual one.
 - The plot draws the first cell's rock and ice level out to its left edge, and the last cell's rock level out to its right edge.

@@ -84,6 +84,14 @@ test_the_supplied_shelves_end_by_themselves() {
 
 # ---- The rows ----
 
+test_the_small_scenario_in_the_readme_prints_what_is_shown() {
+  scenario small "$(sed -n "/<<'END'$/,/^END$/p" README.md | sed '1d; $d')"
+  run small
+  expect_no_warning small
+  expect_equal "$(grep -E '^(year|50|100),' "$work/small.csv" | cut -d, -f1-3)" \
+    "$(sed -n '/^```csv$/,/^```$/p' README.md | sed '1d; $d')"
+}
+
 test_each_line_reaches_the_library_and_each_answer_is_put_in_the_right_place() {
   cp hosts/c/test_output.txt "$work/output.txt"
   plot output
