@@ -103,11 +103,16 @@ test_the_last_outlook_may_be_in_any_period_and_a_step_may_pass_it_by_any_amount(
   done
 }
 
-# The rise that's locked in is far from the rise so far, so the chart has to make room for it.
 test_ice_on_land_has_a_rise_locked_in_and_no_line_and_its_mark_is_in_the_frame() {
   scenario stops "$walled" 'usual 9 0' 'period 3 0 0' 'stop_in 1 1 1'
   plot stops
   expect_equal "$(columns stops locked_in_mm locked_in_line_m | head -1)" '-0.00182135,'
+  expect_equal "$(count_marks_in_frame stops)" 1
+}
+
+test_the_chart_makes_room_for_a_mark_that_is_far_from_the_rise_so_far() {
+  scenario stops "$walled" 'usual 9 0' 'period 3 0.1 0' 'stop_in 1 1 1'
+  plot stops
   expect_equal "$(count_marks_in_frame stops)" 1
 }
 
