@@ -148,6 +148,7 @@ pub fn snow_and_melt(
 
   var total = Weathering {}
   for i in 0..columns.size {
+    // The totals account for each cell so far.
     invariant total_ice(columns) == total_ice(old columns) + total.snow.ice + total.melt.ice
     invariant is_within_reach(total.snow, i, span.end - span.start)
     invariant total.snow.above_flotation == range_list(0, i).sum(j => {
